@@ -1,0 +1,35 @@
+// What the payroll clerk supplies.
+import time
+import ./policy { Kind, Minutes }
+
+pub type Rate = Decimal(4)
+pub type HourlyRate = Rate where 0 < it <= 1_000_000
+
+pub data Shift {
+  id: Text,
+  worker: Text,
+  day: time.Date,  // The day whose cap this shift's premiums count toward.
+  start: Moment,
+  end: Moment?,  // This is none while the worker is still working.
+  hourly_rate: HourlyRate,
+  breaks: List<Break> = [],
+}
+
+pub data Break {
+  kind: Kind,
+  start: Moment,
+  end: Moment?,  // This is none while the worker is still on the break.
+  was_interrupted: Bool = false,
+}
+
+// A worker's agreement to go without one rule's break, on shifts of the lengths that it names.
+pub data Waiver {
+  worker: Text,
+  rule: Text,
+  shifts_over: Minutes,
+  shifts_up_to: Minutes,
+  signed: time.Date,
+} where shifts_over < shifts_up_to, "shifts_up_to must be above shifts_over"
+
+// The time from clock-in to clock-out, or until `now` for someone who's still working.
+pub fn Shift.length(self, now: Moment) -> Duration { (@end else now) - @start }

@@ -1,0 +1,71 @@
+// Which breaks a shift earns, and what it takes to satisfy one.
+import ./policy { Kind, Rule }
+import ./records { Break, Shift, Waiver }
+
+// A rule as it applies to one shift.
+pub data Requirement { rule: Text, kind: Kind, lasts: Duration, opens: Moment, deadline: Moment }
+
+// The breaks that `shift` earns if it lasts for `length`, in order of their deadlines.
+pub fn earned(
+  rules: [Rule],
+  waivers: [Waiver],
+  shift: Shift,
+  length: Duration,
+) -> List<Requirement> {
+  // Nothing is required but what a rule calls for.
+  claim every need in result {
+    any rule in rules {
+      is_owed(rule, waivers, shift, length) and need == Requirement.of(rule, shift.start)
+    }
+  }
+
+  // No break is lost, except to a waiver that names this length.
+  claim every rule in rules {
+    if is_owed(rule, waivers, shift, length) { result.has(Requirement.of(rule, shift.start)) }
+  }
+
+  claim result.size == rules.count(rule => is_owed(rule, waivers, shift, length))
+
+  var needs = rules
+    .filter(
+      rule => rule.is_earned_by(length)
+        and not waivers.any(waiver => waives(waiver, rule, shift, length))
+    )
+    .map(rule => Requirement.of(rule, shift.start))
+  needs.sort_by(need => need.deadline)
+  needs
+}
+
+// The rule covers this length, and the worker had signed no waiver of it that names this length.
+pub spec fn is_owed(rule: Rule, waivers: [Waiver], shift: Shift, length: Duration) -> Bool {
+  rule.shifts_over * 1m < length
+    and (if rule.shifts_up_to is some(limit) { length <= limit * 1m })
+    and every waiver in waivers {
+      if waiver.worker == shift.worker and waiver.rule == rule.name and waiver.signed <= shift.day {
+        length <= waiver.shifts_over * 1m or length > waiver.shifts_up_to * 1m
+      }
+    }
+}
+
+fn waives(waiver: Waiver, rule: Rule, shift: Shift, length: Duration) -> Bool {
+  waiver.worker == shift.worker
+    and waiver.rule == rule.name
+    and waiver.signed <= shift.day
+    and waiver.shifts_over * 1m < length <= waiver.shifts_up_to * 1m
+}
+
+pub fn Requirement.of(rule: Rule, clock_in: Moment) -> Requirement {
+  Requirement {
+    rule: rule.name,
+    kind: rule.kind,
+    lasts: rule.lasts * 1m,
+    opens: clock_in + rule.begin_from * 1m,
+    deadline: clock_in + rule.begin_by * 1m,
+  }
+}
+
+// A break that's still going on isn't short yet.
+pub fn Requirement.is_satisfied_by(self, taken: Break) -> Bool {
+  if taken.end is some(end) and end - taken.start < @lasts { return false }
+  taken.kind == @kind and @opens <= taken.start <= @deadline and not taken.was_interrupted
+}

@@ -1,0 +1,45 @@
+// Values that the tests share. Times are in minutes after `clock_in`.
+import time
+import ./policy { Kind, Rule }
+import ./records { Break, Shift, Waiver }
+
+pub const monday = time.Date { year: 2027, month: 1, day: 4 }
+pub const tuesday = time.Date { year: 2027, month: 1, day: 5 }
+pub const clock_in: Moment = monday.start_of_day() + 9h
+
+pub const rules: List<Rule> = [
+  Rule { name: "first meal", kind: :meal, shifts_over: 300, lasts: 30, begin_by: 300 },
+  Rule { name: "second meal", kind: :meal, shifts_over: 600, lasts: 30, begin_by: 600 },
+  Rule { name: "first rest", kind: :rest, shifts_over: 210, lasts: 10, begin_by: 240 },
+  Rule {
+    name: "second rest",
+    kind: :rest,
+    shifts_over: 360,
+    lasts: 10,
+    begin_from: 240,
+    begin_by: 480,
+  },
+]
+
+pub const meal_waiver = Waiver {
+  worker: "Ana",
+  rule: "first meal",
+  shifts_over: 300,
+  shifts_up_to: 360,
+  signed: monday,
+}
+
+pub fn minute(minutes: Int) -> Moment { clock_in + minutes * 1m }
+
+pub fn shift_of(minutes: Int?, breaks: List<Break> = []) -> Shift {
+  end = minutes.map(length => minute(length))
+  Shift { id: "s1", worker: "Ana", day: monday, start: clock_in, end, hourly_rate: 20, breaks }
+}
+
+pub fn break_of(kind: Kind, start: Int, minutes: Int?) -> Break {
+  Break { kind, start: minute(start), end: minutes.map(length => minute(start + length)) }
+}
+
+pub fn meal(start: Int, minutes: Int? = 30) -> Break { break_of(:meal, start, minutes) }
+pub fn rest(start: Int, minutes: Int? = 10) -> Break { break_of(:rest, start, minutes) }
+pub fn interrupted(taken: Break) -> Break { Break { ..taken, was_interrupted: true } }
