@@ -1,0 +1,128 @@
+// Matches one shift's breaks to its requirements, and says what went wrong with the rest.
+import ./pairing { best_pairing, is_pairing, paired_count, uses_no_break_twice }
+import ./records { Break }
+import ./requirements { Requirement }
+
+pub data Shortfall { need: Requirement, fault: Fault }
+
+// Each but the last holds the break that fell short.
+pub type Fault = late(Break) | short(Break) | interrupted(Break) | missing
+
+// The right kind of break, begun in its window, not cut short and not interrupted.
+pub spec fn satisfies(taken: Break, need: Requirement) -> Bool {
+  taken.kind == need.kind
+    and need.opens <= taken.start <= need.deadline
+    and (if taken.end is some(end) { end - taken.start >= need.lasts })
+    and not taken.was_interrupted
+}
+
+// `pairs[r]` is none or the position of a break that satisfies `needs[r]`, and no break is used
+// twice.
+pub spec fn is_valid(needs: [Requirement], breaks: [Break], pairs: [Size?]) -> Bool {
+  pairs.size == needs.size and uses_no_break_twice(pairs) and every r in 0..needs.size {
+    if pairs[r] is some(b) { b < breaks.size and satisfies(breaks[b], needs[r]) }
+  }
+}
+
+pub spec fn can_satisfy_all(needs: [Requirement], breaks: [Break]) -> Bool {
+  any pairs: List<Size?> {
+    is_valid(needs, breaks, pairs) and paired_count(pairs) == needs.size
+  }
+}
+
+// The requirements that the best pairing leaves unsatisfied. `needs` should be in order of their
+// deadlines, since the earlier of two wins a break that both could use.
+pub fn find(needs: [Requirement], breaks: [Break]) -> List<Shortfall> {
+  // Every requirement is either reported, or satisfied by a break of its own.
+  claim any pairs: List<Size?> {
+    is_valid(needs, breaks, pairs)
+      and result.size == needs.size - paired_count(pairs)
+      and every r in 0..needs.size {
+        pairs[r] is not none or any shortfall in result { shortfall.need == needs[r] }
+      }
+  }
+
+  // No valid pairing leaves fewer.
+  claim every rival: List<Size?> {
+    if is_valid(needs, breaks, rival) { result.size <= needs.size - paired_count(rival) }
+  }
+
+  claim result.is_empty() == can_satisfy_all(needs, breaks)
+  claim every shortfall in result { needs.has(shortfall.need) }
+
+  pairs = pair(needs, breaks)
+  faults = explain(needs, breaks, pairs)
+  var found = List<Shortfall>()
+  for r, need in needs {
+    invariant found.size == r - paired_count(pairs[..r])
+    invariant every shortfall in found { needs.has(shortfall.need) }
+    invariant every done in 0..r {
+      pairs[done] is not none or any shortfall in found { shortfall.need == needs[done] }
+    }
+
+    if pairs[r] is none { found.push(Shortfall { need, fault: faults[r] }) }
+  }
+
+  found
+}
+
+// For each requirement, the position of the break that satisfies it.
+pub fn pair(needs: [Requirement], breaks: [Break]) -> List<Size?> {
+  claim is_valid(needs, breaks, result)
+  claim every rival: List<Size?> {
+    if is_valid(needs, breaks, rival) { paired_count(rival) <= paired_count(result) }
+  }
+
+  options = needs.map(need => candidates(need, breaks))
+  prove every rival: List<Size?> { is_valid(needs, breaks, rival) == is_pairing(options, rival) }
+  best_pairing(options)
+}
+
+// The latest come first. So of two meals that could both be the second, the earlier is left over to
+// be reported as a late first meal.
+fn candidates(need: Requirement, breaks: [Break]) -> List<Size> {
+  claim every b: Size {
+    result.has(b) == (b < breaks.size and satisfies(breaks[b], need))
+  }
+
+  var found = List<Size>()
+  for at, taken in breaks {
+    invariant every b: Size { found.has(b) == (b < at and satisfies(breaks[b], need)) }
+
+    if need.is_satisfied_by(taken) { found.push(at) }
+  }
+
+  found.sort_by(b => need.deadline - breaks[b].start)
+  found
+}
+
+// A fault for each requirement, which only means something for those that have no break. Each
+// leftover break explains at most one.
+fn explain(needs: [Requirement], breaks: [Break], pairs: [Size?]) -> List<Fault> {
+  var leftovers = List<Break>()
+  for at, taken in breaks {
+    if not pairs.has(at) { leftovers.push(taken) }
+  }
+
+  leftovers.sort_by(taken => taken.start)
+
+  var faults = List.filled(needs.size, Fault.missing)
+  for r, need in needs {
+    if pairs[r] is not none { continue }
+    at = leftovers.find_where(
+      taken => taken.kind == need.kind and need.opens <= taken.start <= need.deadline
+    ) else continue
+    attempt = leftovers.remove(at)
+    faults[r] = if attempt.was_interrupted { :interrupted(attempt) } else { :short(attempt) }
+  }
+
+  // Going backward gives a late break to the deadline that it missed by the least.
+  for r, need in reverse needs {
+    if pairs[r] is not none or faults[r] is not :missing { continue }
+    at = leftovers.find_where(taken => taken.kind == need.kind and taken.start > need.deadline)
+      else continue
+    faults[r] = :late(leftovers.remove(at))
+  }
+
+  faults
+}
