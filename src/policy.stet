@@ -5,6 +5,21 @@ pub type Kind = meal | rest
 // Up to a year, so that a deadline is always a real date.
 pub type Minutes = Int where 0 <= it <= 525_600
 
+pub type Money = Decimal(2)
+pub type Amount = Money where it >= 0
+
+// Up to a whole day's pay, so that a premium and a payroll's total both fit in Money.
+pub type PaidMinutes = Int where 0 <= it <= 1440
+
+pub data Policy { rules: List<Rule>, premium_minutes: PremiumMinutes, daily_cap: Cap }
+  where has_distinct_names(rules), "two rules have the same name"
+
+// The minutes of pay that one shortfall of each kind costs.
+pub data PremiumMinutes { meal: PaidMinutes, rest: PaidMinutes }
+
+// The most that one worker is paid for one day. A limit that's none doesn't apply.
+pub data Cap { meal_premiums: Size? = none, rest_premiums: Size? = none, amount: Amount? = none }
+
 // One break, and the shift lengths that earn it.
 pub data Rule {
   name: Text,
@@ -25,4 +40,23 @@ pub data Rule {
 pub fn Rule.is_earned_by(self, length: Duration) -> Bool {
   if @shifts_up_to is some(limit) and length > limit * 1m { return false }
   length > @shifts_over * 1m
+}
+
+pub fn PremiumMinutes.for_kind(self, kind: Kind) -> PaidMinutes {
+  match kind {
+    :meal => @meal
+    :rest => @rest
+  }
+}
+
+pub fn Cap.premiums(self, kind: Kind) -> Size? {
+  match kind {
+    :meal => @meal_premiums
+    :rest => @rest_premiums
+  }
+}
+
+// A waiver finds its rule by name.
+fn has_distinct_names(rules: [Rule]) -> Bool {
+  rules.all(rule => rules.count(other => other.name == rule.name) == 1)
 }

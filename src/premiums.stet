@@ -1,0 +1,117 @@
+// Prices shortfalls, and keeps each worker's day under the cap.
+import time
+import ./policy { Amount, Cap, Kind, Money, PaidMinutes }
+import ./records { HourlyRate }
+import ./shortfalls { Shortfall }
+
+pub data Workday { worker: Text, date: time.Date }
+
+// A shortfall and what it costs.
+pub data Charge {
+  workday: Workday,
+  shift: Text,
+  shortfall: Shortfall,
+  full_premium: Amount,  // What it would cost with no cap.
+  premium: Amount,
+  is_provisional: Bool = false,  // The shift hasn't ended, so this may yet change.
+}
+
+// The pay for this many minutes, to the nearest cent. Half a cent goes to the worker.
+pub fn pay_for(minutes: PaidMinutes, rate: HourlyRate) -> Amount {
+  // A cent is 100 of a rate's units, and an hour is 60 minutes.
+  claim -3000 < result.units * 6000 - rate.units * minutes <= 3000
+
+  Money.units((rate.units * minutes + 3000) / 6000)
+}
+
+// Sets each premium to as much of the full one as its day's cap has left, going in the order given.
+pub fn apply_cap(cap: Cap, charges: [Charge]) -> List<Charge> {
+  claim every day: Workday { is_within_cap(cap, result, day) }
+  claim every charge in result { is_paid_fairly(cap, result, charge) }
+  claim result.size == charges.size
+  claim every i in 0..charges.size {
+    result[i] == Charge { ..charges[i], premium: result[i].premium }
+  }
+
+  var capped = List<Charge>(), allowances = Map<Workday, Cap>()
+  for at, charge in charges {
+    invariant capped.size == at
+    invariant every i in 0..at {
+      capped[i] == Charge { ..charges[i], premium: capped[i].premium }
+    }
+
+    invariant every day: Workday { is_left(allowances.get(day) else cap, cap, capped, day) }
+    invariant every done in capped {
+      done.premium == done.full_premium
+        or (done.premium < done.full_premium
+          and is_spent(allowances.get(done.workday) else cap, done.kind()))
+    }
+
+    var allowance = allowances.get(charge.workday) else cap
+    premium = spend(edit allowance, charge.kind(), charge.full_premium)
+    allowances[charge.workday] = allowance
+    capped.push(Charge { ..charge, premium })
+  }
+
+  capped
+}
+
+// Takes as much of one premium as the allowance has room for.
+fn spend(edit allowance: Cap, kind: Kind, full: Amount) -> Amount {
+  premium = min(full, allowance.amount else full)
+  if premium == 0 or allowance.premiums(kind) == 0 { return 0 }
+
+  if edit allowance.amount is some(amount) { amount -= premium }
+  match kind {
+    :meal => if edit allowance.meal_premiums is some(count) { count -= 1 }
+    :rest => if edit allowance.rest_premiums is some(count) { count -= 1 }
+  }
+
+  premium
+}
+
+pub fn Charge.kind(self) -> Kind { @shortfall.need.kind }
+
+pub spec fn is_within_cap(cap: Cap, charges: [Charge], day: Workday) -> Bool {
+  (if cap.amount is some(most) { cents_paid(charges, day) <= most.units })
+    and (if cap.meal_premiums is some(most) { premiums_paid(charges, day, :meal) <= most })
+    and (if cap.rest_premiums is some(most) { premiums_paid(charges, day, :rest) <= most })
+}
+
+// It's paid in full, or else it's paid less and its day has reached a limit that applies to it.
+pub spec fn is_paid_fairly(cap: Cap, charges: [Charge], charge: Charge) -> Bool {
+  if charge.premium >= charge.full_premium { return charge.premium == charge.full_premium }
+  if cap.amount is some(most) and cents_paid(charges, charge.workday) == most.units { return true }
+  kind = charge.shortfall.need.kind
+  limit = if kind is :meal { cap.meal_premiums } else { cap.rest_premiums }
+  limit is some(most) and premiums_paid(charges, charge.workday, kind) == most
+}
+
+pub spec fn cents_paid(charges: [Charge], day: Workday) -> Int {
+  charges.sum(charge => if charge.workday == day { charge.premium.units } else { 0 })
+}
+
+pub spec fn premiums_paid(charges: [Charge], day: Workday, kind: Kind) -> Int {
+  charges.count(
+    charge => charge.workday == day and charge.shortfall.need.kind == kind and charge.premium > 0
+  )
+}
+
+// The allowance is the cap, less what the day has been paid.
+spec fn is_left(allowance: Cap, cap: Cap, charges: [Charge], day: Workday) -> Bool {
+  is_reduced(allowance.meal_premiums, cap.meal_premiums, premiums_paid(charges, day, :meal))
+    and is_reduced(allowance.rest_premiums, cap.rest_premiums, premiums_paid(charges, day, :rest))
+    and if cap.amount is some(most) {
+      allowance.amount is some(left) and left.units == most.units - cents_paid(charges, day)
+    } else {
+      allowance.amount is none
+    }
+}
+
+spec fn is_reduced(count: Size?, limit: Size?, paid: Int) -> Bool {
+  if limit is some(most) { count is some(left) and left == most - paid } else { count is none }
+}
+
+spec fn is_spent(allowance: Cap, kind: Kind) -> Bool {
+  allowance.amount == 0 or allowance.premiums(kind) == 0
+}

@@ -1,0 +1,46 @@
+import ./requirements { Requirement }
+import ./samples { clock_in, monday, tuesday }
+
+expect pay_for(60, 16.875) == 16.88
+expect pay_for(10, 20) == 3.33
+expect pay_for(0, 20) == 0
+expect pay_for(1440, 1_000_000) == 24_000_000
+
+fn missed(kind: Kind, worker: Str = "Ana", date: time.Date = monday) -> Charge {
+  need = Requirement { ..Requirement.of(samples.rules[0], clock_in), kind }
+  shortfall = Shortfall { need, fault: :missing }
+  Charge {
+    workday: Workday { worker, date },
+    shift: "s1",
+    shortfall,
+    full_premium: 20,
+    premium: 20,
+  }
+}
+
+fn paid(cap: Cap, charges: [Charge]) -> List<Money> {
+  apply_cap(cap, charges).map(charge => charge.premium)
+}
+
+const bad_day = [missed(:rest), missed(:meal), missed(:rest), missed(:meal)]
+
+test "with no limits, everything is paid" { expect paid(Cap {}, bad_day) == [20, 20, 20, 20] }
+
+test "each kind has its own count" {
+  expect paid(Cap { meal_premiums: 1, rest_premiums: 1 }, bad_day) == [20, 20, 0, 0]
+  expect paid(Cap { rest_premiums: 0 }, bad_day) == [0, 20, 0, 20]
+}
+
+test "the premium that reaches the amount is paid in part" {
+  expect paid(Cap { amount: 45.50 }, bad_day) == [20, 20, 5.50, 0]
+  expect paid(Cap { amount: 0 }, bad_day) == [0, 0, 0, 0]
+}
+
+test "a premium that a count refuses uses none of the amount" {
+  expect paid(Cap { rest_premiums: 1, amount: 50 }, bad_day) == [20, 20, 0, 10]
+}
+
+test "each worker has a cap for each day" {
+  charges = [missed(:meal), missed(:meal, "Ben"), missed(:meal, date: tuesday), missed(:meal)]
+  expect paid(Cap { meal_premiums: 1 }, charges) == [20, 20, 20, 0]
+}
