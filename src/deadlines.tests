@@ -1,0 +1,53 @@
+import ./records { Break }
+import ./samples { clock_in, interrupted, meal, meal_waiver, minute, rest, shift_of }
+
+fn next_at(
+  now: Int,
+  breaks: List<Break>,
+  waivers: [Waiver] = [],
+  rules: [Rule] = samples.rules,
+) -> Text {
+  next = next_break(rules, waivers, shift_of(none, breaks), minute(now)) else return "nothing"
+  condition = if next.owed_after is some(after) { " if past {(after - clock_in) / 1m}" } else { "" }
+  "{next.need.rule} by {(next.need.deadline - clock_in) / 1m}{condition}"
+}
+
+test "a deadline is given before its break is earned, and until it passes" {
+  expect next_at(each(0, 210), []) == "first rest by 240 if past 210"
+  expect next_at(each(211, 240), []) == "first rest by 240"
+  expect next_at(241, []) == "first meal by 300 if past 300"
+}
+
+test "a break that was taken, or is being taken, moves the deadline on" {
+  expect next_at(200, [rest(60), each(meal(120), meal(195, none))])
+    == "second rest by 480 if past 360"
+}
+
+test "a failed attempt has to be made again" {
+  expect next_at(200, [rest(60), each(meal(120, 29), interrupted(meal(120)))])
+    == "first meal by 300 if past 300"
+}
+
+test "a waived break is needed if the shift outlasts the waiver" {
+  expect next_at(200, [rest(60)], [meal_waiver]) == "first meal by 300 if past 360"
+}
+
+test "once every break has been taken, there's no deadline" {
+  expect next_at(590, [rest(60), meal(120), rest(300), meal(500)]) == "nothing"
+}
+
+test "one break serves for either of two rules that no shift earns together" {
+  rules = [
+    Rule {
+      name: "short day",
+      kind: :rest,
+      shifts_over: 120,
+      shifts_up_to: 360,
+      lasts: 10,
+      begin_by: 120,
+    },
+    Rule { name: "long day", kind: :rest, shifts_over: 360, lasts: 15, begin_by: 180 },
+  ]
+  expect next_at(100, [rest(60, 15)], rules: rules) == "nothing"
+  expect next_at(100, [rest(60, 10)], rules: rules) == "long day by 180 if past 360"
+}
