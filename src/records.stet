@@ -33,3 +33,11 @@ pub data Waiver {
 
 // The time from clock-in to clock-out, or until `now` for someone who's still working.
 pub fn Shift.length(self, now: Moment) -> Duration { (@end else now) - @start }
+
+// The shifts' positions, in order of clock-in. A shift of no length goes before another that starts
+// with it, so that the two don't seem to overlap.
+pub fn time_order(shifts: [Shift]) -> List<Int> {
+  var order = List.filled_by(shifts.size, at => Int(at))
+  order.sort_by(at => (shifts[at].start, shifts[at].end != shifts[at].start))
+  order
+}
