@@ -25,15 +25,48 @@ pub fn earned(
   }
 
   claim result.size == rules.count(rule => is_owed(rule, waivers, shift, length))
+  claim result == owed(rules, waivers, shift, length)
 
-  var needs = rules
-    .filter(
-      rule => rule.is_earned_by(length)
-        and not waivers.any(waiver => waives(waiver, rule, shift, length))
-    )
-    .map(rule => Requirement.of(rule, shift.start))
-  needs.sort_by(need => need.deadline)
-  needs
+  applicable = rules.filter(
+    rule => rule.is_earned_by(length)
+      and not waivers.any(waiver => waives(waiver, rule, shift, length))
+  )
+  prove applicable == rules.filter(rule => is_owed(rule, waivers, shift, length))
+  by_deadline(applicable.map(rule => Requirement.of(rule, shift.start)))
+}
+
+fn by_deadline(needs: [Requirement]) -> List<Requirement> { needs.sorted_by(need => need.deadline) }
+
+// Other workers' waivers make no difference.
+pub proof fn only_own_waivers_matter(
+  rules: [Rule],
+  own: [Waiver],
+  all: [Waiver],
+  shift: Shift,
+  length: Duration,
+) {
+  require every waiver in own { all.has(waiver) }
+  require every waiver in all {
+    if waiver.worker == shift.worker { own.has(waiver) }
+  }
+
+  claim owed(rules, own, shift, length) == owed(rules, all, shift, length)
+
+  filter_same(
+    rules,
+    rule => is_owed(rule, own, shift, length),
+    rule => is_owed(rule, all, shift, length),
+  )
+}
+
+pub spec fn owed(
+  rules: [Rule],
+  waivers: [Waiver],
+  shift: Shift,
+  length: Duration,
+) -> [Requirement] {
+  applicable = rules.filter(rule => is_owed(rule, waivers, shift, length))
+  by_deadline(applicable.map(rule => Requirement.of(rule, shift.start)))
 }
 
 // The rule covers this length, and the worker had signed no waiver of it that names this length.

@@ -1,6 +1,6 @@
 // Values that the tests share. Times are in minutes after `clock_in`.
 import time
-import ./policy { Kind, Rule }
+import ./policy { Cap, Kind, Policy, PremiumMinutes, Rule }
 import ./records { Break, Shift, Waiver }
 
 pub const monday = time.Date { year: 2027, month: 1, day: 4 }
@@ -20,6 +20,12 @@ pub const rules: List<Rule> = [
     begin_by: 480,
   },
 ]
+
+pub const one_of_each = Policy {
+  rules,
+  premium_minutes: PremiumMinutes { meal: 60, rest: 30 },
+  daily_cap: Cap { meal_premiums: 1, rest_premiums: 1 },
+}
 
 pub const meal_waiver = Waiver {
   worker: "Ana",

@@ -1,0 +1,166 @@
+// The library's entry point. It uses no files and no clock.
+import ./deadlines { NextBreak }
+import ./mistakes { Mistake }
+import ./policy { Cap, Money, Policy }
+import ./premiums { Charge, Workday, is_paid_fairly, is_within_cap, pay_for }
+import ./records { Shift, Waiver }
+import ./requirements { Requirement, owed }
+import ./shortfalls { can_satisfy_all, is_valid }
+
+pub data Findings {
+  charges: List<Charge>,         // In order of worker, day and deadline.
+  still_working: List<Working>,  // In the order that the shifts were given.
+}
+
+pub data Working { worker: Text, shift: Text, since: Moment, next_break: NextBreak? }
+
+pub data BadRecords { mistakes: List<Mistake> }
+
+// Prices every shortfall as of `now`, and gives the next deadline of each shift that hasn't ended.
+pub fn review(policy: Policy, shifts: [Shift], waivers: [Waiver], now: Moment) -> Findings
+    fails BadRecords {
+  claim fails == not mistakes.find(policy.rules, shifts, waivers, now).is_empty()
+
+  // A worker's premiums for a day never exceed the cap, and none is cut unless it's been reached.
+  claim if succeeds {
+    every day: Workday { is_within_cap(policy.daily_cap, result.charges, day) }
+  }
+
+  claim if succeeds {
+    every charge in result.charges { is_paid_fairly(policy.daily_cap, result.charges, charge) }
+  }
+
+  // Nothing is charged to a shift if some valid pairing satisfies all of its requirements.
+  claim if succeeds {
+    every charge in result.charges {
+      any shift in shifts {
+        is_justified(policy, shift, due(policy, waivers, shift, now), charge)
+      }
+    }
+  }
+
+  // Every requirement is either charged for, or satisfied by a break of its own.
+  claim if succeeds {
+    every shift in shifts {
+      is_covered(shift, due(policy, waivers, shift, now), result.charges)
+    }
+  }
+
+  found = mistakes.find(policy.rules, shifts, waivers, now)
+  if not found.is_empty() { fail BadRecords { mistakes: found } }
+
+  by_worker = waivers.group_by(waiver => waiver.worker)
+  var uncapped = List<Charge>(), still_working = List<Working>()
+  for at, shift in shifts {
+    invariant every charge in uncapped {
+      any done in shifts {
+        is_justified(policy, done, due(policy, waivers, done, now), charge)
+      }
+    }
+
+    invariant every i in 0..at {
+      is_covered(shifts[i], due(policy, waivers, shifts[i], now), uncapped)
+    }
+
+    signed: [Waiver] = by_worker.get(shift.worker) else []
+    prove due(policy, signed, shift, now) == due(policy, waivers, shift, now) by {
+      requirements.only_own_waivers_matter(policy.rules, signed, waivers, shift, shift.length(now))
+    }
+
+    uncapped.append(uncapped_charges(policy, signed, shift, now))
+    if shift.end is none {
+      next_break = deadlines.next_break(policy.rules, signed, shift, now)
+      still_working.push(Working {
+        worker: shift.worker,
+        shift: shift.id,
+        since: shift.start,
+        next_break,
+      })
+    }
+  }
+
+  charges = cap_in_order(policy.daily_cap, uncapped)
+  Findings { charges, still_working }
+}
+
+// Sorts the charges, so that each day's cap goes to its earliest.
+fn cap_in_order(cap: Cap, take charges: List<Charge>) -> List<Charge> {
+  claim every day: Workday { is_within_cap(cap, result, day) }
+  claim every charge in result { is_paid_fairly(cap, result, charge) }
+  claim every capped in result {
+    any charge in old charges { capped == Charge { ..charge, premium: capped.premium } }
+  }
+
+  claim every charge in old charges {
+    any capped in result { capped == Charge { ..charge, premium: capped.premium } }
+  }
+
+  charges.sort_by(
+    charge => (
+      charge.workday.worker[..],
+      charge.workday.date,
+      charge.shortfall.need.deadline,
+      charge.shift[..],
+    )
+  )
+  premiums.apply_cap(cap, charges)
+}
+
+pub fn Findings.total(self) -> Money { @charges.sum(charge => charge.premium) }
+
+fn uncapped_charges(policy: Policy, waivers: [Waiver], shift: Shift, now: Moment) -> List<Charge> {
+  claim every charge in result {
+    is_justified(policy, shift, due(policy, waivers, shift, now), charge)
+  }
+
+  claim is_covered(shift, due(policy, waivers, shift, now), result)
+
+  needs = requirements.earned(policy.rules, waivers, shift, shift.length(now))
+    .filter(need => shift.end is not none or need.deadline < now)
+  shortfalls.find(needs, shift.breaks).map(shortfall => {
+    full_premium = pay_for(policy.premium_minutes.for_kind(shortfall.need.kind), shift.hourly_rate)
+    Charge {
+      workday: Workday { worker: shift.worker, date: shift.day },
+      shift: shift.id,
+      shortfall,
+      full_premium,
+      premium: full_premium,
+      is_provisional: shift.end is none,
+    }
+  })
+}
+
+// All that a finished shift earned. Of one that's going on, only those whose deadlines have passed.
+spec fn due(policy: Policy, waivers: [Waiver], shift: Shift, now: Moment) -> [Requirement] {
+  length = (shift.end else now) - shift.start
+  owed(policy.rules, waivers, shift, length)
+    .filter(need => shift.end is not none or need.deadline < now)
+}
+
+// The charge is for one of this shift's requirements, at its rate, and they can't all be satisfied.
+spec fn is_justified(policy: Policy, shift: Shift, needs: [Requirement], charge: Charge) -> Bool {
+  minutes = if charge.shortfall.need.kind is :meal {
+    policy.premium_minutes.meal
+  } else {
+    policy.premium_minutes.rest
+  }
+
+  charge.shift == shift.id
+    and charge.workday.worker == shift.worker
+    and charge.workday.date == shift.day
+    and charge.full_premium == pay_for(minutes, shift.hourly_rate)
+    and needs.has(charge.shortfall.need)
+    and not can_satisfy_all(needs, shift.breaks)
+}
+
+// One valid pairing satisfies every requirement that has no charge.
+spec fn is_covered(shift: Shift, needs: [Requirement], charges: [Charge]) -> Bool {
+  any pairs: List<Size?> {
+    is_valid(needs, shift.breaks, pairs)
+      and every r in 0..needs.size { pairs[r] is not none or is_charged(shift, needs[r], charges) }
+  }
+}
+
+spec fn is_charged(shift: Shift, need: Requirement, charges: [Charge]) -> Bool {
+  any charge in charges { charge.shift == shift.id and charge.shortfall.need == need }
+}

@@ -1,0 +1,43 @@
+import ./samples { meal, meal_waiver, minute, one_of_each, rest, shift_of }
+
+fn charged(shifts: [Shift], waivers: [Waiver] = [], now: Int = 2000) -> List<Text> {
+  review(one_of_each, shifts, waivers, minute(now)).charges
+    .map(charge => "{charge.shift} {charge.shortfall.need.rule} {charge.premium}")
+}
+
+test "no shifts, or proper breaks, cost nothing" {
+  expect charged([]) == []
+  expect charged([shift_of(480, [rest(120), meal(240), rest(400)])]) == []
+}
+
+test "a shortfall past the cap is still reported" {
+  expect charged([shift_of(480)])
+    == ["s1 first rest 10.00", "s1 first meal 20.00", "s1 second rest 0.00"]
+}
+
+test "the parts of a split shift share a cap, which goes to the earlier" {
+  evening = Shift { ..shift_of(720), id: "s0", start: minute(480), hourly_rate: 30 }
+  expect charged([evening, shift_of(240)]) == ["s1 first rest 10.00", "s0 first rest 0.00"]
+}
+
+test "a waiver covers only the worker who signed it" {
+  anas = shift_of(360, [rest(60)])
+  expect charged([anas, Shift { ..anas, id: "s2", worker: "Ben" }], [meal_waiver])
+    == ["s2 first meal 20.00"]
+}
+
+test "while someone works, a deadline turns into a provisional charge as it passes" {
+  before = review(one_of_each, [shift_of(none)], [], minute(240))
+  expect before.charges == []
+  expect before.still_working[0].next_break?.need.rule == "first rest"
+
+  after = review(one_of_each, [shift_of(none)], [], minute(241))
+  expect after.total() == 10 and after.charges[0].is_provisional
+  expect after.still_working[0].next_break?.need.rule == "first meal"
+}
+
+test "a break that's entered twice is refused, and doesn't satisfy two requirements" {
+  expect charged([shift_of(660, [meal(200), meal(200)])]) fails BadRecords {
+    mistakes: [:in_shift("s1", :overlapping_breaks)],
+  }
+}
