@@ -1,0 +1,208 @@
+// Compares the library with a slow model that tries every pairing, and every length that an open
+// shift could reach. Shifts last only a few minutes, so that ties and near misses are common.
+import random { Rng }
+import ./audit
+import ./policy { Cap, Kind, Money, Policy, PremiumMinutes, Rule }
+import ./records { Break, Rate, Shift, Waiver }
+import ./samples { minute, monday, tuesday }
+import ./shortfalls { Shortfall }
+
+const longest = 12
+
+fn owed_rules(policy: Policy, waivers: [Waiver], shift: Shift, minutes: Int) -> List<Rule> {
+  var owed = List<Rule>()
+  for rule in policy.rules {
+    if minutes <= rule.shifts_over or minutes > (rule.shifts_up_to else 999) { continue }
+    is_waived = waivers.any(waiver => {
+      (waiver.worker, waiver.rule) == (shift.worker, rule.name)
+        and not waiver.signed.is_after(shift.day)
+        and waiver.shifts_over + 1 <= minutes <= waiver.shifts_up_to
+    })
+
+    if not is_waived { owed.push(rule) }
+  }
+
+  owed.sorted_by(rule => rule.begin_by)
+}
+
+// Says which rules go unsatisfied: as few as possible, and then the latest.
+fn best_misses(rules: [Rule], shift: Shift, used: List<Int>) -> List<Bool> {
+  rule = rules.first() else return []
+  var best: List<Bool> = [true] + best_misses(rules[1..], shift, used)
+  for at, taken in shift.breaks {
+    if used.has(at) or taken.kind != rule.kind or taken.was_interrupted { continue }
+    if taken.end is some(end) and (end - taken.start) / 1m < rule.lasts { continue }
+    if not (rule.begin_from <= (taken.start - shift.start) / 1m <= rule.begin_by) { continue }
+    rival: List<Bool> = [false] + best_misses(rules[1..], shift, used + [at])
+    if (rival.count(miss => miss), rival) < (best.count(miss => miss), best) { best = rival }
+  }
+
+  best
+}
+
+fn missed_rules(rules: [Rule], shift: Shift) -> List<Rule> {
+  var missed = List<Rule>()
+  for at, is_missed in best_misses(rules, shift, []) {
+    if is_missed { missed.push(rules[at]) }
+  }
+
+  missed
+}
+
+// The shifts have to be in order of worker and time.
+fn model_charges(
+  policy: Policy,
+  shifts: [Shift],
+  waivers: [Waiver],
+  now: Moment,
+) -> List<(Text, Text, Money)> {
+  var charges = List<(Text, Text, Money)>()
+  for workday in shifts.chunks_by(shift => (shift.worker, shift.day)) {
+    var total: Money = 0, paid = List<Kind>()
+    for shift in workday {
+      minutes = ((shift.end else now) - shift.start) / 1m
+      due = owed_rules(policy, waivers, shift, minutes)
+        .filter(rule => shift.end is not none or rule.begin_by < minutes)
+      for rule in missed_rules(due, shift) {
+        (paid_minutes, most) = match rule.kind {
+          :meal => (policy.premium_minutes.meal, policy.daily_cap.meal_premiums)
+          :rest => (policy.premium_minutes.rest, policy.daily_cap.rest_premiums)
+        }
+
+        var premium = Money.from_ratio(shift.hourly_rate.units * paid_minutes, 600_000, :half_up)
+          else panic("it's small")
+        if paid.count(kind => kind == rule.kind) >= (most else 999) { premium = 0 }
+        if policy.daily_cap.amount is some(cap) and total + premium > cap { premium = cap - total }
+        if premium > 0 { paid.push(rule.kind) }
+        total += premium
+        charges.push((shift.id, rule.name, premium))
+      }
+    }
+  }
+
+  charges
+}
+
+fn model_next_break(
+  policy: Policy,
+  shift: Shift,
+  waivers: [Waiver],
+  now: Moment,
+) -> (Text, Moment, Moment?)? {
+  so_far = (now - shift.start) / 1m
+  for deadline in so_far..=2 * longest {
+    for minutes in so_far..=3 * longest {
+      missed = missed_rules(owed_rules(policy, waivers, shift, minutes), shift)
+      rule = missed.first_where(each => each.begin_by == deadline) else continue
+      owed_after = if minutes == so_far { none } else { some(shift.start + (minutes - 1) * 1m) }
+      return (rule.name, shift.start + deadline * 1m, owed_after)
+    }
+  }
+
+  none
+}
+
+fn is_truthful(shortfall: Shortfall) -> Bool {
+  need = shortfall.need
+  match shortfall.fault {
+    :late(taken) => taken.kind == need.kind and taken.start > need.deadline
+    :short(taken) =>
+      taken.kind == need.kind and taken.end is some(end) and end < taken.start + need.lasts
+    :interrupted(taken) => taken.kind == need.kind and taken.was_interrupted
+    :missing => true
+  }
+}
+
+fn random_kind(edit rng: Rng) -> Kind {
+  if rng.below(4) == 0 { :meal } else { :rest }
+}
+
+fn random_policy(edit rng: Rng) -> Policy {
+  var rules = List<Rule>(), cap = Cap {}
+  for number in 0..=rng.below(6) {
+    shifts_over = rng.below(longest - 2)
+    begin_from = rng.below(6)
+    rules.push(Rule {
+      name: "rule {number}",
+      kind: random_kind(edit rng),
+      shifts_over,
+      shifts_up_to: if rng.below(3) == 0 { shifts_over + 1 + rng.below(6) } else { none },
+      lasts: 1 + rng.below(2),
+      begin_from,
+      begin_by: begin_from + rng.below(8),
+    })
+  }
+
+  if rng.below(2) == 0 { cap.meal_premiums = rng.below(3) }
+  if rng.below(2) == 0 { cap.rest_premiums = rng.below(4) }
+  if rng.below(2) == 0 { cap.amount = Money.units(rng.below(6000)) }
+  Policy {
+    rules,
+    premium_minutes: PremiumMinutes { meal: 60, rest: rng.below(61) },
+    daily_cap: cap,
+  }
+}
+
+// An open shift is made as if it were now `end`.
+fn random_shift(edit rng: Rng, worker: Str, end: Int, is_open: Bool) -> Shift {
+  start = end - rng.below(longest + 1)
+  var breaks = List<Break>(), at = start + rng.below(3)
+  while at <= end {
+    finish = at + rng.below(3)
+    if finish <= end or is_open {
+      breaks.push(Break {
+        kind: random_kind(edit rng),
+        start: minute(at),
+        end: if finish <= end { minute(finish) } else { none },
+        was_interrupted: rng.below(8) == 0,
+      })
+    }
+
+    at = finish + rng.below(3)
+  }
+
+  rng.shuffle(edit breaks)
+  Shift {
+    id: "{worker} {end}",
+    worker,
+    day: if end <= 100 { monday } else { tuesday },
+    start: minute(start),
+    end: if is_open { none } else { minute(end) },
+    hourly_rate: Rate.units(100_000 + rng.below(200_000)),
+    breaks,
+  }
+}
+
+test "random payrolls get the model's charges and deadlines" {
+  var rng = random.new(each(0..3000)), shifts = List<Shift>(), waivers = List<Waiver>()
+  terms = random_policy(edit rng)
+  for worker in ["Ana", "Ben"] {
+    for end in [100, 200, 300] { shifts.push(random_shift(edit rng, worker, end, end == 300)) }
+    for _ in 0..rng.below(4) {
+      shifts_over = rng.below(longest)
+      waivers.push(Waiver {
+        worker,
+        rule: "rule {rng.below(terms.rules.size)}",
+        shifts_over,
+        shifts_up_to: shifts_over + 1 + rng.below(6),
+        signed: if rng.below(2) == 0 { monday } else { tuesday },
+      })
+    }
+  }
+
+  var shuffled = copy shifts
+  rng.shuffle(edit shuffled)
+  now = minute(300)
+  findings = audit.review(terms, shuffled, waivers, now)
+
+  expect findings.charges.map(
+    charge => (charge.shift, charge.shortfall.need.rule, Money(charge.premium))
+  ) == model_charges(terms, shifts, waivers, now)
+  expect findings.charges.all(charge => is_truthful(charge.shortfall))
+  expect findings.still_working.map(
+    working => working.next_break.map(next => (next.need.rule, next.need.deadline, next.owed_after))
+  )
+    == shuffled
+      .filter(shift => shift.end is none)
+      .map(shift => model_next_break(terms, shift, waivers, now))
+}
