@@ -1,0 +1,138 @@
+// Reads the clerk's files: a policy in JSON, and shifts, breaks and waivers in CSV.
+import csv
+import format
+import json { Json }
+import time
+import tzdata
+import zone { Zone }
+import ./policy { Kind, Minutes, Policy }
+import ./records { Break, HourlyRate, Shift, Waiver }
+
+pub data Invalid { message: Text }
+
+data PolicyFile is Json { time_zone: Text, terms: format.Flat<Policy> }
+
+type Name = Text where not it.is_blank(), "can't be blank"
+type Answer = yes | no
+
+data ShiftRow is csv.Csv {
+  shift: Name,
+  worker: Name,
+  start: Text,
+  end: Text?,
+  hourly_rate: HourlyRate,
+}
+
+data BreakRow is csv.Csv { shift: Name, kind: Kind, start: Text, end: Text?, interrupted: Answer? }
+
+data WaiverRow is csv.Csv {
+  worker: Name,
+  rule: Name,
+  shifts_over: Minutes,
+  shifts_up_to: Minutes,
+  signed: time.Date,
+}
+
+// A misspelled name is refused, since it could silently drop a cap or a limit.
+pub fn parse_policy(text: Str) -> (Policy, Zone) fails Invalid {
+  file = json.decode_strict<PolicyFile>(text) catch e { fail Invalid { message: "{e}" } }
+  local = tzdata.load(file.time_zone) else fail Invalid {
+    message: "\"{file.time_zone}\" isn't a time zone, such as America/Los_Angeles",
+  }
+
+  (file.terms.value, local)
+}
+
+// The shifts have no breaks until `add_breaks`. Each belongs to the local date on which it starts.
+pub fn parse_shifts(text: Str, local: Zone) -> List<Shift> fails Invalid {
+  var shifts = List<Shift>()
+  each_row<ShiftRow>(text, row => {
+    start = parse_time(row.start, local)
+    shifts.push(Shift {
+      id: row.shift,
+      worker: row.worker,
+      day: local.to_local(start).date,
+      start,
+      end: parse_end(row.end, local),
+      hourly_rate: row.hourly_rate,
+    })
+  })
+
+  shifts
+}
+
+pub fn add_breaks(take shifts: List<Shift>, text: Str, local: Zone) -> List<Shift> fails Invalid {
+  var positions = Map<Text, Size>()
+  for at, shift in shifts { positions[shift.id] = at }
+
+  each_row<BreakRow>(text, row => {
+    at = positions.get(row.shift) else fail Invalid { message: "there's no shift \"{row.shift}\"" }
+    shifts[at].breaks.push(Break {
+      kind: row.kind,
+      start: parse_time(row.start, local),
+      end: parse_end(row.end, local),
+      was_interrupted: row.interrupted == :yes,
+    })
+  })
+
+  shifts
+}
+
+pub fn parse_waivers(text: Str) -> List<Waiver> fails Invalid {
+  var waivers = List<Waiver>()
+  each_row<WaiverRow>(text, row => {
+    WaiverRow { worker, rule, shifts_over, shifts_up_to, signed } = row
+    if shifts_up_to <= shifts_over {
+      fail Invalid { message: "shifts_up_to must be above shifts_over" }
+    }
+
+    waivers.push(Waiver { worker, rule, shifts_over, shifts_up_to, signed })
+  })
+
+  waivers
+}
+
+// Reads a time on the local clock, or one that has its own offset from UTC. A guess about a clock
+// change would move a shift's length by an hour, so a time that needs one is refused.
+pub fn parse_time(text: Str, local: Zone) -> Moment fails Invalid {
+  // ISO 8601 would take a date alone to mean midnight.
+  if text.has(':') and zone.parse_iso8601(text) is some(parsed) {
+    match parsed.moment_in(local) {
+      :unique(moment) => return moment
+      :ambiguous(first, second) => {
+        offsets = "{local.format("%:z", first)} or {local.format("%:z", second)}"
+        fail Invalid { message: "the clocks showed {text} twice, so add {offsets} to it" }
+      }
+      :skipped(_, _) => fail Invalid { message: "the clocks skipped {text}" }
+    }
+  }
+
+  fail Invalid { message: "\"{text}\" isn't a time, such as 2027-01-04 09:30" }
+}
+
+fn parse_end(text: Text?, local: Zone) -> Moment? { parse_time(try text, local) }
+
+// Puts the line's number in front of any complaint.
+fn each_row<Row: csv.Csv + Owned>(text: Str, handle: fn(Row) fails Invalid) fails Invalid {
+  var reader = csv.named_reader(text, ',') catch e { fail Invalid { message: "{e}" } }
+
+  // Otherwise a failed export would read as a file with no breaks in it.
+  for column in csv.column_names<Row>() {
+    if not reader.names.any(name => name.trim() == column) {
+      fail Invalid { message: "there's no column \"{column}\"" }
+    }
+  }
+
+  loop {
+    has_row = reader.next() catch e { fail Invalid { message: "{e}" } }
+    if not has_row { return }
+
+    // A spreadsheet saves an emptied row as a line of commas.
+    if reader.row.all(cell => cell.is_blank()) { continue }
+    row = reader.decode<Row>(csv.RecordOptions { trim_cells: true }) catch e {
+      fail Invalid { message: "{e}" }
+    }
+
+    handle(row) catch e { fail Invalid { message: "line {reader.line}: {e.message}" } }
+  }
+}

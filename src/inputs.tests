@@ -1,0 +1,81 @@
+import ./samples { interrupted, meal, meal_waiver, monday, rest, shift_of }
+
+fn pacific() -> Zone { tzdata.load("America/Los_Angeles") else panic("it's a zone") }
+
+fn complaint<T>(parse: fn() -> T fails Invalid) -> Text {
+  _ = parse() catch e { return e.message }
+  "accepted"
+}
+
+const policy_text = `{"time_zone": "UTC", "premium_minutes": {"meal": 60, "rest": 30}, `
+  + `"daily_cap": {"amount": 45.50}, "rules": [`
+  + `{"name": "first meal", "kind": "meal", "shifts_over": 300, "lasts": 30, "begin_by": 300}, `
+  + `{"name": "second meal", "kind": "meal", "shifts_over": 600, "lasts": 30, "begin_by": 600}]}`
+
+const shifts_text = "shift,worker,start,end,hourly_rate\ns1, Ana ,2027-01-04 09:00,,20\n,,,,\n"
+const breaks_text = "shift,kind,start,end,interrupted\ns1,meal,2027-01-04 10:00,2027-01-04 10:30,yes\ns1,rest,2027-01-04 11:00,,\n"
+
+const waivers_text =
+  "worker,rule,shifts_over,shifts_up_to,signed\nAna,first meal,300,360,2027-01-04\n"
+
+test "each file is read into the library's records" {
+  (terms, utc) = parse_policy(policy_text)
+  expect terms.rules == samples.rules[..2] and terms.daily_cap.amount == 45.50
+  expect add_breaks(parse_shifts(shifts_text, utc), breaks_text, utc)
+    == [shift_of(none, [interrupted(meal(60)), rest(120, none)])]
+  expect parse_waivers(waivers_text) == [meal_waiver]
+}
+
+test "a shift's day is the local date of its start" {
+  expect parse_shifts(shifts_text.replace("09:00", "23:30"), pacific())[0].day == monday
+}
+
+fn policy_complaint(from: Str, to: Str) -> Text {
+  complaint(() => parse_policy(policy_text.replace(from, to)))
+}
+
+test "a policy that makes no sense is refused" {
+  expect policy_complaint("amount", "amuont").contains("amuont")
+  expect policy_complaint("45.50", "-1").contains("amount")
+  expect policy_complaint("second", "first").contains("two rules have the same name")
+  expect policy_complaint(`"lasts": 30`, `"lasts": 0`).contains("lasts must be at least 1")
+  expect policy_complaint(`"lasts"`, `"begin_from": 301, "lasts"`)
+    .contains("begin_from is after begin_by")
+  expect policy_complaint(`"lasts"`, `"shifts_up_to": 300, "lasts"`).contains("must be above")
+  expect policy_complaint("UTC", "Mars").contains("isn't a time zone")
+}
+
+test "a bad row is refused with its line" {
+  local = pacific()
+  expect complaint(
+    () => parse_shifts(shifts_text.replace(",20\n", each(",0\n", ",\n", ",1000001\n")), local)
+  ).contains("line 2")
+  expect complaint(() => parse_shifts(shifts_text.replace("Ana", ""), local))
+    .contains("can't be blank")
+  expect complaint(() => add_breaks([], breaks_text, local)) == `line 2: there's no shift "s1"`
+  expect complaint(() => parse_waivers(waivers_text.replace("360", "300")))
+    == "line 2: shifts_up_to must be above shifts_over"
+}
+
+test "an empty or unrelated file isn't taken to mean that there were no breaks" {
+  expect complaint(() => add_breaks([], each("", "export failed\n"), pacific()))
+    == `there's no column "shift"`
+  expect add_breaks([], "shift,kind,start,end,interrupted\n", pacific()) == []
+}
+
+test "time is measured across a clock change" {
+  local = pacific()
+  expect parse_time("2026-11-01 03:00", local) - parse_time("2026-10-31 22:00", local) == 6h
+  expect parse_time("2027-03-14T03:00:01", local) - parse_time("2027-03-14 01:59:59", local) == 2s
+  expect parse_time("2026-11-01 01:30-08:00", local) == parse_time("2026-11-01T09:30Z", local)
+}
+
+test "a time that would take a guess is refused" {
+  local = pacific()
+  expect complaint(() => parse_time("2026-11-01 01:30", local))
+    == "the clocks showed 2026-11-01 01:30 twice, so add -07:00 or -08:00 to it"
+  expect complaint(() => parse_time("2027-03-14 02:30", local))
+    == "the clocks skipped 2027-03-14 02:30"
+  expect complaint(() => parse_time(each("2027-01-04", "09:30", ""), local))
+    .contains("isn't a time")
+}
