@@ -4,6 +4,7 @@ import io
 import system
 import ./audit
 import ./inputs { Invalid }
+import ./json_report
 import ./mistakes { Mistake }
 import ./records { Waiver }
 import ./text_report
@@ -16,6 +17,7 @@ data Options {
   breaks: cli.File,    // the recorded breaks, in CSV
   waivers: cli.File?,  // the signed waivers, in CSV
   now: Text?,          // use this time, such as "2027-01-05 14:00", in place of the clock's
+  json: Bool,          // print JSON in place of tables
 }
 
 Options is cli.Cli {
@@ -66,7 +68,12 @@ fn run(options: Options) fails Failure {
     fail Failure { exit_code: bad_records, messages: e.mistakes.map(describe) }
   }
 
-  report = text_report.render(findings, local)
+  report = if options.json {
+    json_report.render(findings)
+  } else {
+    text_report.render(findings, local)
+  }
+
   io.with_stdout(add => add(report)) catch e {
     fail failure(lost_output, "the output is incomplete: {e}")
   }

@@ -1,4 +1,5 @@
 // These tests run the real main on a simulated machine, with the files in sample/.
+import json
 import server/scenarios { CommandResult, run_command, write_file }
 
 const policy_file: Str = embed "../sample/policy.json"
@@ -30,6 +31,30 @@ fn refusal(exit_code: u8, messages: [Str]) -> CommandResult {
 test "the sample gives its report" with scenarios {
   with_sample(() => {
     expect run_command(arguments) == CommandResult { stdout: sample_report }
+  })
+}
+
+test "--json gives the same findings" with scenarios {
+  with_sample(() => {
+    output = run_command("{arguments} --json").stdout
+    report = json.parse(output)
+    expect report.at("total").json() == "102.50"
+    expect report.at("shortfalls")
+        .items()
+        .map(entry => "{entry.at("fault").text()} {entry.at("premium").json()}")
+      == [
+        "late 20.00", "missing 20.00", "missing 18.50", "short 22.00", "interrupted 22.00",
+        "missing 0.00",
+      ]
+    expect report.at("shortfalls").item(0).json()
+      == `{"worker":"Ana","day":"2027-01-04","shift":"101","rule":"first meal","kind":"meal",`
+        + `"begin_by":"2027-01-04T22:00:00.000Z","fault":"late","attempt":{"kind":"meal",`
+        + `"start":"2027-01-04T22:20:00.000Z","end":"2027-01-04T22:50:00.000Z",`
+        + `"was_interrupted":false},"full_premium":20.00,"premium":20.00,"is_provisional":false}`
+    expect report.at("still_working").json()
+      == `[{"worker":"Ana","shift":"105","since":"2027-01-05T17:30:00.000Z","next_break":`
+        + `{"rule":"first meal","kind":"meal","begin_from":"2027-01-05T17:30:00.000Z",`
+        + `"begin_by":"2027-01-05T22:30:00.000Z","owed_after":"2027-01-05T22:30:00.000Z"}}]`
   })
 }
 
