@@ -2,7 +2,7 @@
 
 pub type Kind = meal | rest
 
-// Up to a year, so that a deadline is always a real date.
+// Up to a year, which is far beyond any shift and well inside a Duration's range.
 pub type Minutes = Int where 0 <= it <= 525_600
 
 pub type Money = Decimal(2)

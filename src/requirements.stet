@@ -35,7 +35,12 @@ pub fn earned(
   by_deadline(applicable.map(rule => Requirement.of(rule, shift.start)))
 }
 
-fn by_deadline(needs: [Requirement]) -> List<Requirement> { needs.sorted_by(need => need.deadline) }
+fn by_deadline(needs: [Requirement]) -> List<Requirement> {
+  claim is_permutation(result, needs)
+  claim every i in 1..result.size { result[i - 1].deadline <= result[i].deadline }
+
+  needs.sorted_by(need => need.deadline)
+}
 
 // Other workers' waivers make no difference.
 pub proof fn only_own_waivers_matter(
@@ -88,6 +93,10 @@ fn waives(waiver: Waiver, rule: Rule, shift: Shift, length: Duration) -> Bool {
 }
 
 pub fn Requirement.of(rule: Rule, clock_in: Moment) -> Requirement {
+  claim result.rule == rule.name and result.kind == rule.kind and result.lasts == rule.lasts * 60s
+  claim result.opens == clock_in + rule.begin_from * 60s
+  claim result.deadline == clock_in + rule.begin_by * 60s
+
   Requirement {
     rule: rule.name,
     kind: rule.kind,
