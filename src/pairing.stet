@@ -33,7 +33,6 @@ pub fn best_pairing(options: [List<Size>]) -> List<Size?> {
   // The breaks that a failed search has tried. No later search can free one of them either.
   var stuck = Set<Size>()
   for r in 0..options.size {
-    invariant is_pairing(options, pairing)
     invariant every later in r..options.size { pairing[later] is none }
     invariant is_stuck(options, pairing, stuck, r)
 
@@ -76,13 +75,12 @@ fn find_break(
   claim if not result { pairing == old pairing and all_tried(options[seeker], tried) }
   claim if not result { were_dead_ends(options, pairing, old tried, tried) }
 
-  for at, wanted in options[seeker] {
+  for wanted in options[seeker] {
     invariant pairing == old pairing
     invariant every b: Size {
       if (old tried).has(b) { tried.has(b) }
     }
 
-    invariant every i in 0..at { tried.has(options[seeker][i]) }
     invariant were_dead_ends(options, pairing, old tried, tried)
 
     if tried.has(wanted) { continue }

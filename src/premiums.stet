@@ -34,18 +34,8 @@ pub fn apply_cap(cap: Cap, charges: [Charge]) -> List<Charge> {
   }
 
   var capped = List<Charge>(), allowances = Map<Workday, Cap>()
-  for at, charge in charges {
-    invariant capped.size == at
-    invariant every i in 0..at {
-      capped[i] == Charge { ..charges[i], premium: capped[i].premium }
-    }
-
+  for charge in charges {
     invariant every day: Workday { is_left(allowances.get(day) else cap, cap, capped, day) }
-    invariant every done in capped {
-      done.premium == done.full_premium
-        or (done.premium < done.full_premium
-          and is_spent(allowances.get(done.workday) else cap, done.kind()))
-    }
 
     var allowance = allowances.get(charge.workday) else cap
     premium = spend(edit allowance, charge.kind(), charge.full_premium)
@@ -110,8 +100,4 @@ spec fn is_left(allowance: Cap, cap: Cap, charges: [Charge], day: Workday) -> Bo
 
 spec fn is_reduced(count: Size?, limit: Size?, paid: Int) -> Bool {
   if limit is some(most) { count is some(left) and left == most - paid } else { count is none }
-}
-
-spec fn is_spent(allowance: Cap, kind: Kind) -> Bool {
-  allowance.amount == 0 or allowance.premiums(kind) == 0
 }

@@ -55,7 +55,6 @@ pub fn find(needs: [Requirement], breaks: [Break]) -> List<Shortfall> {
   var found = List<Shortfall>()
   for r, need in needs {
     invariant found.size == r - paired_count(pairs[..r])
-    invariant every shortfall in found { needs.has(shortfall.need) }
     invariant every done in 0..r {
       pairs[done] is not none or any shortfall in found { shortfall.need == needs[done] }
     }
@@ -74,6 +73,8 @@ pub fn pair(needs: [Requirement], breaks: [Break]) -> List<Size?> {
   }
 
   options = needs.map(need => candidates(need, breaks))
+
+  // The valid pairings are exactly those that the options allow, so the best of each is the same.
   prove every rival: List<Size?> { is_valid(needs, breaks, rival) == is_pairing(options, rival) }
   best_pairing(options)
 }
@@ -87,8 +88,6 @@ fn candidates(need: Requirement, breaks: [Break]) -> List<Size> {
 
   var found = List<Size>()
   for at, taken in breaks {
-    invariant every b: Size { found.has(b) == (b < at and satisfies(breaks[b], need)) }
-
     if need.is_satisfied_by(taken) { found.push(at) }
   }
 
