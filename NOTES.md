@@ -17,3 +17,19 @@ SPEC.md leaves these open. Each says what the program does today.
 5. A worker's premiums for a day never exceed the policy's cap.
 6. Nobody is paid less than the full premium unless that day's cap has been reached.
 7. Someone who is still working is told of a break's deadline before it passes.
+
+## Other rules
+- A shift's premiums belong to the local date on which it starts, even if it runs past midnight.
+- Times aren't rounded, so a second late is late. Half a cent is rounded up.
+- A waiver counts from the day it's signed. To revoke one, leave it out.
+- Workers, shifts and rules are matched by their exact spelling, apart from spaces around a CSV cell.
+- If only one of two requirements can be satisfied, it's the one with the earlier deadline, and then the one that the policy lists first.
+- A shortfall is named after a leftover break of its kind: interrupted or else short if one began in its window, and otherwise late if one began after it. With neither, it's missing, even if a break was taken too early. The name never changes the premium.
+- Two short breaks don't add up to a full one.
+- A shift that has ended owes all that it earned, even a break whose deadline is after clock-out.
+- A shift that hasn't ended is judged by its length so far, and only on deadlines that have passed. Its premiums count in the totals, marked as provisional. A break that's still going on counts as long enough.
+- The next deadline includes breaks that the shift will only earn by going on, and says past what time.
+- A shortfall past the cap is still listed. The premium that reaches the cap's amount is paid in part.
+- Nothing is priced if any record can't be true: a time after now, an end before its start, a repeated shift id, one worker's overlapping shifts or breaks, a break outside its shift or left open in one that has ended, or a waiver of an unknown rule.
+- A local time that a clock change skipped or repeated is refused, unless it has an offset.
+- A length may be up to a year, a premium up to 1,440 minutes of pay, and an hourly rate above 0 and up to 1,000,000, with up to four decimal places.
