@@ -44,3 +44,7 @@ test "of two meals after the first deadline, the earlier is the late one" {
   expect faults(660, [rest(60), rest(400), meal(320), meal(550)])
     == [("first meal", :late(meal(320)))]
 }
+
+test "lateness is measured by the first late break, in whatever order they're listed" {
+  expect faults(300, [rest(280), rest(250)]) == [("first rest", :late(rest(250)))]
+}
