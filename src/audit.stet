@@ -1,9 +1,9 @@
 // The library's entry point. It uses no files and no clock.
 import ./deadlines { NextBreak }
-import ./mistakes { Mistake }
+import ./mistakes { Mistake, can_be_true }
 import ./policy { Cap, Money, Policy }
 import ./premiums { Charge, Workday, is_paid_fairly, is_within_cap, pay_for }
-import ./records { Shift, Waiver }
+import ./records { Break, Shift, Waiver }
 import ./requirements { Requirement, owed }
 import ./shortfalls { can_satisfy_all, is_valid }
 
@@ -19,7 +19,12 @@ pub data BadRecords { mistakes: List<Mistake> }
 // Prices every shortfall as of `now`, and gives the next deadline of each shift that hasn't ended.
 pub fn review(policy: Policy, shifts: [Shift], waivers: [Waiver], now: Moment) -> Findings
     fails BadRecords {
-  claim fails == not mistakes.find(policy.rules, shifts, waivers, now).is_empty()
+  claim fails == not can_be_true(policy.rules, shifts, waivers, now)
+
+  // A break that was entered twice never counts twice, even if it's on two of the worker's shifts.
+  claim if succeeds {
+    every moment: Moment { is_nobody_on_two_breaks(shifts, moment) }
+  }
 
   // A worker's premiums for a day never exceed the cap, and none is cut unless it's been reached.
   claim if succeeds {
@@ -128,6 +133,26 @@ fn uncapped_charges(policy: Policy, waivers: [Waiver], shift: Shift, now: Moment
       is_provisional: shift.end is none,
     }
   })
+}
+
+spec fn is_nobody_on_two_breaks(shifts: [Shift], moment: Moment) -> Bool {
+  every i, shift in shifts {
+    every j, other in shifts {
+      every b, first in shift.breaks {
+        every c, second in other.breaks {
+          if shift.worker == other.worker
+              and is_during(first, moment)
+              and is_during(second, moment) {
+            i == j and b == c
+          }
+        }
+      }
+    }
+  }
+}
+
+spec fn is_during(taken: Break, moment: Moment) -> Bool {
+  taken.start <= moment and (if taken.end is some(end) { moment < end })
 }
 
 // All that a finished shift earned. Of one that's going on, only those whose deadlines have passed.

@@ -1,6 +1,6 @@
 // Finds records that can't be true. Pricing them would mean guessing at someone's pay.
 import ./policy { Rule }
-import ./records { Shift, Waiver }
+import ./records { Break, Shift, Waiver }
 
 pub type Mistake = in_shift(id: Text, flaw: Flaw) | unknown_rule(Waiver)
 
@@ -15,9 +15,73 @@ pub table Flaw       | message: Str {
   overlapping_breaks | "two breaks overlap"
 }
 
+// Each shift is possible, no two of them clash, and each waiver names a rule.
+pub spec fn can_be_true(rules: [Rule], shifts: [Shift], waivers: [Waiver], now: Moment) -> Bool {
+  (every shift in shifts { is_possible(shift, now) })
+    and (every i, a in shifts {
+      every j, b in shifts { i == j or not clash(a, b) }
+    })
+    and every waiver in waivers {
+      any rule in rules { rule.name == waiver.rule }
+    }
+}
+
+// It lies in the past, and its breaks lie inside it, one at a time.
+pub spec fn is_possible(shift: Shift, now: Moment) -> Bool {
+  shift.start <= (shift.end else now) <= now
+    and (every taken in shift.breaks { is_inside(taken, shift, now) })
+    and every i, a in shift.breaks {
+      every j, b in shift.breaks { i == j or not overlap(a.start, a.end, b.start, b.end) }
+    }
+}
+
+spec fn is_inside(taken: Break, shift: Shift, now: Moment) -> Bool {
+  shift.start <= taken.start <= (taken.end else now) <= (shift.end else now)
+    and (taken.end is not none or shift.end is none)
+}
+
+spec fn clash(a: Shift, b: Shift) -> Bool {
+  a.id == b.id or (a.worker == b.worker and overlap(a.start, a.end, b.start, b.end))
+}
+
+// Each begins before the other has ended.
+pub spec fn overlap(start: Moment, end: Moment?, other_start: Moment, other_end: Moment?) -> Bool {
+  (if end is some(known) { other_start < known })
+    and (if other_end is some(known) { start < known })
+}
+
 pub fn find(rules: [Rule], shifts: [Shift], waivers: [Waiver], now: Moment) -> List<Mistake> {
+  claim result.is_empty() == can_be_true(rules, shifts, waivers, now)
+
   var found = List<Mistake>(), ids = Set<Text>(), busy_until = Map<Text, Moment?>()
-  for at in records.time_order(shifts) {
+  order = records.time_order(shifts)
+  for done, at in order {
+    invariant found.is_empty() == every i in 0..done {
+      is_possible(shifts[order[i]], now)
+        and every j in 0..i { not clash(shifts[order[i]], shifts[order[j]]) }
+    }
+
+    invariant every i in 0..done { ids.has(shifts[order[i]].id) }
+    invariant every id in ids {
+      any i in 0..done { shifts[order[i]].id == id }
+    }
+
+    invariant every i in 0..done { busy_until.has(shifts[order[i]].worker) }
+    invariant if found.is_empty() {
+      every i in 0..done {
+        busy_until.get(shifts[order[i]].worker) is some(until)
+          and if until is some(last) { shifts[order[i]].end is some(end) and end <= last }
+      }
+    }
+
+    invariant if found.is_empty() {
+      every worker, until in busy_until {
+        any i in 0..done {
+          shifts[order[i]].worker == worker and shifts[order[i]].end == until
+        }
+      }
+    }
+
     shift = shifts[at]
     var flaws = own_flaws(shift, now)
     if ids.has(shift.id) { flaws.push(:repeated_id) }
@@ -39,12 +103,20 @@ pub fn find(rules: [Rule], shifts: [Shift], waivers: [Waiver], now: Moment) -> L
 
 // What's wrong with a shift, whatever the others say.
 fn own_flaws(shift: Shift, now: Moment) -> List<Flaw> {
+  claim result.is_empty() == is_possible(shift, now)
+
   if shift.end is some(end) and end < shift.start { return [:backward] }
   if (shift.end else shift.start) > now { return [:in_future] }
 
   var flaws = List<Flaw>()
   breaks = shift.breaks.sorted_by(taken => (taken.start, runs_past(taken.end, taken.start)))
   for at, taken in breaks {
+    invariant flaws.is_empty() == every i in 0..at {
+      is_inside(breaks[i], shift, now) and every j in 0..i {
+        not overlap(breaks[i].start, breaks[i].end, breaks[j].start, breaks[j].end)
+      }
+    }
+
     last_punch = taken.end else taken.start
     if last_punch < taken.start { flaws.push_unique(:backward_break) }
     if last_punch > now { flaws.push_unique(:in_future) }

@@ -2,6 +2,7 @@
 // shift could reach. Shifts last only a few minutes, so that ties and near misses are common.
 import random { Rng }
 import ./audit
+import ./mistakes { Flaw, Mistake }
 import ./policy { Cap, Kind, Money, Policy, PremiumMinutes, Rule }
 import ./records { Break, Rate, Shift, Waiver }
 import ./samples { minute, monday, tuesday }
@@ -173,8 +174,11 @@ fn random_shift(edit rng: Rng, worker: Str, end: Int, is_open: Bool) -> Shift {
   }
 }
 
-test "random payrolls get the model's charges and deadlines" {
-  var rng = random.new(each(0..3000)), shifts = List<Shift>(), waivers = List<Waiver>()
+// The shifts are in order of worker and time.
+data Payroll { terms: Policy, shifts: List<Shift>, waivers: List<Waiver>, now: Moment }
+
+fn random_payroll(edit rng: Rng) -> Payroll {
+  var shifts = List<Shift>(), waivers = List<Waiver>()
   terms = random_policy(edit rng)
   for worker in ["Ana", "Ben"] {
     for end in [100, 200, 300] { shifts.push(random_shift(edit rng, worker, end, end == 300)) }
@@ -190,9 +194,14 @@ test "random payrolls get the model's charges and deadlines" {
     }
   }
 
+  Payroll { terms, shifts, waivers, now: minute(300) }
+}
+
+test "random payrolls get the model's charges and deadlines" {
+  var rng = random.new(each(0..3000))
+  Payroll { terms, shifts, waivers, now } = random_payroll(edit rng)
   var shuffled = copy shifts
   rng.shuffle(edit shuffled)
-  now = minute(300)
   findings = audit.review(terms, shuffled, waivers, now)
 
   expect findings.charges.map(
@@ -205,4 +214,61 @@ test "random payrolls get the model's charges and deadlines" {
     == shuffled
       .filter(shift => shift.end is none)
       .map(shift => model_next_break(terms, shift, waivers, now))
+}
+
+// Gives the shift this flaw and no other, which may take a second shift. Returns none if the shift
+// doesn't lend itself to it.
+fn spoiled(edit rng: Rng, shift: Shift, flaw: Flaw, now: Moment) -> List<Shift>? {
+  end = shift.end else now
+  stray = match flaw {
+    :repeated_id => return [shift, Shift { ..shift, worker: "Cy" }]
+    :backward => return [Shift { ..shift, end: shift.start - 1us }]
+    :in_future => return [Shift { ..shift, worker: "Cy", end: now + 1us }]
+    :overlapping => {
+      if end - shift.start < 1m { return none }
+      later = Shift { ..shift, worker: "Cy" }
+      start = shift.start - 1m
+      return [Shift { ..later, id: "earlier", start, end: shift.start + 1us, breaks: [] }, later]
+    }
+    :backward_break => {
+      if shift.breaks.any(taken => taken.end is none) { return none }
+      Break { kind: :rest, start: end + 1us, end }
+    }
+    :stray_break => Break { kind: :rest, start: shift.start - 1us, end: shift.start }
+    :unended_break => Break { kind: :rest, start: try shift.end, end: none }
+    // It's entered again, though perhaps as the other kind.
+    :overlapping_breaks => {
+      lasting = shift.breaks.filter(taken => taken.end != taken.start)
+      Break { ..try rng.choice(lasting), kind: random_kind(edit rng) }
+    }
+  }
+
+  var breaks = shift.breaks + [stray]
+  rng.shuffle(edit breaks)
+  [Shift { ..shift, breaks }]
+}
+
+fn refusals(terms: Policy, shifts: [Shift], waivers: [Waiver], now: Moment) -> List<Mistake> {
+  _ = audit.review(terms, shifts, waivers, now) catch e { return e.mistakes }
+  []
+}
+
+test "one bad record anywhere in a random payroll is refused, and named" {
+  var rng = random.new(each(0..300))
+  flaw = each(Flaw.all)
+  Payroll { terms, shifts, waivers, now } = random_payroll(edit rng)
+  at = rng.below(shifts.size)
+  var bad = spoiled(edit rng, shifts[at], flaw, now) else return
+  bad.extend(shifts[..at] + shifts[at + 1..])
+  rng.shuffle(edit bad)
+  expect refusals(terms, bad, waivers, now) == [:in_shift(shifts[at].id, flaw)]
+}
+
+test "so is a waiver of a rule that the policy doesn't have" {
+  var rng = random.new(each(0..100))
+  Payroll { terms, shifts, waivers, now } = random_payroll(edit rng)
+  unknown = Waiver { ..samples.meal_waiver, rule: "rule {terms.rules.size}" }
+  var bad = waivers + [unknown]
+  rng.shuffle(edit bad)
+  expect refusals(terms, shifts, bad, now) == [:unknown_rule(unknown)]
 }

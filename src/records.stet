@@ -37,7 +37,19 @@ pub fn Shift.length(self, now: Moment) -> Duration { (@end else now) - @start }
 // The shifts' positions, in order of clock-in. A shift of no length goes before another that starts
 // with it, so that the two don't seem to overlap.
 pub fn time_order(shifts: [Shift]) -> List<Int> {
+  claim result.size == shifts.size and result.all_distinct(at => at)
+  claim every at in result { 0 <= at < shifts.size }
+  claim every at in 0..shifts.size { result.has(at) }
+  claim every i in 0..result.size {
+    every j in 0..i { may_precede(shifts[result[j]], shifts[result[i]]) }
+  }
+
   var order = List.filled_by(shifts.size, at => Int(at))
   order.sort_by(at => (shifts[at].start, shifts[at].end != shifts[at].start))
   order
+}
+
+spec fn may_precede(first: Shift, second: Shift) -> Bool {
+  first.start < second.start
+    or (first.start == second.start and (first.end == first.start or second.end != second.start))
 }
