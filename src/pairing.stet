@@ -21,11 +21,22 @@ pub spec fn uses_no_break_twice(pairing: [Size?]) -> Bool {
 
 pub spec fn paired_count(pairing: [Size?]) -> Int { pairing.count(b => b is not none) }
 
+// The rival gives r a break only by leaving out an earlier requirement that `pairing` satisfies.
+pub spec fn gives_up_earlier(pairing: [Size?], rival: [Size?], r: Int) -> Bool {
+  0 <= r < pairing.size == rival.size
+    and (rival[r] is none
+      or any earlier in 0..r { pairing[earlier] is not none and rival[earlier] is none })
+}
+
 // Pairs as many requirements as possible. Where it has to choose, earlier requirements win.
 pub fn best_pairing(options: [List<Size>]) -> List<Size?> {
   claim is_pairing(options, result)
   claim every rival: List<Size?> {
     if is_pairing(options, rival) { paired_count(rival) <= paired_count(result) }
+  }
+
+  claim every r in 0..options.size {
+    if result[r] is none { is_crowded_out(options, result, r) }
   }
 
   var pairing: List<Size?> = List.filled(options.size, none)
@@ -35,9 +46,19 @@ pub fn best_pairing(options: [List<Size>]) -> List<Size?> {
   for r in 0..options.size {
     invariant every later in r..options.size { pairing[later] is none }
     invariant is_stuck(options, pairing, stuck, r)
+    invariant every done in 0..r {
+      if pairing[done] is none { is_crowded_out(options, pairing, done) }
+    }
 
     var tried = copy stuck
-    if not find_break(options, r, edit pairing, edit tried) { stuck = tried }
+    if not find_break(options, r, edit pairing, edit tried) {
+      stuck = tried
+      prove every rival: List<Size?> {
+        if is_pairing(options, rival) { gives_up_earlier(pairing, rival, r) }
+      } by {
+        stuck_seeker_is_crowded_out(options, pairing, stuck, rival, r)
+      }
+    }
   }
 
   prove every rival: List<Size?> {
@@ -47,6 +68,12 @@ pub fn best_pairing(options: [List<Size>]) -> List<Size?> {
   }
 
   pairing
+}
+
+spec fn is_crowded_out(options: [List<Size>], pairing: [Size?], r: Int) -> Bool {
+  every rival: List<Size?> {
+    if is_pairing(options, rival) { gives_up_earlier(pairing, rival, r) }
+  }
 }
 
 // Gives `seeker` a break that hasn't been tried, moving that break's holder to another if it must.
@@ -148,6 +175,29 @@ proof fn stuck_pairing_is_best(
   claim paired_count(rival) <= paired_count(pairing)
 
   pigeonhole(paired(rival), r => counterpart(pairing, stuck, rival, r), paired(pairing))
+}
+
+// A rival that paired r and gave up nothing earlier would beat us on the requirements so far.
+proof fn stuck_seeker_is_crowded_out(
+  options: [List<Size>],
+  pairing: [Size?],
+  stuck: Set<Size>,
+  rival: [Size?],
+  r: Int,
+) {
+  require is_pairing(options, pairing), is_pairing(options, rival), 0 <= r < options.size
+  require every later in r..options.size { pairing[later] is none }
+  require is_stuck(options, pairing, stuck, r + 1)
+  claim gives_up_earlier(pairing, rival, r)
+
+  stuck_pairing_is_best(options[..r + 1], pairing[..r + 1], stuck, rival[..r + 1])
+  if not gives_up_earlier(pairing, rival, r) { pairs_at_least_as_many(pairing[..r], rival[..r]) }
+}
+
+proof fn pairs_at_least_as_many(pairing: [Size?], rival: [Size?]) {
+  require pairing.size == rival.size
+  require every r in 0..pairing.size { pairing[r] is none or rival[r] is not none }
+  claim paired_count(pairing) <= paired_count(rival)
 }
 
 // If the rival gives r a stuck break, this is whoever holds it in our pairing. Otherwise it's r.

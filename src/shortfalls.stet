@@ -1,5 +1,5 @@
 // Matches one shift's breaks to its requirements, and says what went wrong with the rest.
-import ./pairing { best_pairing, is_pairing, paired_count, uses_no_break_twice }
+import ./pairing { best_pairing, gives_up_earlier, is_pairing, paired_count, uses_no_break_twice }
 import ./records { Break }
 import ./requirements { Requirement }
 
@@ -24,6 +24,17 @@ pub spec fn is_valid(needs: [Requirement], breaks: [Break], pairs: [Size?]) -> B
   }
 }
 
+// No valid pairing satisfies more, or satisfies one that this leaves out without giving up an
+// earlier one. So any two of these satisfy the same requirements.
+pub spec fn is_best(needs: [Requirement], breaks: [Break], pairs: [Size?]) -> Bool {
+  is_valid(needs, breaks, pairs) and every rival: List<Size?> {
+    if is_valid(needs, breaks, rival) {
+      paired_count(rival) <= paired_count(pairs)
+        and every r in 0..needs.size { pairs[r] is not none or gives_up_earlier(pairs, rival, r) }
+    }
+  }
+}
+
 pub spec fn can_satisfy_all(needs: [Requirement], breaks: [Break]) -> Bool {
   any pairs: List<Size?> {
     is_valid(needs, breaks, pairs) and paired_count(pairs) == needs.size
@@ -35,7 +46,7 @@ pub spec fn can_satisfy_all(needs: [Requirement], breaks: [Break]) -> Bool {
 pub fn find(needs: [Requirement], breaks: [Break]) -> List<Shortfall> {
   // Every requirement is either reported, or satisfied by a break of its own.
   claim any pairs: List<Size?> {
-    is_valid(needs, breaks, pairs)
+    is_best(needs, breaks, pairs)
       and result.size == needs.size - paired_count(pairs)
       and every r in 0..needs.size {
         pairs[r] is not none or any shortfall in result { shortfall.need == needs[r] }
@@ -65,12 +76,25 @@ pub fn find(needs: [Requirement], breaks: [Break]) -> List<Shortfall> {
   found
 }
 
+// Claims can therefore speak of what "the" best pairing leaves out.
+pub proof fn best_pairings_agree(
+  needs: [Requirement],
+  breaks: [Break],
+  one: List<Size?>,
+  other: List<Size?>,
+) {
+  require is_best(needs, breaks, one), is_best(needs, breaks, other)
+  claim every r in 0..needs.size { (one[r] is none) == (other[r] is none) }
+
+  if range_list(0, needs.size).first_where(r => (one[r] is none) != (other[r] is none))
+      is some(first) {
+    prove gives_up_earlier(one, other, first) or gives_up_earlier(other, one, first)
+  }
+}
+
 // For each requirement, the position of the break that satisfies it.
 pub fn pair(needs: [Requirement], breaks: [Break]) -> List<Size?> {
-  claim is_valid(needs, breaks, result)
-  claim every rival: List<Size?> {
-    if is_valid(needs, breaks, rival) { paired_count(rival) <= paired_count(result) }
-  }
+  claim is_best(needs, breaks, result)
 
   options = needs.map(need => candidates(need, breaks))
 
