@@ -1,11 +1,13 @@
 // The library's entry point. It uses no files and no clock.
+part proofs/audit
+
 import ./deadlines { NextBreak }
 import ./mistakes { Mistake, can_be_true }
 import ./policy { Cap, Money, Policy }
 import ./premiums { Charge, Workday, is_paid_fairly, is_within_cap, pay_for }
 import ./records { Break, Shift, Waiver }
 import ./requirements { Requirement, owed }
-import ./shortfalls { can_satisfy_all, is_valid }
+import ./shortfalls { can_satisfy_all, is_best }
 
 pub data Findings {
   charges: List<Charge>,         // In order of worker, day and deadline.
@@ -44,10 +46,10 @@ pub fn review(policy: Policy, shifts: [Shift], waivers: [Waiver], now: Moment) -
     }
   }
 
-  // Every requirement is either charged for, or satisfied by a break of its own.
+  // Each requirement that the best pairing leaves out is charged for once, and no other is.
   claim if succeeds {
     every shift in shifts {
-      is_covered(shift, due(policy, waivers, shift, now), result.charges)
+      is_settled(shift, due(policy, waivers, shift, now), result.charges)
     }
   }
 
@@ -63,8 +65,12 @@ pub fn review(policy: Policy, shifts: [Shift], waivers: [Waiver], now: Moment) -
       }
     }
 
+    invariant every charge in uncapped {
+      any i in 0..at { charge.shift == shifts[i].id }
+    }
+
     invariant every i in 0..at {
-      is_covered(shifts[i], due(policy, waivers, shifts[i], now), uncapped)
+      is_settled(shifts[i], due(policy, waivers, shifts[i], now), uncapped)
     }
 
     signed: [Waiver] = by_worker.get(shift.worker) else []
@@ -72,7 +78,15 @@ pub fn review(policy: Policy, shifts: [Shift], waivers: [Waiver], now: Moment) -
       requirements.only_own_waivers_matter(policy.rules, signed, waivers, shift, shift.length(now))
     }
 
-    uncapped.append(uncapped_charges(policy, signed, shift, now))
+    added = uncapped_charges(policy, signed, shift, now)
+    prove every i in 0..at {
+      is_settled(shifts[i], due(policy, waivers, shifts[i], now), uncapped + added)
+    } by {
+      others_leave_it_settled(shifts[i], due(policy, waivers, shifts[i], now), uncapped, added)
+    }
+
+    proof others_leave_it_settled(shift, due(policy, waivers, shift, now), added, uncapped)
+    uncapped.append(added)
     if shift.end is none {
       next_break = deadlines.next_break(policy.rules, signed, shift, now)
       still_working.push(Working {
@@ -96,8 +110,10 @@ fn cap_in_order(cap: Cap, take charges: List<Charge>) -> List<Charge> {
     any charge in old charges { capped == Charge { ..charge, premium: capped.premium } }
   }
 
-  claim every charge in old charges {
-    any capped in result { capped == Charge { ..charge, premium: capped.premium } }
+  claim every shift_id: Text {
+    every need: Requirement {
+      times_charged(shift_id, need, result) == times_charged(shift_id, need, old charges)
+    }
   }
 
   charges.sort_by(
@@ -108,7 +124,17 @@ fn cap_in_order(cap: Cap, take charges: List<Charge>) -> List<Charge> {
       charge.shift[..],
     )
   )
-  premiums.apply_cap(cap, charges)
+  capped = premiums.apply_cap(cap, charges)
+  prove every shift_id: Text {
+    every need: Requirement {
+      times_charged(shift_id, need, capped) == times_charged(shift_id, need, old charges)
+    }
+  } by {
+    prove times_charged(shift_id, need, charges) == times_charged(shift_id, need, old charges)
+    premiums_leave_times_charged(shift_id, need, charges, capped)
+  }
+
+  capped
 }
 
 pub fn Findings.total(self) -> Money { @charges.sum(charge => charge.premium) }
@@ -118,11 +144,14 @@ fn uncapped_charges(policy: Policy, waivers: [Waiver], shift: Shift, now: Moment
     is_justified(policy, shift, due(policy, waivers, shift, now), charge)
   }
 
-  claim is_covered(shift, due(policy, waivers, shift, now), result)
+  claim is_settled(shift, due(policy, waivers, shift, now), result)
 
   needs = requirements.earned(policy.rules, waivers, shift, shift.length(now))
     .filter(need => shift.end is not none or need.deadline < now)
-  shortfalls.find(needs, shift.breaks).map(shortfall => {
+  prove needs == due(policy, waivers, shift, now)
+  prove needs.all_distinct(need => need.rule)
+  found = shortfalls.find(needs, shift.breaks)
+  charges = found.map(shortfall => {
     full_premium = pay_for(policy.premium_minutes.for_kind(shortfall.need.kind), shift.hourly_rate)
     Charge {
       workday: Workday { worker: shift.worker, date: shift.day },
@@ -133,6 +162,12 @@ fn uncapped_charges(policy: Policy, waivers: [Waiver], shift: Shift, now: Moment
       is_provisional: shift.end is none,
     }
   })
+
+  prove every need in needs {
+    times_charged(shift.id, need, charges) == found.count(shortfall => shortfall.need == need)
+  }
+
+  charges
 }
 
 spec fn is_nobody_on_two_breaks(shifts: [Shift], moment: Moment) -> Bool {
@@ -174,18 +209,20 @@ spec fn is_justified(policy: Policy, shift: Shift, needs: [Requirement], charge:
     and charge.workday.worker == shift.worker
     and charge.workday.date == shift.day
     and charge.full_premium == pay_for(minutes, shift.hourly_rate)
+    and charge.is_provisional == (shift.end is none)
     and needs.has(charge.shortfall.need)
     and not can_satisfy_all(needs, shift.breaks)
 }
 
-// One valid pairing satisfies every requirement that has no charge.
-spec fn is_covered(shift: Shift, needs: [Requirement], charges: [Charge]) -> Bool {
+// There's one charge for each requirement that the best pairing leaves out, and none for the rest.
+spec fn is_settled(shift: Shift, needs: [Requirement], charges: [Charge]) -> Bool {
   any pairs: List<Size?> {
-    is_valid(needs, shift.breaks, pairs)
-      and every r in 0..needs.size { pairs[r] is not none or is_charged(shift, needs[r], charges) }
+    is_best(needs, shift.breaks, pairs) and every r, need in needs {
+      times_charged(shift.id, need, charges) == Int(pairs[r] is none)
+    }
   }
 }
 
-spec fn is_charged(shift: Shift, need: Requirement, charges: [Charge]) -> Bool {
-  any charge in charges { charge.shift == shift.id and charge.shortfall.need == need }
+spec fn times_charged(shift_id: Text, need: Requirement, charges: [Charge]) -> Int {
+  charges.count(charge => charge.shift == shift_id and charge.shortfall.need == need)
 }

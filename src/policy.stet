@@ -58,5 +58,7 @@ pub fn Cap.premiums(self, kind: Kind) -> Size? {
 
 // A waiver finds its rule by name.
 fn has_distinct_names(rules: [Rule]) -> Bool {
+  claim result == rules.all_distinct(rule => rule.name)
+
   rules.all(rule => rules.count(other => other.name == rule.name) == 1)
 }

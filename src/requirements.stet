@@ -26,6 +26,7 @@ pub fn earned(
 
   claim result.size == rules.count(rule => is_owed(rule, waivers, shift, length))
   claim result == owed(rules, waivers, shift, length)
+  claim if rules.all_distinct(rule => rule.name) { result.all_distinct(need => need.rule) }
 
   applicable = rules.filter(
     rule => rule.is_earned_by(length)

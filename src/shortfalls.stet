@@ -53,6 +53,14 @@ pub fn find(needs: [Requirement], breaks: [Break]) -> List<Shortfall> {
       }
   }
 
+  claim if needs.all_distinct(need => need.rule) {
+    any pairs: List<Size?> {
+      is_best(needs, breaks, pairs) and every r, need in needs {
+        result.count(shortfall => shortfall.need == need) == Int(pairs[r] is none)
+      }
+    }
+  }
+
   // No valid pairing leaves fewer.
   claim every rival: List<Size?> {
     if is_valid(needs, breaks, rival) { result.size <= needs.size - paired_count(rival) }
@@ -68,6 +76,12 @@ pub fn find(needs: [Requirement], breaks: [Break]) -> List<Shortfall> {
     invariant found.size == r - paired_count(pairs[..r])
     invariant every done in 0..r {
       pairs[done] is not none or any shortfall in found { shortfall.need == needs[done] }
+    }
+
+    invariant if needs.all_distinct(each => each.rule) {
+      every i in 0..needs.size {
+        found.count(shortfall => shortfall.need == needs[i]) == Int(i < r and pairs[i] is none)
+      }
     }
 
     if pairs[r] is none { found.push(Shortfall { need, fault: faults[r] }) }
@@ -86,10 +100,21 @@ pub proof fn best_pairings_agree(
   require is_best(needs, breaks, one), is_best(needs, breaks, other)
   claim every r in 0..needs.size { (one[r] is none) == (other[r] is none) }
 
-  if range_list(0, needs.size).first_where(r => (one[r] is none) != (other[r] is none))
-      is some(first) {
-    prove gives_up_earlier(one, other, first) or gives_up_earlier(other, one, first)
+  prove every r in 0..needs.size {
+    (one[r] is not none or gives_up_earlier(one, other, r))
+      and (other[r] is not none or gives_up_earlier(other, one, r))
   }
+
+  agree_up_to(one, other, needs.size)
+}
+
+proof fn agree_up_to(one: [Size?], other: [Size?], count: Int) {
+  require 0 <= count <= one.size == other.size
+  require every r in 0..count { one[r] is not none or gives_up_earlier(one, other, r) }
+  require every r in 0..count { other[r] is not none or gives_up_earlier(other, one, r) }
+  claim every r in 0..count { (one[r] is none) == (other[r] is none) }
+
+  if count > 0 { agree_up_to(one, other, count - 1) }
 }
 
 // For each requirement, the position of the break that satisfies it.
