@@ -1,8 +1,10 @@
 // Looks ahead for someone who is still working.
+part proofs/deadlines
+
 import ./policy { Rule }
 import ./records { Shift, Waiver }
-import ./requirements { Requirement }
-import ./shortfalls
+import ./requirements { Requirement, is_owed, owed }
+import ./shortfalls { is_best }
 
 pub data NextBreak {
   need: Requirement,
@@ -14,24 +16,58 @@ pub data NextBreak {
 // be. It may not be owed yet, since a deadline often passes before the shift has earned its break.
 pub fn next_break(rules: [Rule], waivers: [Waiver], shift: Shift, now: Moment) -> NextBreak? {
   claim if result is some(next) { next.need.deadline >= now }
+  claim is_in_time(rules, waivers, shift, now, result)
+  claim if result is some(next) { is_needed(rules, waivers, shift, now, next) }
 
   so_far = shift.length(now)
   var nearest = first_pending(rules, waivers, shift, so_far, now)
     .map(need => NextBreak { need, owed_after: none })
-  for threshold in thresholds(rules, waivers) {
+  lengths = thresholds(rules, waivers)
+  for at, threshold in lengths {
+    invariant if nearest is some(next) { is_needed(rules, waivers, shift, now, next) }
+    invariant if nearest?.owed_after is some(after) {
+      at > 0 and after - shift.start <= lengths[at - 1]
+    }
+
+    invariant is_in_time_at(so_far, rules, waivers, shift, now, nearest)
+    invariant every i in 0..at {
+      if lengths[i] >= so_far {
+        is_in_time_at(lengths[i] + 1us, rules, waivers, shift, now, nearest)
+      }
+    }
+
     if threshold < so_far { continue }
     need = first_pending(rules, waivers, shift, threshold + 1us, now) else continue
     if nearest is some(known) and known.need.deadline <= need.deadline { continue }
     nearest = NextBreak { need, owed_after: shift.start + threshold }
   }
 
+  prove every length: Duration {
+    if length >= so_far { is_in_time_at(length, rules, waivers, shift, now, nearest) }
+  } by {
+    thresholds_stand_for_all(rules, waivers, shift, now, nearest, lengths, so_far, length)
+  }
+
   nearest
 }
 
-// The lengths past which a shift may earn another break: where a rule begins or a waiver ends.
+// The lengths past which what a shift earns may change: where a rule or a waiver begins or ends.
 fn thresholds(rules: [Rule], waivers: [Waiver]) -> List<Duration> {
-  var lengths =
-    rules.map(rule => rule.shifts_over * 1m) + waivers.map(waiver => waiver.shifts_up_to * 1m)
+  claim has_every_threshold(result, rules, waivers)
+  claim every length in result { 0s <= length <= 525_600 * 1m }
+  claim every i in 1..result.size { result[i - 1] <= result[i] }
+
+  var lengths = List<Duration>()
+  for rule in rules {
+    lengths.push(rule.shifts_over * 1m)
+    if rule.shifts_up_to is some(limit) { lengths.push(limit * 1m) }
+  }
+
+  for waiver in waivers {
+    lengths.push(waiver.shifts_over * 1m)
+    lengths.push(waiver.shifts_up_to * 1m)
+  }
+
   lengths.sort()
   lengths.dedup()
   lengths
@@ -45,11 +81,95 @@ fn first_pending(
   length: Duration,
   now: Moment,
 ) -> Requirement? {
+  claim every need: Requirement {
+    if is_missed(need, owed(rules, waivers, shift, length), shift) and need.deadline >= now {
+      result is some(first) and first.deadline <= need.deadline
+    }
+  }
+
+  claim if result is some(need) {
+    need.deadline >= now and is_missed(need, owed(rules, waivers, shift, length), shift)
+  }
+
   needs = requirements.earned(rules, waivers, shift, length)
   pairs = shortfalls.pair(needs, shift.breaks)
+  prove every other: List<Size?> {
+    if is_best(needs, shift.breaks, other) {
+      every r in 0..needs.size { (pairs[r] is none) == (other[r] is none) }
+    }
+  } by {
+    shortfalls.best_pairings_agree(needs, shift.breaks, pairs, other)
+  }
+
   for r, need in needs {
     if pairs[r] is none and need.deadline >= now { return need }
   }
 
   none
+}
+
+// However long the shift goes on, it can't miss a deadline that's still to come before `next`.
+pub spec fn is_in_time(
+  rules: [Rule],
+  waivers: [Waiver],
+  shift: Shift,
+  now: Moment,
+  next: NextBreak?,
+) -> Bool {
+  every length: Duration {
+    if length >= (shift.end else now) - shift.start {
+      is_in_time_at(length, rules, waivers, shift, now, next)
+    }
+  }
+}
+
+spec fn is_in_time_at(
+  length: Duration,
+  rules: [Rule],
+  waivers: [Waiver],
+  shift: Shift,
+  now: Moment,
+  next: NextBreak?,
+) -> Bool {
+  every need: Requirement {
+    if is_missed(need, owed(rules, waivers, shift, length), shift) and need.deadline >= now {
+      next is some(told) and warns_of(told, need.deadline, shift, length)
+    }
+  }
+}
+
+// It gives an earlier deadline, or gives this one and doesn't excuse a shift of this length.
+spec fn warns_of(told: NextBreak, deadline: Moment, shift: Shift, length: Duration) -> Bool {
+  if told.need.deadline != deadline { return told.need.deadline < deadline }
+  if told.owed_after is some(after) { length > after - shift.start } else { true }
+}
+
+// It's no false alarm. There's still time for the break, and the shift would miss it at the length
+// that it has now, or else on running just past `owed_after`.
+pub spec fn is_needed(
+  rules: [Rule],
+  waivers: [Waiver],
+  shift: Shift,
+  now: Moment,
+  next: NextBreak,
+) -> Bool {
+  so_far = (shift.end else now) - shift.start
+  next.need.deadline >= now
+    and if next.owed_after is some(after) {
+      any length: Duration {
+        length >= so_far
+          and after == shift.start + length
+          and is_missed(next.need, owed(rules, waivers, shift, length + 1us), shift)
+      }
+    } else {
+      is_missed(next.need, owed(rules, waivers, shift, so_far), shift)
+    }
+}
+
+// It's one of these requirements, and the best pairing of the shift's breaks so far leaves it out.
+spec fn is_missed(need: Requirement, needs: [Requirement], shift: Shift) -> Bool {
+  any pairs: List<Size?> {
+    is_best(needs, shift.breaks, pairs)
+      and any r in 0..needs.size { needs[r] == need and pairs[r] is none }
+  }
 }
