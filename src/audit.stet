@@ -1,7 +1,7 @@
 // The library's entry point. It uses no files and no clock.
 part proofs/audit
 
-import ./deadlines { NextBreak }
+import ./deadlines { NextBreak, is_in_time, is_needed }
 import ./mistakes { Mistake, can_be_true }
 import ./policy { Cap, Money, Policy }
 import ./premiums { Charge, Workday, is_paid_fairly, is_within_cap, pay_for }
@@ -53,6 +53,11 @@ pub fn review(policy: Policy, shifts: [Shift], waivers: [Waiver], now: Moment) -
     }
   }
 
+  // Everyone who is still working is listed, and nobody else, with their nearest deadline.
+  claim if succeeds {
+    are_all_told(policy, waivers, shifts, now, result.still_working)
+  }
+
   found = mistakes.find(policy.rules, shifts, waivers, now)
   if not found.is_empty() { fail BadRecords { mistakes: found } }
 
@@ -73,6 +78,8 @@ pub fn review(policy: Policy, shifts: [Shift], waivers: [Waiver], now: Moment) -
       is_settled(shifts[i], due(policy, waivers, shifts[i], now), uncapped)
     }
 
+    invariant are_all_told(policy, waivers, shifts[..at], now, still_working)
+
     signed: [Waiver] = by_worker.get(shift.worker) else []
     prove due(policy, signed, shift, now) == due(policy, waivers, shift, now) by {
       requirements.only_own_waivers_matter(policy.rules, signed, waivers, shift, shift.length(now))
@@ -89,6 +96,7 @@ pub fn review(policy: Policy, shifts: [Shift], waivers: [Waiver], now: Moment) -
     uncapped.append(added)
     if shift.end is none {
       next_break = deadlines.next_break(policy.rules, signed, shift, now)
+      proof deadlines.only_own_waivers_matter(policy.rules, signed, waivers, shift, now, next_break)
       still_working.push(Working {
         worker: shift.worker,
         shift: shift.id,
@@ -225,4 +233,30 @@ spec fn is_settled(shift: Shift, needs: [Requirement], charges: [Charge]) -> Boo
 
 spec fn times_charged(shift_id: Text, need: Requirement, charges: [Charge]) -> Int {
   charges.count(charge => charge.shift == shift_id and charge.shortfall.need == need)
+}
+
+spec fn are_all_told(
+  policy: Policy,
+  waivers: [Waiver],
+  shifts: [Shift],
+  now: Moment,
+  listed: [Working],
+) -> Bool {
+  open = shifts.filter(shift => shift.end is none)
+  listed.size == open.size
+    and every i, shift in open { is_told(policy, waivers, shift, now, listed[i]) }
+}
+
+spec fn is_told(
+  policy: Policy,
+  waivers: [Waiver],
+  shift: Shift,
+  now: Moment,
+  entry: Working,
+) -> Bool {
+  entry.worker == shift.worker
+    and entry.shift == shift.id
+    and entry.since == shift.start
+    and is_in_time(policy.rules, waivers, shift, now, entry.next_break)
+    and if entry.next_break is some(next) { is_needed(policy.rules, waivers, shift, now, next) }
 }

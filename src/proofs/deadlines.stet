@@ -58,3 +58,29 @@ proof fn owed_is_same_between(
     rule => is_owed(rule, waivers, shift, shorter),
   )
 }
+
+// Other workers' waivers make no difference.
+pub proof fn only_own_waivers_matter(
+  rules: [Rule],
+  own: [Waiver],
+  all: [Waiver],
+  shift: Shift,
+  now: Moment,
+  next: NextBreak?,
+) {
+  require every waiver in own { all.has(waiver) }
+  require every waiver in all {
+    if waiver.worker == shift.worker { own.has(waiver) }
+  }
+
+  claim if is_in_time(rules, own, shift, now, next) { is_in_time(rules, all, shift, now, next) }
+  claim if next is some(told) and is_needed(rules, own, shift, now, told) {
+    is_needed(rules, all, shift, now, told)
+  }
+
+  prove every length: Duration {
+    owed(rules, own, shift, length) == owed(rules, all, shift, length)
+  } by {
+    requirements.only_own_waivers_matter(rules, own, all, shift, length)
+  }
+}
