@@ -40,6 +40,12 @@ test "a worker can't be on two shifts at once" {
   expect flaws_of(shifts) == [("b", :overlapping), ("c", :overlapping)]
 }
 
+test "a backward shift isn't also said to overlap one that starts with it" {
+  var shifts = [span("a", 100, 200), span("b", 100, 99)]
+  if each(false, true) { shifts.reverse() }
+  expect flaws_of(shifts) == [("b", :backward)]
+}
+
 test "two workers may share hours, but not an id" {
   bens = Shift { ..shift_of(480), worker: "Ben" }
   expect flaws_of([span("a", 0, 480), bens]) == []

@@ -34,6 +34,10 @@ pub data Waiver {
 // The time from clock-in to clock-out, or until `now` for someone who's still working.
 pub fn Shift.length(self, now: Moment) -> Duration { (@end else now) - @start }
 
+fn Shift.has_length(self) -> Bool {
+  if @end is some(end) { end > @start } else { true }
+}
+
 // The shifts' positions, in order of clock-in. A shift of no length goes before another that starts
 // with it, so that the two don't seem to overlap.
 pub fn time_order(shifts: [Shift]) -> List<Int> {
@@ -45,11 +49,11 @@ pub fn time_order(shifts: [Shift]) -> List<Int> {
   }
 
   var order = List.filled_by(shifts.size, at => Int(at))
-  order.sort_by(at => (shifts[at].start, shifts[at].end != shifts[at].start))
+  order.sort_by(at => (shifts[at].start, shifts[at].has_length()))
   order
 }
 
 spec fn may_precede(first: Shift, second: Shift) -> Bool {
   first.start < second.start
-    or (first.start == second.start and (first.end == first.start or second.end != second.start))
+    or (first.start == second.start and (not first.has_length() or second.has_length()))
 }
