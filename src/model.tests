@@ -4,9 +4,10 @@ import random { Rng }
 import ./audit
 import ./mistakes { Flaw, Mistake }
 import ./policy { Cap, Kind, Money, Policy, PremiumMinutes, Rule }
+import ./premiums { Charge, Workday }
 import ./records { Break, Rate, Shift, Waiver }
 import ./samples { minute, monday, tuesday }
-import ./shortfalls { Shortfall }
+import ./shortfalls { Fault }
 
 const longest = 12
 
@@ -26,14 +27,25 @@ fn owed_rules(policy: Policy, waivers: [Waiver], shift: Shift, minutes: Int) -> 
   owed.sorted_by(rule => rule.begin_by)
 }
 
+fn suits(taken: Break, rule: Rule, shift: Shift) -> Bool {
+  if taken.end is some(end) and (end - taken.start) / 1m < rule.lasts { return false }
+  timing(taken, rule, shift) is :in_window and not taken.was_interrupted
+}
+
+type Timing = unrelated | in_window | after_window
+
+fn timing(taken: Break, rule: Rule, shift: Shift) -> Timing {
+  began = (taken.start - shift.start) / 1m
+  if taken.kind != rule.kind or began < rule.begin_from { return :unrelated }
+  if began <= rule.begin_by { :in_window } else { :after_window }
+}
+
 // Says which rules go unsatisfied: as few as possible, and then the latest.
 fn best_misses(rules: [Rule], shift: Shift, used: List<Int>) -> List<Bool> {
   rule = rules.first() else return []
   var best: List<Bool> = [true] + best_misses(rules[1..], shift, used)
   for at, taken in shift.breaks {
-    if used.has(at) or taken.kind != rule.kind or taken.was_interrupted { continue }
-    if taken.end is some(end) and (end - taken.start) / 1m < rule.lasts { continue }
-    if not (rule.begin_from <= (taken.start - shift.start) / 1m <= rule.begin_by) { continue }
+    if used.has(at) or not suits(taken, rule, shift) { continue }
     rival: List<Bool> = [false] + best_misses(rules[1..], shift, used + [at])
     if (rival.count(miss => miss), rival) < (best.count(miss => miss), best) { best = rival }
   }
@@ -50,34 +62,60 @@ fn missed_rules(rules: [Rule], shift: Shift) -> List<Rule> {
   missed
 }
 
+fn due_rules(policy: Policy, waivers: [Waiver], shift: Shift, now: Moment) -> List<Rule> {
+  minutes = ((shift.end else now) - shift.start) / 1m
+  owed_rules(policy, waivers, shift, minutes)
+    .filter(rule => shift.end is not none or rule.begin_by < minutes)
+}
+
+data ModelCharge {
+  workday: Workday,
+  shift: Text,
+  rule: Text,
+  full_premium: Money,
+  premium: Money,
+  is_provisional: Bool,
+}
+
 // The shifts have to be in order of worker and time.
 fn model_charges(
   policy: Policy,
   shifts: [Shift],
   waivers: [Waiver],
   now: Moment,
-) -> List<(Text, Text, Money)> {
-  var charges = List<(Text, Text, Money)>()
+) -> List<ModelCharge> {
+  var charges = List<ModelCharge>()
   for workday in shifts.chunks_by(shift => (shift.worker, shift.day)) {
-    var total: Money = 0, paid = List<Kind>()
+    var misses = List<(Shift, Rule)>()
     for shift in workday {
-      minutes = ((shift.end else now) - shift.start) / 1m
-      due = owed_rules(policy, waivers, shift, minutes)
-        .filter(rule => shift.end is not none or rule.begin_by < minutes)
-      for rule in missed_rules(due, shift) {
-        (paid_minutes, most) = match rule.kind {
-          :meal => (policy.premium_minutes.meal, policy.daily_cap.meal_premiums)
-          :rest => (policy.premium_minutes.rest, policy.daily_cap.rest_premiums)
-        }
-
-        var premium = Money.from_ratio(shift.hourly_rate.units * paid_minutes, 600_000, :half_up)
-          else panic("it's small")
-        if paid.count(kind => kind == rule.kind) >= (most else 999) { premium = 0 }
-        if policy.daily_cap.amount is some(cap) and total + premium > cap { premium = cap - total }
-        if premium > 0 { paid.push(rule.kind) }
-        total += premium
-        charges.push((shift.id, rule.name, premium))
+      for rule in missed_rules(due_rules(policy, waivers, shift, now), shift) {
+        misses.push((shift, rule))
       }
+    }
+
+    misses.sort_by(((shift, rule)) => (shift.start + rule.begin_by * 1m, shift.id[..]))
+    var total: Money = 0, paid = List<Kind>()
+    for (shift, rule) in misses {
+      (paid_minutes, most) = match rule.kind {
+        :meal => (policy.premium_minutes.meal, policy.daily_cap.meal_premiums)
+        :rest => (policy.premium_minutes.rest, policy.daily_cap.rest_premiums)
+      }
+
+      full_premium = Money.from_ratio(shift.hourly_rate.units * paid_minutes, 600_000, :half_up)
+        else panic("it's small")
+      var premium = full_premium
+      if paid.count(kind => kind == rule.kind) >= (most else 999) { premium = 0 }
+      if policy.daily_cap.amount is some(cap) and total + premium > cap { premium = cap - total }
+      if premium > 0 { paid.push(rule.kind) }
+      total += premium
+      charges.push(ModelCharge {
+        workday: Workday { worker: shift.worker, date: shift.day },
+        shift: shift.id,
+        rule: rule.name,
+        full_premium,
+        premium,
+        is_provisional: shift.end is none,
+      })
     }
   }
 
@@ -103,15 +141,67 @@ fn model_next_break(
   none
 }
 
-fn is_truthful(shortfall: Shortfall) -> Bool {
-  need = shortfall.need
-  match shortfall.fault {
-    :late(taken) => taken.kind == need.kind and taken.start > need.deadline
-    :short(taken) =>
-      taken.kind == need.kind and taken.end is some(end) and end < taken.start + need.lasts
-    :interrupted(taken) => taken.kind == need.kind and taken.was_interrupted
-    :missing => true
+// The breaks that are left over, for each way of satisfying all of these rules.
+fn possible_leftovers(rules: [Rule], shift: Shift, breaks: List<Break>) -> List<List<Break>> {
+  rule = rules.first() else return [breaks]
+  var ways = List<List<Break>>()
+  for at, taken in breaks {
+    if suits(taken, rule, shift) {
+      ways.append(possible_leftovers(rules[1..], shift, breaks[..at] + breaks[at + 1..]))
+    }
   }
+
+  ways
+}
+
+// Each fault but `missing` is true of a leftover of its own, and no better one was passed over.
+fn are_named_after(leftovers: [Break], faults: [(Rule, Fault)], shift: Shift) -> Bool {
+  var unnamed = copy leftovers, called_late = List<Break>()
+  for (rule, fault) in faults {
+    (taken, is_true) = match fault {
+      :late(taken) => (taken, timing(taken, rule, shift) is :after_window)
+      :interrupted(taken) =>
+        (taken, timing(taken, rule, shift) is :in_window and taken.was_interrupted)
+      :short(taken) => (
+        taken,
+        timing(taken, rule, shift) is :in_window
+          and not taken.was_interrupted
+          and not suits(taken, rule, shift),
+      )
+      :missing => continue
+    }
+
+    at = unnamed.find(taken) else return false
+    if not is_true { return false }
+    unnamed.remove(at)
+    if fault is :late(_) { called_late.push(taken) }
+  }
+
+  faults.all(((rule, fault)) => {
+    attempts = (unnamed + called_late).filter(other => timing(other, rule, shift) is :in_window)
+    latecomers = unnamed.filter(other => timing(other, rule, shift) is :after_window)
+    match fault {
+      :short(taken) | :interrupted(taken) => attempts.all(other => other.start >= taken.start)
+      :late(taken) => attempts.is_empty() and latecomers.all(other => other.start >= taken.start)
+      :missing => attempts.is_empty() and latecomers.is_empty()
+    }
+  })
+}
+
+// Several best pairings may leave different breaks over, and the names have to fit one of them.
+fn are_named_rightly(due: [Rule], shift: Shift, charges: [Charge]) -> Bool {
+  var faults = List<(Rule, Fault)>(), satisfied = List<Rule>()
+  for rule in due {
+    if charges.first_where(each => each.shift == shift.id and each.shortfall.need.rule == rule.name)
+        is some(charge) {
+      faults.push((rule, charge.shortfall.fault))
+    } else {
+      satisfied.push(rule)
+    }
+  }
+
+  possible_leftovers(satisfied, shift, shift.breaks)
+    .any(leftovers => are_named_after(leftovers, faults, shift))
 }
 
 fn random_kind(edit rng: Rng) -> Kind {
@@ -164,7 +254,7 @@ fn random_shift(edit rng: Rng, worker: Str, end: Int, is_open: Bool) -> Shift {
 
   rng.shuffle(edit breaks)
   Shift {
-    id: "{worker} {end}",
+    id: "{rng.below(10)} {worker} {end}",
     worker,
     day: if end <= 100 { monday } else { tuesday },
     start: minute(start),
@@ -181,7 +271,16 @@ fn random_payroll(edit rng: Rng) -> Payroll {
   var shifts = List<Shift>(), waivers = List<Waiver>()
   terms = random_policy(edit rng)
   for worker in ["Ana", "Ben"] {
-    for end in [100, 200, 300] { shifts.push(random_shift(edit rng, worker, end, end == 300)) }
+    // Tuesday's shifts follow each other so closely that their deadlines can cross or tie.
+    is_open = rng.below(4) > 0
+    last = Shift {
+      ..random_shift(edit rng, worker, 300, is_open),
+      id: "{rng.below(10)} {worker} last",
+    }
+
+    before_last = (last.start - minute(0)) / 1m - rng.below(3)
+    for end in [100, 200, before_last] { shifts.push(random_shift(edit rng, worker, end, false)) }
+    shifts.push(last)
     for _ in 0..rng.below(4) {
       shifts_over = rng.below(longest)
       waivers.push(Waiver {
@@ -198,22 +297,34 @@ fn random_payroll(edit rng: Rng) -> Payroll {
 }
 
 test "random payrolls get the model's charges and deadlines" {
-  var rng = random.new(each(0..3000))
+  var rng = random.new(each(0..4000))
   Payroll { terms, shifts, waivers, now } = random_payroll(edit rng)
   var shuffled = copy shifts
   rng.shuffle(edit shuffled)
   findings = audit.review(terms, shuffled, waivers, now)
 
-  expect findings.charges.map(
-    charge => (charge.shift, charge.shortfall.need.rule, Money(charge.premium))
-  ) == model_charges(terms, shifts, waivers, now)
-  expect findings.charges.all(charge => is_truthful(charge.shortfall))
+  expect findings.charges.map(charge => ModelCharge {
+    workday: charge.workday,
+    shift: charge.shift,
+    rule: charge.shortfall.need.rule,
+    full_premium: charge.full_premium,
+    premium: charge.premium,
+    is_provisional: charge.is_provisional,
+  }) == model_charges(terms, shifts, waivers, now)
+
+  for shift in shifts {
+    expect are_named_rightly(due_rules(terms, waivers, shift, now), shift, findings.charges)
+  }
+
   expect findings.still_working.map(
-    working => working.next_break.map(next => (next.need.rule, next.need.deadline, next.owed_after))
+    working => (
+      working.shift,
+      working.next_break.map(next => (next.need.rule, next.need.deadline, next.owed_after)),
+    )
   )
     == shuffled
       .filter(shift => shift.end is none)
-      .map(shift => model_next_break(terms, shift, waivers, now))
+      .map(shift => (shift.id, model_next_break(terms, shift, waivers, now)))
 }
 
 // Gives the shift this flaw and no other, which may take a second shift. Returns none if the shift
