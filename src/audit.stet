@@ -7,7 +7,7 @@ import ./policy { Cap, Money, Policy }
 import ./premiums { Charge, Workday, is_paid_fairly, is_within_cap, pay_for }
 import ./records { Break, Shift, Waiver }
 import ./requirements { Requirement, owed }
-import ./shortfalls { can_satisfy_all, is_best }
+import ./shortfalls { can_satisfy_all, is_best, is_true_of }
 
 pub data Findings {
   charges: List<Charge>,         // In order of worker, day and deadline.
@@ -219,6 +219,7 @@ spec fn is_justified(policy: Policy, shift: Shift, needs: [Requirement], charge:
     and charge.full_premium == pay_for(minutes, shift.hourly_rate)
     and charge.is_provisional == (shift.end is none)
     and needs.has(charge.shortfall.need)
+    and is_true_of(charge.shortfall.fault, charge.shortfall.need, shift.breaks)
     and not can_satisfy_all(needs, shift.breaks)
 }
 

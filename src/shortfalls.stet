@@ -1,4 +1,6 @@
 // Matches one shift's breaks to its requirements, and says what went wrong with the rest.
+part proofs/shortfalls
+
 import ./pairing { best_pairing, gives_up_earlier, is_pairing, paired_count, uses_no_break_twice }
 import ./records { Break }
 import ./requirements { Requirement }
@@ -14,6 +16,24 @@ pub spec fn satisfies(taken: Break, need: Requirement) -> Bool {
     and need.opens <= taken.start <= need.deadline
     and (if taken.end is some(end) { end - taken.start >= need.lasts })
     and not taken.was_interrupted
+}
+
+// A fault holds one of the recorded breaks, which really was late, short or interrupted.
+pub spec fn is_true_of(fault: Fault, need: Requirement, breaks: [Break]) -> Bool {
+  match fault {
+    :late(taken) => breaks.has(taken) and taken.kind == need.kind and taken.start > need.deadline
+    :short(taken) => breaks.has(taken)
+      and is_attempt(taken, need)
+      and not taken.was_interrupted
+      and taken.end is some(end)
+      and end - taken.start < need.lasts
+    :interrupted(taken) => breaks.has(taken) and is_attempt(taken, need) and taken.was_interrupted
+    :missing => true
+  }
+}
+
+spec fn is_attempt(taken: Break, need: Requirement) -> Bool {
+  taken.kind == need.kind and need.opens <= taken.start <= need.deadline
 }
 
 // `pairs[r]` is none or the position of a break that satisfies `needs[r]`, and no break is used
@@ -68,6 +88,7 @@ pub fn find(needs: [Requirement], breaks: [Break]) -> List<Shortfall> {
 
   claim result.is_empty() == can_satisfy_all(needs, breaks)
   claim every shortfall in result { needs.has(shortfall.need) }
+  claim every shortfall in result { is_true_of(shortfall.fault, shortfall.need, breaks) }
 
   pairs = pair(needs, breaks)
   faults = explain(needs, breaks, pairs)
@@ -108,15 +129,6 @@ pub proof fn best_pairings_agree(
   agree_up_to(one, other, needs.size)
 }
 
-proof fn agree_up_to(one: [Size?], other: [Size?], count: Int) {
-  require 0 <= count <= one.size == other.size
-  require every r in 0..count { one[r] is not none or gives_up_earlier(one, other, r) }
-  require every r in 0..count { other[r] is not none or gives_up_earlier(other, one, r) }
-  claim every r in 0..count { (one[r] is none) == (other[r] is none) }
-
-  if count > 0 { agree_up_to(one, other, count - 1) }
-}
-
 // For each requirement, the position of the break that satisfies it.
 pub fn pair(needs: [Requirement], breaks: [Break]) -> List<Size?> {
   claim is_best(needs, breaks, result)
@@ -147,8 +159,14 @@ fn candidates(need: Requirement, breaks: [Break]) -> List<Size> {
 // A fault for each requirement, which only means something for those that have no break. Each
 // leftover break explains at most one.
 fn explain(needs: [Requirement], breaks: [Break], pairs: [Size?]) -> List<Fault> {
+  proved require is_best(needs, breaks, pairs)
+  claim result.size == needs.size and every r, need in needs { is_true_of(result[r], need, breaks) }
+
   var leftovers = List<Break>()
   for at, taken in breaks {
+    invariant every left in leftovers { is_useless(left, needs, breaks, pairs) }
+
+    proof leftover_is_useless(needs, breaks, pairs, at)
     if not pairs.has(at) { leftovers.push(taken) }
   }
 
@@ -156,6 +174,10 @@ fn explain(needs: [Requirement], breaks: [Break], pairs: [Size?]) -> List<Fault>
 
   var faults = List.filled(needs.size, Fault.missing)
   for r, need in needs {
+    invariant every left in leftovers { is_useless(left, needs, breaks, pairs) }
+    invariant faults.size == needs.size
+      and every i in 0..needs.size { is_true_of(faults[i], needs[i], breaks) }
+
     if pairs[r] is not none { continue }
     at = leftovers.find_where(
       taken => taken.kind == need.kind and need.opens <= taken.start <= need.deadline
@@ -166,6 +188,10 @@ fn explain(needs: [Requirement], breaks: [Break], pairs: [Size?]) -> List<Fault>
 
   // Going backward gives a late break to the deadline that it missed by the least.
   for r, need in reverse needs {
+    invariant every left in leftovers { is_useless(left, needs, breaks, pairs) }
+    invariant faults.size == needs.size
+      and every i in 0..needs.size { is_true_of(faults[i], needs[i], breaks) }
+
     if pairs[r] is not none or faults[r] is not :missing { continue }
     at = leftovers.find_where(taken => taken.kind == need.kind and taken.start > need.deadline)
       else continue
