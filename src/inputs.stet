@@ -45,8 +45,12 @@ pub fn parse_policy(text: Str) -> (Policy, Zone) fails Invalid {
 
 // The shifts have no breaks until `add_breaks`. Each belongs to the local date on which it starts.
 pub fn parse_shifts(text: Str, local: Zone) -> List<Shift> fails Invalid {
+  claim if succeeds { are_on_their_days(result, local) }
+
   var shifts = List<Shift>()
   each_row<ShiftRow>(text, row => {
+    invariant are_on_their_days(shifts, local)
+
     start = parse_time(row.start, local)
     shifts.push(Shift {
       id: row.shift,
@@ -61,11 +65,19 @@ pub fn parse_shifts(text: Str, local: Zone) -> List<Shift> fails Invalid {
   shifts
 }
 
+pub spec fn are_on_their_days(shifts: [Shift], local: Zone) -> Bool {
+  every shift in shifts { shift.day == local.to_local(shift.start).date }
+}
+
 pub fn add_breaks(take shifts: List<Shift>, text: Str, local: Zone) -> List<Shift> fails Invalid {
+  claim if succeeds { differ_only_in_breaks(result, old shifts) }
+
   var positions = Map<Text, Size>()
   for at, shift in shifts { positions[shift.id] = at }
 
   each_row<BreakRow>(text, row => {
+    invariant differ_only_in_breaks(shifts, old shifts)
+
     at = positions.get(row.shift) else fail Invalid { message: "there's no shift \"{row.shift}\"" }
     shifts[at].breaks.push(Break {
       kind: row.kind,
@@ -76,6 +88,11 @@ pub fn add_breaks(take shifts: List<Shift>, text: Str, local: Zone) -> List<Shif
   })
 
   shifts
+}
+
+pub spec fn differ_only_in_breaks(shifts: [Shift], before: [Shift]) -> Bool {
+  shifts.size == before.size
+    and every at, shift in shifts { shift == Shift { ..before[at], breaks: shift.breaks } }
 }
 
 pub fn parse_waivers(text: Str) -> List<Waiver> fails Invalid {
