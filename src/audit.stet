@@ -145,7 +145,11 @@ fn cap_in_order(cap: Cap, take charges: List<Charge>) -> List<Charge> {
   capped
 }
 
-pub fn Findings.total(self) -> Money { @charges.sum(charge => charge.premium) }
+pub fn Findings.total(self) -> Money {
+  claim result.units == @charges.sum(charge => charge.premium.units)
+
+  @charges.sum(charge => charge.premium)
+}
 
 fn uncapped_charges(policy: Policy, waivers: [Waiver], shift: Shift, now: Moment) -> List<Charge> {
   claim every charge in result {

@@ -27,14 +27,25 @@ data ShortfallEntry {
 data WorkingEntry { worker: Text, shift: Text, since: Moment, next_break: NextEntry? }
 data NextEntry { rule: Text, kind: Kind, begin_from: Moment, begin_by: Moment, owed_after: Moment? }
 
-pub fn render(findings: Findings) -> Text {
-  report = Report {
+pub fn render(findings: Findings) -> Text { json.encode(report_of(findings)) + "\n" }
+
+fn report_of(findings: Findings) -> Report {
+  claim result.shortfalls.size == findings.charges.size
+  claim every i, charge in findings.charges { pays(result.shortfalls[i], charge) }
+  claim result.total.units == result.shortfalls.sum(entry => entry.premium.units)
+
+  Report {
     shortfalls: findings.charges.map(shortfall_entry),
     total: findings.total(),
     still_working: findings.still_working.map(working_entry),
   }
+}
 
-  json.encode(report) + "\n"
+spec fn pays(entry: ShortfallEntry, charge: Charge) -> Bool {
+  entry.worker == charge.workday.worker
+    and entry.day == charge.workday.date
+    and entry.premium == charge.premium
+    and entry.is_provisional == charge.is_provisional
 }
 
 fn shortfall_entry(charge: Charge) -> ShortfallEntry {

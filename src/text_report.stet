@@ -5,6 +5,7 @@ import zone { Zone }
 import ./audit { Findings, Working }
 import ./premiums { Charge }
 import ./shortfalls { Shortfall }
+import ./totals
 
 pub fn render(findings: Findings, local: Zone) -> Text {
   var sections = List<Text>()
@@ -12,7 +13,7 @@ pub fn render(findings: Findings, local: Zone) -> Text {
     sections.push("No shortfalls.\n")
   } else {
     sections.push(shortfall_table(findings.charges, local))
-    sections.push(totals_table(findings))
+    sections.push(unicode.format_table(totals.rows(findings.charges), [:left, :right]))
   }
 
   if not findings.still_working.is_empty() {
@@ -64,23 +65,6 @@ fn length_text(length: Duration) -> Text {
 }
 
 expect length_text(20s) == "20s" and length_text(90m) == "90m" and length_text(61s) == "1m 1s"
-
-fn totals_table(findings: Findings) -> Text {
-  var rows: List<List<Text>> = [["Worker", "Premiums"]]
-  for charges in findings.charges.chunks_by(charge => charge.workday.worker[..]) {
-    rows.push(total_row(charges[0].workday.worker, charges))
-  }
-
-  rows.push(total_row("Total", findings.charges))
-  unicode.format_table(rows, [:left, :right])
-}
-
-fn total_row(label: Str, charges: [Charge]) -> List<Text> {
-  var row: List<Text> = [label, "{charges.sum(charge => charge.premium)}"]
-  provisional = charges.filter(charge => charge.is_provisional).sum(charge => charge.premium)
-  if provisional > 0 { row.push("of which {provisional} is provisional") }
-  row
-}
 
 fn deadline_table(still_working: [Working], local: Zone) -> Text {
   var rows: List<List<Text>> = [
