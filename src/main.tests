@@ -1,6 +1,13 @@
 // These tests run the real main on a simulated machine, with the files in sample/.
+import format
 import json
+import random { Rng }
+import time { Date }
 import server/scenarios { CommandResult, run_command, write_file }
+import ./model { ModelCharge, Payroll }
+import ./policy { Policy }
+import ./records { Break, Shift }
+import ./samples { minute, monday }
 
 const policy_file: Str = embed "../sample/policy.json"
 const shifts_file: Str = embed "../sample/shifts.csv"
@@ -89,5 +96,153 @@ test "a file or a time that can't be read is named" with scenarios {
     expect run_command("policy shifts gone") == refusal(2, [`"gone": no such file or folder`])
     expect run_command("policy shifts breaks --now noon")
       == refusal(2, [`--now: "noon" isn't a time, such as 2027-01-04 09:30`])
+  })
+}
+
+// The start of a local day. The offsets are written out, so that no time zone code is shared.
+data Midnight { zone: Text, date: Date, offset: Duration }
+
+const midnights = [
+  // The clocks change two hours after each of the first two, and had changed before the next two.
+  Midnight {
+    zone: "America/Los_Angeles",
+    date: Date { year: 2026, month: 11, day: 1 },
+    offset: -7h,
+  },
+  Midnight {
+    zone: "America/Los_Angeles",
+    date: Date { year: 2027, month: 3, day: 14 },
+    offset: -8h,
+  },
+  Midnight {
+    zone: "America/Los_Angeles",
+    date: Date { year: 2026, month: 11, day: 2 },
+    offset: -8h,
+  },
+  Midnight {
+    zone: "America/Los_Angeles",
+    date: Date { year: 2027, month: 3, day: 15 },
+    offset: -7h,
+  },
+  Midnight { zone: "Asia/Kolkata", date: Date { year: 2027, month: 1, day: 1 }, offset: 330m },
+]
+
+fn Midnight.moment(self) -> Moment { @date.start_of_day() - @offset }
+
+// Moves the payroll in time, so that what happened at `pivot` happens at this midnight.
+fn Midnight.moved(self, payroll: Payroll, pivot: Moment) -> Payroll {
+  change = @moment() - pivot
+  eve = time.date(@date.start_of_day() - 1h)
+  shifts = payroll.shifts.map(shift => Shift {
+    ..shift,
+    day: if shift.start < pivot { eve } else { @date },
+    start: shift.start + change,
+    end: shift.end.map(end => end + change),
+    breaks: shift.breaks.map(taken => Break {
+      ..taken,
+      start: taken.start + change,
+      end: taken.end.map(end => end + change),
+    }),
+  })
+
+  waivers = payroll.waivers.map(waiver => Waiver {
+    ..waiver,
+    signed: if waiver.signed == monday { eve } else { @date },
+  })
+
+  Payroll { terms: payroll.terms, shifts, waivers, now: payroll.now + change }
+}
+
+// Writes a time on the local clock, or on one that may be showing another date.
+fn Midnight.cell(self, edit rng: Rng, moment: Moment?) -> Text {
+  known = moment else return ""
+  (offset, suffix) = match rng.below(4) {
+    0 => (0h, "Z")
+    1 => (14h, "+14:00")
+    else => if known < @moment() + 1h { (@offset, "") } else { (-11h, "-11:00") }
+  }
+
+  time.format(known + offset).first_bytes(16) + suffix
+}
+
+data PolicyFile is json.Json { time_zone: Text, terms: format.Flat<Policy> }
+
+fn write_payroll(edit rng: Rng, payroll: Payroll, midnight: Midnight) {
+  var shifts = List<Text>(), breaks = List<Text>()
+  for shift in payroll.shifts {
+    start = midnight.cell(edit rng, shift.start)
+    end = midnight.cell(edit rng, shift.end)
+    shifts.push("{shift.id},{shift.worker},{start},{end},{shift.hourly_rate}\n")
+    for taken in shift.breaks {
+      began = midnight.cell(edit rng, taken.start)
+      ended = midnight.cell(edit rng, taken.end)
+      interrupted = if taken.was_interrupted { "yes" } else { "no" }
+      breaks.push("{shift.id},{taken.kind},{began},{ended},{interrupted}\n")
+    }
+  }
+
+  rng.shuffle(edit shifts)
+  rng.shuffle(edit breaks)
+  waivers = payroll.waivers.map(
+    each => "{each.worker},{each.rule},{each.shifts_over},{each.shifts_up_to},{each.signed}\n"
+  )
+  write_file("policy", json.encode(PolicyFile {
+    time_zone: midnight.zone,
+    terms: format.Flat { value: payroll.terms },
+  }))
+
+  write_file("shifts", "{shifts_file.lines()[0]}\n{shifts.join("")}")
+  write_file("breaks", "{breaks_file.lines()[0]}\n{breaks.join("")}")
+  write_file("waivers", "{waivers_file.lines()[0]}\n{waivers.join("")}")
+}
+
+fn total_line(label: Str, charges: [ModelCharge]) -> Text {
+  provisional = charges.filter(charge => charge.is_provisional).sum(charge => charge.premium)
+  remark = if provisional > 0 { " of which {provisional} is provisional" } else { "" }
+  "{label} {charges.sum(charge => charge.premium)}{remark}"
+}
+
+// The lines of the report's second table, with single spaces between their words.
+fn printed_totals(report: Str) -> List<Text> {
+  section = report.split_text("\n\n").get(1) else return []
+  section.lines().map(line => line.words().list().join(" "))
+}
+
+test "random payrolls around midnight are paid what the model says, from files to report"
+    with scenarios {
+  midnight = midnights[each(0..midnights.size)]
+  var rng = random.new(each(0..40) * 10 + midnight.date.day)
+  pivot = minute(if rng.below(4) == 0 { 90 + rng.below(10) } else { 280 + rng.below(20) })
+  payroll = midnight.moved(model.random_payroll(edit rng), pivot)
+  charges = model.model_charges(payroll.terms, payroll.shifts, payroll.waivers, payroll.now)
+  with_sample(() => {
+    write_payroll(edit rng, payroll, midnight)
+    command = "policy shifts breaks waivers --now {midnight.cell(edit rng, payroll.now)}"
+
+    report = json.parse(run_command("{command} --json").stdout)
+    expect report.at("total").json() == "{charges.sum(charge => charge.premium)}"
+    expect report.at("shortfalls")
+        .items()
+        .map(
+          entry => ["worker", "day", "shift", "rule", "premium", "is_provisional"]
+            .map(name => entry.at(name).json().replace(`"`, ""))
+            .join("|")
+        )
+      == charges.map(
+        each => "{each.workday.worker}|{each.workday.date}|{each.shift}|{each.rule}|{each.premium}|{each.is_provisional}"
+      )
+
+    printed = run_command(command).stdout
+    if charges.is_empty() {
+      expect printed.starts_with("No shortfalls.\n")
+    } else {
+      var lines: List<Text> = ["Worker Premiums"]
+      for own in charges.chunks_by(charge => charge.workday.worker[..]) {
+        lines.push(total_line(own[0].workday.worker, own))
+      }
+
+      lines.push(total_line("Total", charges))
+      expect printed_totals(printed) == lines
+    }
   })
 }

@@ -68,7 +68,7 @@ fn due_rules(policy: Policy, waivers: [Waiver], shift: Shift, now: Moment) -> Li
     .filter(rule => shift.end is not none or rule.begin_by < minutes)
 }
 
-data ModelCharge {
+pub data ModelCharge {
   workday: Workday,
   shift: Text,
   rule: Text,
@@ -78,7 +78,7 @@ data ModelCharge {
 }
 
 // The shifts have to be in order of worker and time.
-fn model_charges(
+pub fn model_charges(
   policy: Policy,
   shifts: [Shift],
   waivers: [Waiver],
@@ -265,9 +265,9 @@ fn random_shift(edit rng: Rng, worker: Str, end: Int, is_open: Bool) -> Shift {
 }
 
 // The shifts are in order of worker and time.
-data Payroll { terms: Policy, shifts: List<Shift>, waivers: List<Waiver>, now: Moment }
+pub data Payroll { terms: Policy, shifts: List<Shift>, waivers: List<Waiver>, now: Moment }
 
-fn random_payroll(edit rng: Rng) -> Payroll {
+pub fn random_payroll(edit rng: Rng) -> Payroll {
   var shifts = List<Shift>(), waivers = List<Waiver>()
   terms = random_policy(edit rng)
   for worker in ["Ana", "Ben"] {
