@@ -31,5 +31,5 @@ SPEC.md leaves these open. Each says what the program does today.
 - The next deadline includes breaks that the shift will only earn by going on, and says past what time.
 - A shortfall past the cap is still listed. The premium that reaches the cap's amount is paid in part.
 - Nothing is priced if any record can't be true: a time after now, an end before its start, a repeated shift id, one worker's overlapping shifts or breaks, a break outside its shift or left open in one that has ended, or a waiver of an unknown rule.
-- A local time that a clock change skipped or repeated is refused, unless it has an offset.
+- A local time that a clock change skipped or repeated is refused, unless it has an offset. The tables print a repeated one with its offset.
 - A length may be up to a year, a premium up to 1,440 minutes of pay, and an hourly rate above 0 and up to 1,000,000, with up to four decimal places.

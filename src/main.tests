@@ -79,6 +79,32 @@ test "a payroll with no shortfalls says so" with scenarios {
   })
 }
 
+// The last line of the report on one shift, which hasn't ended.
+fn deadline_line(start: Str, now: Str) -> Text {
+  write_file("shifts", "{shifts_file.lines()[0]}\n1,Ana,{start},,20\n")
+  write_file("breaks", "{breaks_file.lines()[0]}\n")
+  report = run_command("policy shifts breaks --now {now}").stdout
+  (report.lines().last() else "").words().list().join(" ")
+}
+
+test "a deadline in the hour that the clocks repeat says which of the two it is" with scenarios {
+  with_sample(() => {
+    expect deadline_line("2026-10-31 21:30", "2026-11-01T01:10-07:00")
+      == "Ana 1 2026-10-31 21:30 first rest 21:30 2026-11-01 01:30-07:00"
+    expect deadline_line("2026-10-31 21:30", "2026-11-01T01:40-07:00")
+      == "Ana 1 2026-10-31 21:30 first meal 21:30 2026-11-01 01:30-08:00"
+        + " if working past 2026-11-01 01:30-08:00"
+  })
+}
+
+test "a deadline is printed to the second, or as none once they've all passed" with scenarios {
+  with_sample(() => {
+    expect deadline_line("2027-01-05 09:00:30", "2027-01-05T13:00:30")
+      == "Ana 1 2027-01-05 09:00:30 first rest 09:00:30 13:00:30"
+    expect deadline_line("2027-01-05 09:00", "2027-01-05T21:00:01") == "Ana 1 2027-01-05 09:00 none"
+  })
+}
+
 test "every impossible record is listed, and nothing is priced" with scenarios {
   with_sample(() => {
     write_file("breaks", "{breaks_file}{breaks_file.lines()[1]}")

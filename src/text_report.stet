@@ -92,9 +92,11 @@ fn deadline_table(still_working: [Working], local: Zone) -> Text {
   unicode.format_table(rows, [])
 }
 
-// This leaves out the date if it's `implied`, and the seconds if there are none.
+// This leaves out the date if it's `implied`, and the seconds if there are none. A time that the
+// clocks show twice gets its offset, or a deadline could pass an hour before it seemed to.
 fn time_text(moment: Moment, local: Zone, implied: time.Date?) -> Text {
   wall = local.to_local(moment)
-  clock = local.format(if wall.time.second == 0 { "%H:%M" } else { "%H:%M:%S" }, moment)
+  var clock = local.format(if wall.time.second == 0 { "%H:%M" } else { "%H:%M:%S" }, moment)
+  if local.to_moment(wall) is :ambiguous(_, _) { clock.add(local.format("%:z", moment)) }
   if implied == wall.date { clock } else { "{wall.date} {clock}" }
 }
