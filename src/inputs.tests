@@ -63,6 +63,15 @@ test "an empty or unrelated file isn't taken to mean that there were no breaks" 
   expect add_breaks([], "shift,kind,start,end,interrupted\n", pacific()) == []
 }
 
+test "a file that was cut short or repeats a column isn't taken to mean a proper break" {
+  utc = Zone.new_utc()
+  shifts = parse_shifts(shifts_text, utc)
+  expect complaint(() => add_breaks(shifts, breaks_text.replace(",yes", ""), utc))
+    == "a row has a different number of cells than the header, on line 2"
+  expect complaint(() => add_breaks(shifts, breaks_text.replace("kind", "interrupted"), utc))
+    == "two columns have the same name, on line 1"
+}
+
 test "time is measured across a clock change" {
   local = pacific()
   expect parse_time("2026-11-01 03:00", local) - parse_time("2026-10-31 22:00", local) == 6h
