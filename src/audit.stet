@@ -139,7 +139,6 @@ fn cap_in_order(cap: Cap, take charges: List<Charge>) -> List<Charge> {
     }
   } by {
     prove times_charged(shift_id, need, charges) == times_charged(shift_id, need, old charges)
-    premiums_leave_times_charged(shift_id, need, charges, capped)
   }
 
   capped
@@ -160,7 +159,6 @@ fn uncapped_charges(policy: Policy, waivers: [Waiver], shift: Shift, now: Moment
 
   needs = requirements.earned(policy.rules, waivers, shift, shift.length(now))
     .filter(need => shift.end is not none or need.deadline < now)
-  prove needs == due(policy, waivers, shift, now)
   prove needs.all_distinct(need => need.rule)
   found = shortfalls.find(needs, shift.breaks)
   charges = found.map(shortfall => {

@@ -98,6 +98,7 @@ fn first_pending(
       every r in 0..needs.size { (pairs[r] is none) == (other[r] is none) }
     }
   } by {
+    // So it doesn't matter which of the best pairings `pair` chose.
     shortfalls.best_pairings_agree(needs, shift.breaks, pairs, other)
   }
 

@@ -49,8 +49,6 @@ pub fn parse_shifts(text: Str, local: Zone) -> List<Shift> fails Invalid {
 
   var shifts = List<Shift>()
   each_row<ShiftRow>(text, row => {
-    invariant are_on_their_days(shifts, local)
-
     start = parse_time(row.start, local)
     shifts.push(Shift {
       id: row.shift,
@@ -76,8 +74,6 @@ pub fn add_breaks(take shifts: List<Shift>, text: Str, local: Zone) -> List<Shif
   for at, shift in shifts { positions[shift.id] = at }
 
   each_row<BreakRow>(text, row => {
-    invariant differ_only_in_breaks(shifts, old shifts)
-
     at = positions.get(row.shift) else fail Invalid { message: "there's no shift \"{row.shift}\"" }
     shifts[at].breaks.push(Break {
       kind: row.kind,

@@ -191,13 +191,6 @@ proof fn stuck_seeker_is_crowded_out(
   claim gives_up_earlier(pairing, rival, r)
 
   stuck_pairing_is_best(options[..r + 1], pairing[..r + 1], stuck, rival[..r + 1])
-  if not gives_up_earlier(pairing, rival, r) { pairs_at_least_as_many(pairing[..r], rival[..r]) }
-}
-
-proof fn pairs_at_least_as_many(pairing: [Size?], rival: [Size?]) {
-  require pairing.size == rival.size
-  require every r in 0..pairing.size { pairing[r] is none or rival[r] is not none }
-  claim paired_count(pairing) <= paired_count(rival)
 }
 
 // If the rival gives r a stuck break, this is whoever holds it in our pairing. Otherwise it's r.

@@ -121,11 +121,6 @@ pub proof fn best_pairings_agree(
   require is_best(needs, breaks, one), is_best(needs, breaks, other)
   claim every r in 0..needs.size { (one[r] is none) == (other[r] is none) }
 
-  prove every r in 0..needs.size {
-    (one[r] is not none or gives_up_earlier(one, other, r))
-      and (other[r] is not none or gives_up_earlier(other, one, r))
-  }
-
   agree_up_to(one, other, needs.size)
 }
 
@@ -164,8 +159,6 @@ fn explain(needs: [Requirement], breaks: [Break], pairs: [Size?]) -> List<Fault>
 
   var leftovers = List<Break>()
   for at, taken in breaks {
-    invariant every left in leftovers { is_useless(left, needs, breaks, pairs) }
-
     proof leftover_is_useless(needs, breaks, pairs, at)
     if not pairs.has(at) { leftovers.push(taken) }
   }
@@ -174,10 +167,6 @@ fn explain(needs: [Requirement], breaks: [Break], pairs: [Size?]) -> List<Fault>
 
   var faults = List.filled(needs.size, Fault.missing)
   for r, need in needs {
-    invariant every left in leftovers { is_useless(left, needs, breaks, pairs) }
-    invariant faults.size == needs.size
-      and every i in 0..needs.size { is_true_of(faults[i], needs[i], breaks) }
-
     if pairs[r] is not none { continue }
     at = leftovers.find_where(
       taken => taken.kind == need.kind and need.opens <= taken.start <= need.deadline
@@ -189,8 +178,6 @@ fn explain(needs: [Requirement], breaks: [Break], pairs: [Size?]) -> List<Fault>
   // Going backward gives a late break to the deadline that it missed by the least.
   for r, need in reverse needs {
     invariant every left in leftovers { is_useless(left, needs, breaks, pairs) }
-    invariant faults.size == needs.size
-      and every i in 0..needs.size { is_true_of(faults[i], needs[i], breaks) }
 
     if pairs[r] is not none or faults[r] is not :missing { continue }
     at = leftovers.find_where(taken => taken.kind == need.kind and taken.start > need.deadline)

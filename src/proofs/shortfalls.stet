@@ -27,6 +27,5 @@ proof fn leftover_is_useless(needs: [Requirement], breaks: [Break], pairs: [Size
   } by {
     rival = pairs.with_item_at(r, at)
     prove if satisfies(breaks[at], needs[r]) { is_valid(needs, breaks, rival) }
-    prove not gives_up_earlier(pairs, rival, r)
   }
 }
