@@ -8,6 +8,7 @@ SPEC.md leaves these open. Each says what the program does today.
 - **Which premiums does the cap cut?** The day's latest, even if a later shift has a higher rate.
 - **Can a break recorded as a meal stand in for a rest, or the reverse?** No.
 - **May any break be waived?** Yes. Whether a waiver is lawful is for the clerk to judge.
+- **Should someone still working be given every deadline, or just the next?** Just the next. So one that's only owed if they stay late can hide another, at the same time or just after, that they'll owe sooner.
 
 ## Rules that must always hold
 1. One recorded break never satisfies two requirements.
@@ -24,7 +25,7 @@ SPEC.md leaves these open. Each says what the program does today.
 - A waiver counts from the day it's signed. To revoke one, leave it out.
 - Workers, shifts and rules are matched by their exact spelling, apart from spaces around a CSV cell.
 - If only one of two requirements can be satisfied, it's the one with the earlier deadline, and then the one that the policy lists first.
-- A shortfall is named after a leftover break of its kind: interrupted or else short if one began in its window, and otherwise late if one began after it. With neither, it's missing, even if a break was taken too early. The name never changes the premium.
+- A shortfall is named after a leftover break of its kind: interrupted or else short if one began in its window, and otherwise late if one began after it. With neither, it's missing, even if a break was taken too early. One leftover names only one shortfall. The name never changes the premium.
 - Two short breaks don't add up to a full one.
 - A shift that has ended owes all that it earned, even a break whose deadline is after clock-out.
 - A shift that hasn't ended is judged by its length so far, and only on deadlines that have passed. Its premiums count in the totals, marked as provisional. A break that's still going on counts as long enough.
