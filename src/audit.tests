@@ -1,3 +1,4 @@
+import ./policy { Rule }
 import ./samples { meal, meal_waiver, minute, one_of_each, rest, shift_of }
 
 fn charged(shifts: [Shift], waivers: [Waiver] = [], now: Int = 2000) -> List<Text> {
@@ -18,6 +19,19 @@ test "a shortfall past the cap is still reported" {
 test "the parts of a split shift share a cap, which goes to the earlier" {
   evening = Shift { ..shift_of(720), id: "s0", start: minute(480), hourly_rate: 30 }
   expect charged([evening, shift_of(240)]) == ["s1 first rest 10.00", "s0 first rest 0.00"]
+}
+
+test "the earlier part keeps its premium, even if the later one has an earlier deadline" {
+  rules = [
+    Rule { name: "first rest", kind: :rest, shifts_over: 120, lasts: 10, begin_by: 150 },
+    Rule { name: "second rest", kind: :rest, shifts_over: 240, lasts: 10, begin_by: 480 },
+  ]
+  terms = Policy { ..one_of_each, rules }
+  morning = Shift { ..shift_of(270, [rest(60)]), hourly_rate: 30 }
+  afternoon = Shift { ..shift_of(each(none, some(460))), id: "s2", start: minute(300) }
+
+  expect review(terms, [morning], [], minute(280)).total() == 15
+  expect review(terms, [morning, afternoon], [], minute(460)).total() == 15
 }
 
 test "a waiver covers only the worker who signed it" {
