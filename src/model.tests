@@ -327,6 +327,19 @@ test "random payrolls get the model's charges and deadlines" {
       .map(shift => (shift.id, model_next_break(terms, shift, waivers, now)))
 }
 
+// The clerk may have paid it already.
+test "a charge that isn't provisional stays the same, whatever is worked afterward" {
+  var rng = random.new(each(0..2000))
+  Payroll { terms, shifts, waivers, now } = random_payroll(edit rng)
+  charges = audit.review(terms, shifts, waivers, now).charges
+  for earlier in shifts.filter_map(shift => shift.end) {
+    ended = shifts.filter(shift => shift.end is some(end) and end <= earlier)
+    for charge in audit.review(terms, ended, waivers, earlier).charges {
+      expect charges.has(charge)
+    }
+  }
+}
+
 // Gives the shift this flaw and no other, which may take a second shift. Returns none if the shift
 // doesn't lend itself to it.
 fn spoiled(edit rng: Rng, shift: Shift, flaw: Flaw, now: Moment) -> List<Shift>? {
