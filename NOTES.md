@@ -5,7 +5,7 @@ SPEC.md leaves these open. Each says what the program does today.
 - **Does an unpaid meal count toward a shift's length?** It does: a shift runs from clock-in to clock-out. Where the law counts only hours worked, a shift near a threshold earns a break too soon.
 - **Do the parts of a split shift add up?** No. Each earns its own breaks, and they share only the day's cap.
 - **Is the cap an amount or a number of premiums?** The policy may give either, or both. It's for each worker.
-- **Which premiums does the cap cut?** The day's latest, even if a later shift has a higher rate.
+- **Which premiums does the cap cut?** Those of the day's latest shift, even if it has a higher rate, and within a shift those with the latest deadlines.
 - **Can a break recorded as a meal stand in for a rest, or the reverse?** No.
 - **May any break be waived?** Yes. Whether a waiver is lawful is for the clerk to judge.
 - **Should someone still working be given every deadline, or just the next?** Just the next. So one that's only owed if they stay late can hide another, at the same time or just after, that they'll owe sooner.
@@ -18,6 +18,7 @@ SPEC.md leaves these open. Each says what the program does today.
 5. A worker's premiums for a day never exceed the policy's cap.
 6. Nobody is paid less than the full premium unless that day's cap has been reached.
 7. Someone who is still working is told of a break's deadline before it passes.
+8. A charge that isn't provisional is never changed by later work.
 
 ## Other rules
 - A shift's premiums belong to the local date on which it starts, even if it runs past midnight.

@@ -10,7 +10,7 @@ import ./requirements { Requirement, owed }
 import ./shortfalls { can_satisfy_all, is_best, is_true_of }
 
 pub data Findings {
-  charges: List<Charge>,         // In order of worker, day and deadline.
+  charges: List<Charge>,         // In order of worker, day, clock-in and deadline.
   still_working: List<Working>,  // In the order that the shifts were given.
 }
 
@@ -110,7 +110,7 @@ pub fn review(policy: Policy, shifts: [Shift], waivers: [Waiver], now: Moment) -
   Findings { charges, still_working }
 }
 
-// Sorts the charges, so that each day's cap goes to its earliest.
+// Sorts the charges, so that each day's cap goes to its earliest shift, whatever is worked later.
 fn cap_in_order(cap: Cap, take charges: List<Charge>) -> List<Charge> {
   claim every day: Workday { is_within_cap(cap, result, day) }
   claim every charge in result { is_paid_fairly(cap, result, charge) }
@@ -128,8 +128,8 @@ fn cap_in_order(cap: Cap, take charges: List<Charge>) -> List<Charge> {
     charge => (
       charge.workday.worker[..],
       charge.workday.date,
+      charge.clock_in,
       charge.shortfall.need.deadline,
-      charge.shift[..],
     )
   )
   capped = premiums.apply_cap(cap, charges)
@@ -166,6 +166,7 @@ fn uncapped_charges(policy: Policy, waivers: [Waiver], shift: Shift, now: Moment
     Charge {
       workday: Workday { worker: shift.worker, date: shift.day },
       shift: shift.id,
+      clock_in: shift.start,
       shortfall,
       full_premium,
       premium: full_premium,
@@ -216,6 +217,7 @@ spec fn is_justified(policy: Policy, shift: Shift, needs: [Requirement], charge:
   }
 
   charge.shift == shift.id
+    and charge.clock_in == shift.start
     and charge.workday.worker == shift.worker
     and charge.workday.date == shift.day
     and charge.full_premium == pay_for(minutes, shift.hourly_rate)

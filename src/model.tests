@@ -93,7 +93,6 @@ pub fn model_charges(
       }
     }
 
-    misses.sort_by(((shift, rule)) => (shift.start + rule.begin_by * 1m, shift.id[..]))
     var total: Money = 0, paid = List<Kind>()
     for (shift, rule) in misses {
       (paid_minutes, most) = match rule.kind {

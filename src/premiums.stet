@@ -10,6 +10,7 @@ pub data Workday { worker: Text, date: time.Date }
 pub data Charge {
   workday: Workday,
   shift: Text,
+  clock_in: Moment,
   shortfall: Shortfall,
   full_premium: Amount,  // What it would cost with no cap.
   premium: Amount,
