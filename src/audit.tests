@@ -40,6 +40,19 @@ test "a waiver covers only the worker who signed it" {
     == ["s2 first meal 20.00"]
 }
 
+test "a worker whose name is typed two ways doesn't get two caps, or lose a waiver" {
+  worker = each("Ana\u{a0}", "ana")
+  if each(false, true) {
+    expect charged(
+      [shift_of(360, [rest(60)])],
+      [Waiver { ..meal_waiver, worker }],
+    ) fails BadRecords { .. }
+  } else {
+    evening = Shift { ..shift_of(720), id: "s2", worker, start: minute(480) }
+    expect charged([shift_of(240), evening]) fails BadRecords { .. }
+  }
+}
+
 test "while someone works, a deadline turns into a provisional charge as it passes" {
   before = review(one_of_each, [shift_of(none)], [], minute(240))
   expect before.charges == []
