@@ -1,6 +1,6 @@
 // Finds records that can't be true. Pricing them would mean guessing at someone's pay.
 import ./policy { Rule }
-import ./records { Break, Shift, Waiver }
+import ./records { Break, Shift, Waiver, name_key }
 
 pub type Mistake = in_shift(id: Text, flaw: Flaw) | unknown_rule(Waiver)
 
@@ -15,15 +15,25 @@ pub table Flaw       | message: Str {
   overlapping_breaks | "two breaks overlap"
 }
 
-// Each shift is possible, no two of them clash, and each waiver names a rule.
+// Each shift is possible, no two of them clash, each worker has one spelling, and each waiver names
+// a rule.
 pub spec fn can_be_true(rules: [Rule], shifts: [Shift], waivers: [Waiver], now: Moment) -> Bool {
   (every shift in shifts { is_possible(shift, now) })
     and (every i, a in shifts {
       every j, b in shifts { i == j or not clash(a, b) }
     })
+    and (every shift in shifts { is_spelled_as_in(shifts, shift.worker) })
+    and (every waiver in waivers { is_spelled_as_in(shifts, waiver.worker) })
     and every waiver in waivers {
       any rule in rules { rule.name == waiver.rule }
     }
+}
+
+// No shift spells this name another way. So comparing it with == finds all of the worker's shifts.
+spec fn is_spelled_as_in(shifts: [Shift], worker: Str) -> Bool {
+  every shift in shifts {
+    if name_key(shift.worker) == name_key(worker) { shift.worker == worker }
+  }
 }
 
 // It lies in the past, and its breaks lie inside it, one at a time.

@@ -1,5 +1,6 @@
 // What the payroll clerk supplies.
 import time
+import unicode
 import ./policy { Kind, Minutes }
 
 pub type Rate = Decimal(4)
@@ -30,6 +31,13 @@ pub data Waiver {
   shifts_up_to: Minutes,
   signed: time.Date,
 } where shifts_over < shifts_up_to, "shifts_up_to must be above shifts_over"
+
+// Names have the same key if they differ only in capitals, spacing, invisible characters or the way
+// that an accent is stored.
+pub fn name_key(name: Str) -> Text {
+  visible = Text.from_chars(name.char_list().filter(c => not unicode.is_default_ignorable(c)))
+  unicode.name_key(unicode.words(visible).join(" "))
+}
 
 // The time from clock-in to clock-out, or until `now` for someone who's still working.
 pub fn Shift.length(self, now: Moment) -> Duration { (@end else now) - @start }
