@@ -8,6 +8,7 @@ SPEC.md leaves these open. Each says what the program does today.
 - **Which premiums does the cap cut?** Those of the day's latest shift, even if it has a higher rate, and within a shift those with the latest deadlines.
 - **Can a break recorded as a meal stand in for a rest, or the reverse?** No.
 - **May any break be waived?** Yes. Whether a waiver is lawful is for the clerk to judge.
+- **Is a worker's name enough to tell who they are?** It's all that there is. "Ana" beside "ana" is refused, so ids that differ only in capitals can't be used. But "Jose" and "José" are two people with two caps, and two people with one name share a cap. A list of staff would settle it.
 - **Should someone still working be given every deadline, or just the next?** Just the next. So one that's only owed if they stay late can hide another, at the same time or just after, that they'll owe sooner.
 
 ## Rules that must always hold
@@ -24,7 +25,8 @@ SPEC.md leaves these open. Each says what the program does today.
 - A shift's premiums belong to the local date on which it starts, even if it runs past midnight.
 - Times aren't rounded, so a second late is late. Half a cent is rounded up.
 - A waiver counts from the day it's signed. To revoke one, leave it out.
-- Workers, shifts and rules are matched by their exact spelling, apart from spaces around a CSV cell.
+- Workers, shifts and rules are matched by their exact spelling, apart from spaces around a CSV cell. A waiver whose worker has no shift is ignored.
+- A worker's name is typed two ways if a shift, and another shift or a waiver, have names that differ only in capitals, spacing, invisible characters or how an accent is stored.
 - If only one of two requirements can be satisfied, it's the one with the earlier deadline, and then the one that the policy lists first.
 - A shortfall is named after a leftover break of its kind: interrupted or else short if one began in its window, and otherwise late if one began after it. With neither, it's missing, even if a break was taken too early. One leftover names only one shortfall. The name never changes the premium.
 - Two short breaks don't add up to a full one.
@@ -32,6 +34,6 @@ SPEC.md leaves these open. Each says what the program does today.
 - A shift that hasn't ended is judged by its length so far, and only on deadlines that have passed. Its premiums count in the totals, marked as provisional. A break that's still going on counts as long enough.
 - The next deadline includes breaks that the shift will only earn by going on, and says past what time.
 - A shortfall past the cap is still listed. The premium that reaches the cap's amount is paid in part.
-- Nothing is priced if any record can't be true: a time after now, an end before its start, a repeated shift id, one worker's overlapping shifts or breaks, a break outside its shift or left open in one that has ended, or a waiver of an unknown rule.
+- Nothing is priced if any record can't be true: a time after now, an end before its start, a repeated shift id, one worker's overlapping shifts or breaks, a break outside its shift or left open in one that has ended, a worker's name typed two ways, or a waiver of an unknown rule.
 - A local time that a clock change skipped or repeated is refused, unless it has an offset. The tables print a repeated one with its offset.
 - A length may be up to a year, a premium up to 1,440 minutes of pay, and an hourly rate above 0 and up to 1,000,000, with up to four decimal places.

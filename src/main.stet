@@ -41,10 +41,17 @@ fn load<T: Owned>(file: cli.File, parse: fn(Str) -> T fails Invalid) -> T fails 
   parse(text) catch e { fail failure(bad_records, "{file}: {e.message}") }
 }
 
+// Two spellings may look the same.
+const spelling_hint = "check its capitals, spaces and accents"
+
 fn describe(mistake: Mistake) -> Text {
   match mistake {
     :in_shift(id, flaw) => "shift {id}: {flaw.message}"
     :unknown_rule(waiver) => "{waiver.worker}'s waiver: the policy has no rule \"{waiver.rule}\""
+    :respelled_shift(id, first) =>
+      "shift {id}: the name is typed differently in shift {first}, so {spelling_hint}"
+    :respelled_waiver(waiver, first) =>
+      "{waiver.worker}'s waiver: the name is typed differently in shift {first}, so {spelling_hint}"
   }
 }
 

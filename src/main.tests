@@ -116,6 +116,18 @@ test "every impossible record is listed, and nothing is priced" with scenarios {
   })
 }
 
+test "a name that's typed two ways is refused, with a shift to compare it to" with scenarios {
+  with_sample(() => {
+    write_file("shifts", shifts_file.replace("105,Ana", "105,Ana\u{a0}"))
+    write_file("waivers", waivers_file.replace("Ben", "ben"))
+    hint = "so check its capitals, spaces and accents"
+    expect run_command(arguments) == refusal(1, [
+      "shift 105: the name is typed differently in shift 101, {hint}",
+      "ben's waiver: the name is typed differently in shift 102, {hint}",
+    ])
+  })
+}
+
 test "a file or a time that can't be read is named" with scenarios {
   with_sample(() => {
     expect run_command("policy breaks shifts") == refusal(1, [`breaks: there's no column "worker"`])

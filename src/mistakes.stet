@@ -2,7 +2,12 @@
 import ./policy { Rule }
 import ./records { Break, Shift, Waiver, name_key }
 
-pub type Mistake = in_shift(id: Text, flaw: Flaw) | unknown_rule(Waiver)
+// A respelled record names the worker of the shift whose id is `first`, but spells it another way.
+pub type Mistake =
+  | in_shift(id: Text, flaw: Flaw)
+  | unknown_rule(Waiver)
+  | respelled_shift(id: Text, first: Text)
+  | respelled_waiver(waiver: Waiver, first: Text)
 
 pub table Flaw       | message: Str {
   repeated_id        | "another shift has the same id"
@@ -15,18 +20,24 @@ pub table Flaw       | message: Str {
   overlapping_breaks | "two breaks overlap"
 }
 
-// Each shift is possible, no two of them clash, each worker has one spelling, and each waiver names
-// a rule.
+// The shifts are possible, each worker has one spelling, and each waiver names a rule.
 pub spec fn can_be_true(rules: [Rule], shifts: [Shift], waivers: [Waiver], now: Moment) -> Bool {
-  (every shift in shifts { is_possible(shift, now) })
-    and (every i, a in shifts {
-      every j, b in shifts { i == j or not clash(a, b) }
-    })
-    and (every shift in shifts { is_spelled_as_in(shifts, shift.worker) })
-    and (every waiver in waivers { is_spelled_as_in(shifts, waiver.worker) })
+  can_all_be_worked(shifts, now)
+    and are_spelled_one_way(shifts, waivers)
     and every waiver in waivers {
       any rule in rules { rule.name == waiver.rule }
     }
+}
+
+spec fn can_all_be_worked(shifts: [Shift], now: Moment) -> Bool {
+  (every shift in shifts { is_possible(shift, now) }) and every i, a in shifts {
+    every j, b in shifts { i == j or not clash(a, b) }
+  }
+}
+
+spec fn are_spelled_one_way(shifts: [Shift], waivers: [Waiver]) -> Bool {
+  (every shift in shifts { is_spelled_as_in(shifts, shift.worker) })
+    and every waiver in waivers { is_spelled_as_in(shifts, waiver.worker) }
 }
 
 // No shift spells this name another way. So comparing it with == finds all of the worker's shifts.
@@ -62,6 +73,46 @@ pub spec fn overlap(start: Moment, end: Moment?, other_start: Moment, other_end:
 
 pub fn find(rules: [Rule], shifts: [Shift], waivers: [Waiver], now: Moment) -> List<Mistake> {
   claim result.is_empty() == can_be_true(rules, shifts, waivers, now)
+
+  var found = flawed_shifts(shifts, now) + respellings(shifts, waivers)
+  for waiver in waivers {
+    if not rules.any(rule => rule.name == waiver.rule) { found.push(:unknown_rule(waiver)) }
+  }
+
+  found
+}
+
+fn respellings(shifts: [Shift], waivers: [Waiver]) -> List<Mistake> {
+  claim result.is_empty() == are_spelled_one_way(shifts, waivers)
+
+  var found = List<Mistake>(), first_shifts = Map<Text, Size>()
+  for at, shift in shifts {
+    invariant every key, first in first_shifts {
+      first < at and name_key(shifts[first].worker) == key
+    }
+
+    invariant every i in 0..at { first_shifts.has(name_key(shifts[i].worker)) }
+    invariant found.is_empty() == every i in 0..at {
+      first_shifts.get(name_key(shifts[i].worker)) is some(first)
+        and shifts[first].worker == shifts[i].worker
+    }
+
+    first = shifts[first_shifts.get_or_insert(name_key(shift.worker), at)]
+    if shift.worker != first.worker { found.push(:respelled_shift(shift.id, first.id)) }
+  }
+
+  for at, waiver in waivers {
+    invariant found.is_empty() == are_spelled_one_way(shifts, waivers[..at])
+
+    first = shifts[first_shifts.get(name_key(waiver.worker)) else continue]
+    if waiver.worker != first.worker { found.push(:respelled_waiver(waiver, first.id)) }
+  }
+
+  found
+}
+
+fn flawed_shifts(shifts: [Shift], now: Moment) -> List<Mistake> {
+  claim result.is_empty() == can_all_be_worked(shifts, now)
 
   var found = List<Mistake>(), ids = Set<Text>(), busy_until = Map<Text, Moment?>()
   order = records.time_order(shifts)
@@ -102,10 +153,6 @@ pub fn find(rules: [Rule], shifts: [Shift], waivers: [Waiver], now: Moment) -> L
     if until is some(end) and runs_past(shift.end, end) { until = shift.end }
 
     for flaw in flaws { found.push(:in_shift(shift.id, flaw)) }
-  }
-
-  for waiver in waivers {
-    if not rules.any(rule => rule.name == waiver.rule) { found.push(:unknown_rule(waiver)) }
   }
 
   found
