@@ -48,3 +48,9 @@ test "of two meals after the first deadline, the earlier is the late one" {
 test "lateness is measured by the first late break, in whatever order they're listed" {
   expect faults(300, [rest(280), rest(250)]) == [("first rest", :late(rest(250)))]
 }
+
+test "a double punch doesn't hide the break that began with it, in whatever order they're listed" {
+  var breaks = [rest(60), interrupted(meal(120)), meal(120, 0)]
+  if each(false, true) { breaks.reverse() }
+  expect faults(330, breaks) == [("first meal", :interrupted(interrupted(meal(120))))]
+}
