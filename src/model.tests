@@ -326,6 +326,18 @@ test "random payrolls get the model's charges and deadlines" {
       .map(shift => (shift.id, model_next_break(terms, shift, waivers, now)))
 }
 
+test "the order of the records makes no difference to the charges" {
+  var rng = random.new(each(0..2000))
+  var payroll = random_payroll(edit rng)
+  charges = audit.review(payroll.terms, payroll.shifts, payroll.waivers, payroll.now).charges
+
+  rng.shuffle(edit payroll.shifts)
+  rng.shuffle(edit payroll.waivers)
+  for edit shift in payroll.shifts { rng.shuffle(edit shift.breaks) }
+  expect audit.review(payroll.terms, payroll.shifts, payroll.waivers, payroll.now).charges
+    == charges
+}
+
 // The clerk may have paid it already.
 test "a charge that isn't provisional stays the same, whatever is worked afterward" {
   var rng = random.new(each(0..2000))
