@@ -28,7 +28,7 @@ SPEC.md leaves these open. Each says what the program does today.
 - Workers, shifts and rules are matched by their exact spelling, apart from spaces around a CSV cell. A waiver whose worker has no shift is ignored.
 - A worker's name is typed two ways if a shift, and another shift or a waiver, have names that differ only in capitals, spacing, invisible characters or how an accent is stored.
 - If only one of two requirements can be satisfied, it's the one with the earlier deadline, and then the one that the policy lists first.
-- A shortfall is named after a leftover break of its kind: interrupted or else short if one began in its window, and otherwise late if one began after it. With neither, it's missing, even if a break was taken too early. One leftover names only one shortfall. The name never changes the premium.
+- A shortfall is named after a leftover break of its kind: interrupted or else short if one began in its window, and otherwise late if one began after it. With neither, it's missing, even if a break was taken too early. One leftover names only one shortfall. Of two that begin together, one that has a length is used first, and then an interrupted one. The name never changes the premium.
 - Two short breaks don't add up to a full one.
 - A shift that has ended owes all that it earned, even a break whose deadline is after clock-out.
 - A shift that hasn't ended is judged by its length so far, and only on deadlines that have passed. Its premiums count in the totals, marked as provisional. A break that's still going on counts as long enough.

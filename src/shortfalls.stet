@@ -163,7 +163,8 @@ fn explain(needs: [Requirement], breaks: [Break], pairs: [Size?]) -> List<Fault>
     if not pairs.has(at) { leftovers.push(taken) }
   }
 
-  leftovers.sort_by(taken => taken.start)
+  // Only a break of no length can begin with another, and it says the least about what went wrong.
+  leftovers.sort_by(taken => (taken.start, taken.end == taken.start, not taken.was_interrupted))
 
   var faults = List.filled(needs.size, Fault.missing)
   for r, need in needs {
