@@ -1,0 +1,43 @@
+#!/bin/sh
+# Adds the library to a new project, as README.md says, and calls it. It starts in an empty folder.
+set -e
+library=$(cd "$(dirname "$0")/.." && pwd)
+
+stet new payroll tool empty
+cd payroll
+stet add "$library" restaurants/break_premiums
+
+cat > src/main.stet <<'END'
+import restaurants/break_premiums { Cap, Policy, PremiumMinutes, Rule, Shift, Waiver }
+import time
+import tzdata
+
+fn main() {
+  policy = Policy {
+    rules: [Rule { name: "meal", kind: :meal, shifts_over: 300, lasts: 30, begin_by: 300 }],
+    premium_minutes: PremiumMinutes { meal: 60, rest: 60 },
+    daily_cap: Cap { meal_premiums: 1 },
+  }
+
+  // Ana and Ben each work six hours twice on Monday, though the second is on Tuesday in UTC.
+  local = tzdata.load("America/Los_Angeles") else panic("it's a zone")
+  monday = time.Date { year: 2027, month: 1, day: 4 }
+  morning = monday.start_of_day() + 16h
+  var shifts = List<Shift>()
+  for worker in ["Ana", "Ben"] {
+    for start in [morning, morning + 9h] {
+      day = local.to_local(start).date
+      shifts.push(Shift { id: "{shifts.size}", worker, day, start, end: start + 6h, hourly_rate: 20 })
+    }
+  }
+
+  waiver = Waiver { worker: "Ben", rule: "meal", shifts_over: 300, shifts_up_to: 360, signed: monday }
+  findings = break_premiums.review(policy, shifts, [waiver], morning + 24h)
+  for charge in findings.charges {
+    Console.print("{charge.workday.worker}: {charge.shortfall.need.rule}, {charge.premium}")
+  }
+}
+END
+
+stet run src/main.stet > charges
+printf 'Ana: meal, 20.00\nAna: meal, 0.00\n' | diff - charges
