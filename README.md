@@ -24,14 +24,16 @@ That prints [sample/report.txt](sample/report.txt). The waivers are optional, `-
 | Waivers | `worker,rule,shifts_over,shifts_up_to,signed` | `rule` is a rule's `name`, and `signed` is a date. |
 
 ## The library
-Call `review` in [src/audit.stet](src/audit.stet), with the types in src/policy.stet and src/records.stet. It uses no files and no clock, and fails with `BadRecords` if the records can't be true.
+In your own project, run `stet add THIS_FOLDER restaurants/break_premiums`, import that name and call `review`. It uses no files and no clock, and fails with `BadRecords` if the records can't be true. [break_premiums.stet](break_premiums.stet) lists its types, and [test/library.sh](test/library.sh) has a whole program.
 
 ```stet
-findings = audit.review(policy, shifts, waivers, now)
+findings = break_premiums.review(policy, shifts, waivers, now)
 for charge in findings.charges {
   Console.print("{charge.workday.worker}: {charge.shortfall.need.rule}, {charge.premium}")
 }
 ```
+
+Set each `Shift.day` to the local date of its clock-in, as in `local.to_local(start).date`. The cap and the waivers go by that field, and nothing checks it. With the date in UTC, one working day can get two caps.
 
 ## What's proved
 `review` refuses exactly those records that can't be true, as [NOTES.md](NOTES.md) lists them. So nothing is priced while a worker is on two breaks at once, as they would be if one was entered twice. Whenever it returns findings:
