@@ -58,6 +58,13 @@ test "--json gives the same findings" with scenarios {
         + `"begin_by":"2027-01-04T22:00:00.000Z","fault":"late","attempt":{"kind":"meal",`
         + `"start":"2027-01-04T22:20:00.000Z","end":"2027-01-04T22:50:00.000Z",`
         + `"was_interrupted":false},"full_premium":20.00,"premium":20.00,"is_provisional":false}`
+    expect report.at("shortfalls").item(3).at("attempt").json()
+      == `{"kind":"rest","start":"2027-01-05T02:00:00.000Z","end":"2027-01-05T02:06:00.000Z",`
+        + `"was_interrupted":false}`
+    expect report.at("shortfalls").item(5).json()
+      == `{"worker":"Cy","day":"2027-01-04","shift":"103","rule":"second rest","kind":"rest",`
+        + `"begin_by":"2027-01-05T08:00:00.000Z","fault":"missing","full_premium":22.00,`
+        + `"premium":0.00,"is_provisional":false}`
     expect report.at("still_working").json()
       == `[{"worker":"Ana","shift":"105","since":"2027-01-05T17:30:00.000Z","next_break":`
         + `{"rule":"first meal","kind":"meal","begin_from":"2027-01-05T17:30:00.000Z",`
@@ -102,6 +109,40 @@ test "a deadline is printed to the second, or as none once they've all passed" w
     expect deadline_line("2027-01-05 09:00:30", "2027-01-05T13:00:30")
       == "Ana 1 2027-01-05 09:00:30 first rest 09:00:30 13:00:30"
     expect deadline_line("2027-01-05 09:00", "2027-01-05T21:00:01") == "Ana 1 2027-01-05 09:00 none"
+  })
+}
+
+// Ana has had her first rest and her meal. Her next break has four times that are all different.
+test "both reports keep apart when a break may begin, must begin and becomes owed" with scenarios {
+  with_sample(() => {
+    write_file("shifts", "{shifts_file.lines()[0]}\n1,Ana,2027-01-05 09:00,,20\n")
+    write_file(
+      "breaks",
+      """
+        {breaks_file.lines()[0]}
+        1,rest,2027-01-05 10:00,2027-01-05 10:10,
+        1,meal,2027-01-05 12:00,2027-01-05 12:30,
+        """,
+    )
+    expect run_command(arguments).stdout
+      .words()
+      .list()
+      .join(" ")
+      .ends_with("Ana 1 2027-01-05 09:00 second rest 13:00 17:00 if working past 15:00")
+    expect json.parse(run_command("{arguments} --json").stdout).at("still_working").json()
+      == `[{"worker":"Ana","shift":"1","since":"2027-01-05T17:00:00.000Z","next_break":`
+        + `{"rule":"second rest","kind":"rest","begin_from":"2027-01-05T21:00:00.000Z",`
+        + `"begin_by":"2027-01-06T01:00:00.000Z","owed_after":"2027-01-05T23:00:00.000Z"}}]`
+  })
+}
+
+test "without --now, it goes by the clock" with scenarios {
+  (worked, next) = each((239m, "first rest"), (241m, "first meal"))
+  with_sample(() => {
+    write_file("shifts", "{shifts_file.lines()[0]}\n1,Ana,{Clock.now() - worked},,20\n")
+    write_file("breaks", "{breaks_file.lines()[0]}\n")
+    report = json.parse(run_command("policy shifts breaks --json").stdout)
+    expect report.at("still_working").item(0).at("next_break").at("rule").text() == next
   })
 }
 

@@ -32,6 +32,12 @@ awk 'BEGIN {
 grep -q '^Total  *4200000.00$' report
 test "$(grep -c 'short by 5m' report)" = 168000
 
+# A report that couldn't be written isn't a success.
+code=0
+"$PROGRAM" policy.json shifts.csv breaks.csv waivers.csv >&- 2> errors || code=$?
+test "$code" = 3
+grep -q 'the output is incomplete' errors
+
 # One break that's entered twice stops the whole run.
 echo '1,rest,2025-01-01 11:00,2025-01-01 11:05,no' >> breaks.csv
 code=0
