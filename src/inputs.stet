@@ -1,4 +1,7 @@
 // Reads the clerk's files: a policy in JSON, and shifts, breaks and waivers in CSV.
+
+must only panic explicitly
+
 import csv
 import format
 import json { Json }

@@ -1,4 +1,7 @@
 // Finds records that can't be true. Pricing them would mean guessing at someone's pay.
+
+must only panic explicitly
+
 import ./policy { Rule }
 import ./records { Break, Shift, Waiver, name_key }
 

@@ -2,6 +2,8 @@
 // `options[r]` lists the breaks that requirement r may use, and a pairing holds the break that each
 // requirement was given, or none.
 
+must only panic explicitly
+
 // Each requirement has one of its own options or nothing, and no break is used twice.
 pub spec fn is_pairing(options: [List<Size>], pairing: [Size?]) -> Bool {
   pairing.size == options.size

@@ -1,4 +1,7 @@
 // What the payroll clerk supplies.
+
+must only panic explicitly
+
 import time
 import unicode
 import ./policy { Kind, Minutes }

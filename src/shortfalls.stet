@@ -1,4 +1,7 @@
 // Matches one shift's breaks to its requirements, and says what went wrong with the rest.
+
+must only panic explicitly
+
 part proofs/shortfalls
 
 import ./pairing { best_pairing, gives_up_earlier, is_pairing, paired_count, uses_no_break_twice }
