@@ -9,7 +9,8 @@ SPEC.md leaves these open. Each says what the program does today.
 - **Can a break recorded as a meal stand in for a rest, or the reverse?** No.
 - **May any break be waived?** Yes. Whether a waiver is lawful is for the clerk to judge.
 - **Is a worker's name enough to tell who they are?** It's all that there is. "Ana" beside "ana" is refused, so ids that differ only in capitals can't be used. But "Jose" and "José" are two people with two caps, and two people with one name share a cap. A list of staff would settle it.
-- **Should someone still working be given every deadline, or just the next?** Just the next. So one that's only owed if they stay late can hide another, at the same time or just after, that they'll owe sooner.
+- **Should someone still working be given every deadline, or just the next?** Just the next, so it can hide another. Someone who'll leave at 14:45 is told only "meal by 14:00, if working past 15:00", and not of a rest that they already owe by 14:10 until 14:00 has passed. Of two breaks with one deadline, the second is only shown once the first has begun.
+- **When does a day begin?** For the command, at local midnight, so a split shift that resumes at 00:30 gets a new cap. A caller of the library chooses each `Shift.day`, which allows a day that begins at 04:00, but a wrong one isn't noticed. If the policy said when a day begins, the library could work it out.
 
 ## Rules that must always hold
 1. One recorded break never satisfies two requirements.
@@ -18,12 +19,12 @@ SPEC.md leaves these open. Each says what the program does today.
 4. A waiver applies only to the shift lengths it names, and only to the worker who signed it.
 5. A worker's premiums for a day never exceed the policy's cap.
 6. Nobody is paid less than the full premium unless that day's cap has been reached.
-7. Someone who is still working is told of a break's deadline before it passes.
+7. Someone who is still working is given the nearest deadline that they could still miss.
 8. A charge that isn't provisional is never changed by later work.
 
 ## Other rules
 - A shift's premiums belong to the local date on which it starts, even if it runs past midnight.
-- Times aren't rounded, so a second late is late. Half a cent is rounded up.
+- Times aren't rounded, so a second late is late, though the tables print a time without any fraction of a second. Half a cent is rounded up.
 - A waiver counts from the day it's signed. To revoke one, leave it out.
 - Workers, shifts and rules are matched by their exact spelling, apart from spaces around a CSV cell. A waiver whose worker has no shift is ignored.
 - A worker's name is typed two ways if a shift, and another shift or a waiver, have names that differ only in capitals, spacing, invisible characters or how an accent is stored.
@@ -34,6 +35,6 @@ SPEC.md leaves these open. Each says what the program does today.
 - A shift that hasn't ended is judged by its length so far, and only on deadlines that have passed. Its premiums count in the totals, marked as provisional. A break that's still going on counts as long enough.
 - The next deadline includes breaks that the shift will only earn by going on, and says past what time.
 - A shortfall past the cap is still listed. The premium that reaches the cap's amount is paid in part.
-- Nothing is priced if any record can't be true: a time after now, an end before its start, a repeated shift id, one worker's overlapping shifts or breaks, a break outside its shift or left open in one that has ended, a worker's name typed two ways, or a waiver of an unknown rule.
+- Nothing is priced if any record can't be true: a time after now, an end before its start, a repeated shift id, one worker's overlapping shifts or breaks, a break outside its shift or left open in one that has ended, a worker's name typed two ways, or a waiver of an unknown rule. If two shifts share an id, its breaks are all judged against the one that's listed last.
 - A local time that a clock change skipped or repeated is refused, unless it has an offset. The tables print a repeated one with its offset.
 - A length may be up to a year, a premium up to 1,440 minutes of pay, and an hourly rate above 0 and up to 1,000,000, with up to four decimal places.

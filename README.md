@@ -36,7 +36,7 @@ for charge in findings.charges {
 Set each `Shift.day` to the local date of its clock-in, as in `local.to_local(start).date`. The cap and the waivers go by that field, and nothing checks it. With the date in UTC, one working day can get two caps.
 
 ## What's proved
-`review` refuses exactly those records that can't be true, as [NOTES.md](NOTES.md) lists them. So nothing is priced while a worker is on two breaks at once, as they would be if one was entered twice. Whenever it returns findings:
+`review` refuses exactly those records that can't be true, as [NOTES.md](NOTES.md) lists them. So nothing is priced while a worker is on two breaks at once, as they would be if one was entered twice, or while a worker's name is typed two ways. Which spellings count as one name is only tested. Whenever it returns findings:
 - Each shift's breaks are paired to satisfy the most requirements, and no break satisfies two. Where it has to choose, the earlier deadline wins.
 - Each due requirement that this pairing leaves out is charged once, and nothing else is. So nothing is charged to a shift if some valid pairing satisfies all of its requirements.
 - A break that's called late, short or interrupted is one of that shift's, and really was.
@@ -46,19 +46,22 @@ Set each `Shift.day` to the local date of its clock-in, as in `local.to_local(st
 - Each premium is the policy's minutes at the shift's rate, to the nearest cent. It's less only if that day's cap was reached.
 - Everyone who is still working is listed once, and nobody else is.
 - However long they go on working, they can't miss a deadline that's still to come before the one that they're given, or any if they're given none. Nor can they miss that one by leaving at or before its "if working past" time. This counts a break that's still going on as long enough.
-- The deadline that they're given hasn't passed, and is for a break that they'd otherwise miss.
+- The deadline that they're given hasn't passed, and is for a break that they'd miss by leaving now, or just after its "if working past" time. They're given only one, so another may fall at the same time or just after it.
 
 Of the command:
 - Each shift's day is the date of its clock-in, in the policy's time zone. That takes the zone library's word for the date. A caller of the library sets `Shift.day` itself, and nothing checks it.
 - The table of totals has one row for each worker who has a charge. That row, the grand total and their provisional parts are exact sums. The JSON's entries have each charge's worker, day and premium, and its total is their sum. Both proofs stop at the rows and entries, before they're laid out and printed.
 
-The proofs are about calls that return. They don't rule out a panic, or running out of memory.
+The proofs are about calls that return. No index in this project's code can go out of range, but they don't rule out every panic: a total could overflow after billions of charges, and the pairing recurses as deep as the policy has rules. Nor do they rule out running out of memory.
+
+They're about `review` in src/audit.stet. That the public `review` passes its arguments on to it is only tested.
 
 ## What's only tested
 - Against a model that tries every pairing, on 4,000 random payrolls: which name a shortfall gets, including that it's "missing" only if no leftover break explains it; who wins when two deadlines are the same; which premiums the cap cuts; and the order of the charges.
 - Against that model, on 200 payrolls around midnight and clock changes: the whole command, from its files to the JSON's charges and the printed totals.
+- On 2,000 random payrolls each: that later work never changes a charge that isn't provisional, and that the records' order never changes any.
 - On random payrolls with one bad record: that the refusal names that record and its flaw.
-- By examples: refusing files and local times that can't be read, and the wording of the other two tables, with the deadlines that they print.
+- By examples: refusing files and local times that can't be read; the wording of the other two tables, with the deadlines that they print; the JSON's other fields; reading the clock; the exit codes; and adding the library to another project.
 
 ## What's checked at run time
 The rules on a policy, a waiver and a rate, such as their ranges and that no two rules share a name, are checked whenever one is read or built. The proofs rely on them.
