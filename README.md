@@ -36,7 +36,7 @@ for charge in findings.charges {
 Set each `Shift.day` to the local date of its clock-in, as in `local.to_local(start).date`. The cap and the waivers go by that field, and nothing checks it. With the date in UTC, one working day can get two caps.
 
 ## What's proved
-`review` refuses exactly those records that can't be true, as [NOTES.md](NOTES.md) lists them. So nothing is priced while a worker is on two breaks at once, as they would be if one was entered twice, or while a worker's name is typed two ways. Which spellings count as one name is only tested. Whenever it returns findings:
+`review` refuses exactly those records that can't be true, as [NOTES.md](NOTES.md) lists them. So nothing is priced while a worker is on two breaks at once, as they would be if one was entered twice, or while a worker's name is typed two ways. Which spellings count as one name is only tested. Whenever `review` returns findings:
 - Each shift's breaks are paired to satisfy the most requirements, and no break satisfies two. Where it has to choose, the earlier deadline wins.
 - Each due requirement that this pairing leaves out is charged once, and nothing else is. So nothing is charged to a shift if some valid pairing satisfies all of its requirements.
 - A break that's called late, short or interrupted is one of that shift's, and really was.
