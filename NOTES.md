@@ -2,13 +2,6 @@
 
 ## Open questions
 SPEC.md leaves these open. Each says what the program does today.
-- **Does an unpaid meal count toward a shift's length?** It does: a shift runs from clock-in to clock-out. Where the law counts only hours worked, a shift near a threshold earns a break too soon.
-- **Do the parts of a split shift add up?** No. Each earns its own breaks, and they share only the day's cap.
-- **Is the cap an amount or a number of premiums?** The policy may give either, or both. It's for each worker.
-- **Which premiums does the cap cut?** Those of the day's latest shift, even if it has a higher rate, and within a shift those with the latest deadlines.
-- **Can a break recorded as a meal stand in for a rest, or the reverse?** No.
-- **May any break be waived?** Yes. Whether a waiver is lawful is for the clerk to judge.
-- **Is a worker's name enough to tell who they are?** It's all that there is. "Ana" beside "ana" is refused, so ids that differ only in capitals can't be used. But "Jose" and "José" are two people with two caps, and two people with one name share a cap. A list of staff would settle it.
 - **Should someone still working be given every deadline, or just the next?** Just the next, so it can hide another. Someone who'll leave at 14:45 is told only "meal by 14:00, if working past 15:00", and not of a rest that they already owe by 14:10 until 14:00 has passed. Of two breaks with one deadline, the second is only shown once the first has begun.
 - **When does a day begin?** For the command, at local midnight, so a split shift that resumes at 00:30 gets a new cap. A caller of the library chooses each `Shift.day`, which allows a day that begins at 04:00, but a wrong one isn't noticed. If the policy said when a day begins, the library could work it out.
 
@@ -23,6 +16,12 @@ SPEC.md leaves these open. Each says what the program does today.
 8. A charge that isn't provisional is never changed by later work.
 
 ## Other rules
+- A shift's length runs from clock-in to clock-out, unpaid meals included. Each shift earns its own breaks, so the parts of a split shift share only the day's cap.
+- The cap is for each worker, and may be an amount, numbers of premiums, or both. It cuts the day's latest shift first, even if that has a higher rate, and within a shift the latest deadlines.
+- A meal never stands in for a rest, nor a rest for a meal.
+- Any break may be waived. Whether a waiver is lawful is for the clerk to judge.
+- A name identifies a worker, so "Jose" and "José" are two people, and two people with one name are one worker.
+- A shortfall may be called "missing" where another equally good pairing would call it "late".
 - A shift's premiums belong to the local date on which it starts, even if it runs past midnight.
 - Times aren't rounded, so a second late is late, though the tables print a time without any fraction of a second. Half a cent is rounded up.
 - A waiver counts from the day it's signed. To revoke one, leave it out.

@@ -23,6 +23,8 @@ That prints [sample/report.txt](sample/report.txt). The waivers are optional, `-
 | Breaks | `shift,kind,start,end,interrupted` | `interrupted` is `yes`, `no` or empty. Leave `end` empty during the break. |
 | Waivers | `worker,rule,shifts_over,shifts_up_to,signed` | `rule` is a rule's `name`, and `signed` is a date. |
 
+A name identifies a worker. "Jose" and "José" are two people, each with their own cap and waivers, and two people with one name count as one. Where names could be confused, put staff numbers in the `worker` column.
+
 ## The library
 In your own project, run `stet add THIS_FOLDER restaurants/break_premiums`, import that name and call `review`. It uses no files and no clock, and fails with `BadRecords` if the records can't be true. [break_premiums.stet](break_premiums.stet) lists its types, and [test/library.sh](test/library.sh) has a whole program.
 
