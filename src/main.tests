@@ -112,6 +112,51 @@ test "a deadline is printed to the second, or as none once they've all passed" w
   })
 }
 
+// The lines of one of the report's tables, with single spaces between their words.
+fn table_lines(report: Str, heading: Str) -> List<Text> {
+  report.split_text("\n\n")
+      .map(section => section.lines().map(line => line.words().list().join(" ")))
+      .first_where(lines => lines.first() == heading)
+      .map(lines => copy lines[1..])
+    else []
+}
+
+fn deadline_rows(command: Str) -> List<Text> {
+  table_lines(
+    run_command(command).stdout,
+    "Still working Shift Since Next break Not before Begin by",
+  )
+}
+
+fn write_records(shifts: [Str], breaks: [Str] = []) {
+  write_file("shifts", "{shifts_file.lines()[0]}\n{shifts.join("\n")}")
+  write_file("breaks", "{breaks_file.lines()[0]}\n{breaks.join("\n")}")
+}
+
+fn write_meal_and_rest(rest_begins_by: Int) {
+  write_file(
+    "policy",
+    `{"time_zone": "America/Los_Angeles", "premium_minutes": {"meal": 60, "rest": 60}, `
+      + `"daily_cap": {"meal_premiums": 1, "rest_premiums": 1}, "rules": [`
+      + `{"name": "meal", "kind": "meal", "shifts_over": 360, "lasts": 30, "begin_by": 300}, `
+      + `{"name": "rest", "kind": "rest", "shifts_over": 210, "lasts": 10, "begin_by": `
+      + "{rest_begins_by}}]}",
+  )
+}
+
+test "a meal that may never be owed doesn't hide a rest that's owed already" with scenarios {
+  with_sample(() => {
+    write_meal_and_rest(310)
+    write_records(["1,Ana,2027-01-05 09:00,,20"])
+    command = "policy shifts breaks --now 2027-01-05T13:50"
+    expect run_command(command).stdout.starts_with("No shortfalls.\n")
+    expect deadline_rows(command) == [
+      "Ana 1 2027-01-05 09:00 meal 09:00 14:00 if working past 15:00",
+      "Ana 1 2027-01-05 09:00 rest 09:00 14:10",
+    ]
+  })
+}
+
 // Ana has had her first rest and her meal. Her next break has four times that are all different.
 test "both reports keep apart when a break may begin, must begin and becomes owed" with scenarios {
   with_sample(() => {
