@@ -1,7 +1,7 @@
 // The library's entry point. It uses no files and no clock.
 part proofs/audit
 
-import ./deadlines { NextBreak, is_in_time, is_needed }
+import ./deadlines { NextBreak, is_full_warning }
 import ./mistakes { Mistake, can_be_true }
 import ./policy { Cap, Money, Policy }
 import ./premiums { Charge, Workday, is_paid_fairly, is_within_cap, pay_for }
@@ -14,7 +14,14 @@ pub data Findings {
   still_working: List<Working>,  // In the order that the shifts were given.
 }
 
-pub data Working { worker: Text, shift: Text, since: Moment, next_break: NextBreak? }
+pub data Working {
+  worker: Text,
+  shift: Text,
+  since: Moment,
+  next_break: NextBreak?,  // The first of `breaks_due`.
+  // In order of deadline, then of which is owed soonest, then as the policy lists them.
+  breaks_due: List<NextBreak>,
+}
 
 pub data BadRecords { mistakes: List<Mistake> }
 
@@ -53,7 +60,7 @@ pub fn review(policy: Policy, shifts: [Shift], waivers: [Waiver], now: Moment) -
     }
   }
 
-  // Everyone who is still working is listed, and nobody else, with their nearest deadline.
+  // Everyone who is still working is listed, and nobody else, with every deadline they could miss.
   claim if succeeds {
     are_all_told(policy, waivers, shifts, now, result.still_working)
   }
@@ -95,13 +102,14 @@ pub fn review(policy: Policy, shifts: [Shift], waivers: [Waiver], now: Moment) -
     proof others_leave_it_settled(shift, due(policy, waivers, shift, now), added, uncapped)
     uncapped.append(added)
     if shift.end is none {
-      next_break = deadlines.next_break(policy.rules, signed, shift, now)
-      proof deadlines.only_own_waivers_matter(policy.rules, signed, waivers, shift, now, next_break)
+      breaks_due = deadlines.breaks_due(policy.rules, signed, shift, now)
+      proof deadlines.only_own_waivers_matter(policy.rules, signed, waivers, shift, now, breaks_due)
       still_working.push(Working {
         worker: shift.worker,
         shift: shift.id,
         since: shift.start,
-        next_break,
+        next_break: breaks_due.first(),
+        breaks_due,
       })
     }
   }
@@ -262,6 +270,6 @@ spec fn is_told(
   entry.worker == shift.worker
     and entry.shift == shift.id
     and entry.since == shift.start
-    and is_in_time(policy.rules, waivers, shift, now, entry.next_break)
-    and if entry.next_break is some(next) { is_needed(policy.rules, waivers, shift, now, next) }
+    and is_full_warning(policy.rules, waivers, shift, now, entry.breaks_due)
+    and entry.next_break == entry.breaks_due.first()
 }

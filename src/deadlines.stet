@@ -12,43 +12,22 @@ pub data NextBreak {
   owed_after: Moment?,
 }
 
-// The break with the nearest deadline that's still to be taken, however long the shift turns out to
-// be. It may not be owed yet, since a deadline often passes before the shift has earned its break.
-pub fn next_break(rules: [Rule], waivers: [Waiver], shift: Shift, now: Moment) -> NextBreak? {
-  claim if result is some(next) { next.need.deadline >= now }
-  claim is_in_time(rules, waivers, shift, now, result)
-  claim if result is some(next) { is_needed(rules, waivers, shift, now, next) }
+// The breaks that are still to be taken, however long the shift turns out to be. Some may not be
+// owed yet, since a deadline often passes before the shift has earned its break.
+pub fn breaks_due(rules: [Rule], waivers: [Waiver], shift: Shift, now: Moment) -> List<NextBreak> {
+  claim is_full_warning(rules, waivers, shift, now, result)
 
   so_far = shift.length(now)
   var nearest = first_pending(rules, waivers, shift, so_far, now)
     .map(need => NextBreak { need, owed_after: none })
-  lengths = thresholds(rules, waivers)
-  for at, threshold in lengths {
-    invariant if nearest is some(next) { is_needed(rules, waivers, shift, now, next) }
-    invariant if nearest?.owed_after is some(after) {
-      at > 0 and after - shift.start <= lengths[at - 1]
-    }
-
-    invariant is_in_time_at(so_far, rules, waivers, shift, now, nearest)
-    invariant every i in 0..at {
-      if lengths[i] >= so_far {
-        is_in_time_at(lengths[i] + 1us, rules, waivers, shift, now, nearest)
-      }
-    }
-
+  for threshold in thresholds(rules, waivers) {
     if threshold < so_far { continue }
     need = first_pending(rules, waivers, shift, threshold + 1us, now) else continue
     if nearest is some(known) and known.need.deadline <= need.deadline { continue }
     nearest = NextBreak { need, owed_after: shift.start + threshold }
   }
 
-  prove every length: Duration {
-    if length >= so_far { is_in_time_at(length, rules, waivers, shift, now, nearest) }
-  } by {
-    thresholds_stand_for_all(rules, waivers, shift, now, nearest, lengths, so_far, length)
-  }
-
-  nearest
+  if nearest is some(next) { [next] } else { [] }
 }
 
 // The lengths past which what a shift earns may change: where a rule or a waiver begins or ends.
@@ -109,45 +88,62 @@ fn first_pending(
   none
 }
 
-// However long the shift goes on, it can't miss a deadline that's still to come before `next`.
-pub spec fn is_in_time(
+// `told` has each break that the shift could still miss, once and in order, and no other.
+pub spec fn is_full_warning(
   rules: [Rule],
   waivers: [Waiver],
   shift: Shift,
   now: Moment,
-  next: NextBreak?,
+  told: [NextBreak],
 ) -> Bool {
-  every length: Duration {
+  (every length: Duration {
     if length >= (shift.end else now) - shift.start {
-      is_in_time_at(length, rules, waivers, shift, now, next)
+      hides_nothing_at(length, rules, waivers, shift, now, told)
     }
-  }
+  })
+    and (every next in told { is_needed(rules, waivers, shift, now, next) })
+    and told.all_distinct(next => next.need)
+    and every i in 1..told.size { may_precede(told[i - 1], told[i]) }
 }
 
-spec fn is_in_time_at(
+// `told` has each break whose deadline is still to come, and that a shift of this length would
+// miss.
+spec fn hides_nothing_at(
   length: Duration,
   rules: [Rule],
   waivers: [Waiver],
   shift: Shift,
   now: Moment,
-  next: NextBreak?,
+  told: [NextBreak],
 ) -> Bool {
   every need: Requirement {
     if is_missed(need, owed(rules, waivers, shift, length), shift) and need.deadline >= now {
-      next is some(told) and warns_of(told, need.deadline, shift, length)
+      any next in told { next.need == need and applies_at(length, next, shift) }
     }
   }
 }
 
-// It gives an earlier deadline, or gives this one and doesn't excuse a shift of this length.
-spec fn warns_of(told: NextBreak, deadline: Moment, shift: Shift, length: Duration) -> Bool {
-  if told.need.deadline != deadline { return told.need.deadline < deadline }
-  if told.owed_after is some(after) { length > after - shift.start } else { true }
+// Its "if working past" time doesn't excuse a shift of this length.
+spec fn applies_at(length: Duration, next: NextBreak, shift: Shift) -> Bool {
+  if next.owed_after is some(after) { length > after - shift.start } else { true }
+}
+
+// The order is by deadline, and then by which is owed soonest.
+spec fn may_precede(first: NextBreak, second: NextBreak) -> Bool {
+  if first.need.deadline != second.need.deadline {
+    return first.need.deadline < second.need.deadline
+  }
+
+  if first.owed_after is some(sooner) {
+    second.owed_after is some(later) and sooner <= later
+  } else {
+    true
+  }
 }
 
 // It's no false alarm. There's still time for the break, and the shift would miss it at the length
 // that it has now, or else on running just past `owed_after`.
-pub spec fn is_needed(
+spec fn is_needed(
   rules: [Rule],
   waivers: [Waiver],
   shift: Shift,

@@ -7,7 +7,8 @@ fn next_at(
   waivers: [Waiver] = [],
   rules: [Rule] = samples.rules,
 ) -> Text {
-  next = next_break(rules, waivers, shift_of(none, breaks), minute(now)) else return "nothing"
+  next =
+    breaks_due(rules, waivers, shift_of(none, breaks), minute(now)).first() else return "nothing"
   condition = if next.owed_after is some(after) { " if past {(after - clock_in) / 1m}" } else { "" }
   "{next.need.rule} by {(next.need.deadline - clock_in) / 1m}{condition}"
 }

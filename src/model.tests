@@ -326,6 +326,30 @@ test "random payrolls get the model's charges and deadlines" {
       .map(shift => (shift.id, model_next_break(terms, shift, waivers, now)))
 }
 
+// This doesn't use the model. It clocks the worker out at each later minute, and sees what's
+// charged.
+test "someone still working is told of just the breaks that leaving later could be charged for" {
+  var rng = random.new(each(0..1000))
+  Payroll { terms, shifts, waivers, now } = random_payroll(edit rng)
+  for shift in shifts {
+    // Nobody can clock out with a break left open.
+    if shift.end is not none or shift.breaks.any(taken => taken.end is none) { continue }
+
+    var first_charged = Map<Text, Moment?>()
+    for more in 0..=2 * longest {
+      end = now + more * 1m
+      for charge in audit.review(terms, [Shift { ..shift, end }], waivers, end).charges {
+        need = charge.shortfall.need
+        if need.deadline < now or first_charged.has(need.rule) { continue }
+        first_charged[need.rule] = if more == 0 { none } else { some(end - 1m) }
+      }
+    }
+
+    told = audit.review(terms, [shift], waivers, now).still_working[0].breaks_due
+    expect Map.of(told, next => (next.need.rule, next.owed_after)) == first_charged
+  }
+}
+
 test "the order of the records makes no difference to the charges" {
   var rng = random.new(each(0..2000))
   var payroll = random_payroll(edit rng)

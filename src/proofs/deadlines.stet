@@ -1,4 +1,4 @@
-// Why `next_break` only has to try the lengths just past each threshold.
+// Why `breaks_due` only has to try the lengths just past each threshold.
 part of deadlines
 
 spec fn has_every_threshold(lengths: [Duration], rules: [Rule], waivers: [Waiver]) -> Bool {
@@ -17,21 +17,21 @@ proof fn thresholds_stand_for_all(
   waivers: [Waiver],
   shift: Shift,
   now: Moment,
-  next: NextBreak?,
+  told: [NextBreak],
   lengths: [Duration],
   so_far: Duration,
   length: Duration,
 ) {
   require has_every_threshold(lengths, rules, waivers), so_far <= length
   require every i in 1..lengths.size { lengths[i - 1] <= lengths[i] }
-  require is_in_time_at(so_far, rules, waivers, shift, now, next)
+  require hides_nothing_at(so_far, rules, waivers, shift, now, told)
   require every threshold in lengths {
     if threshold >= so_far {
-      is_in_time_at(threshold + 1us, rules, waivers, shift, now, next)
+      hides_nothing_at(threshold + 1us, rules, waivers, shift, now, told)
     }
   }
 
-  claim is_in_time_at(length, rules, waivers, shift, now, next)
+  claim hides_nothing_at(length, rules, waivers, shift, now, told)
 
   if lengths.find_last_where(threshold => so_far <= threshold < length) is some(last) {
     owed_is_same_between(rules, waivers, shift, lengths, lengths[last] + 1us, length)
@@ -66,16 +66,15 @@ pub proof fn only_own_waivers_matter(
   all: [Waiver],
   shift: Shift,
   now: Moment,
-  next: NextBreak?,
+  told: [NextBreak],
 ) {
   require every waiver in own { all.has(waiver) }
   require every waiver in all {
     if waiver.worker == shift.worker { own.has(waiver) }
   }
 
-  claim if is_in_time(rules, own, shift, now, next) { is_in_time(rules, all, shift, now, next) }
-  claim if next is some(told) and is_needed(rules, own, shift, now, told) {
-    is_needed(rules, all, shift, now, told)
+  claim if is_full_warning(rules, own, shift, now, told) {
+    is_full_warning(rules, all, shift, now, told)
   }
 
   prove every length: Duration {
