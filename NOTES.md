@@ -2,7 +2,7 @@
 
 ## Open questions
 SPEC.md leaves these open. Each says what the program does today.
-- **Should someone still working be given every deadline, or just the next?** Just the next, so it can hide another. Someone who'll leave at 14:45 is told only "meal by 14:00, if working past 15:00", and not of a rest that they already owe by 14:10 until 14:00 has passed. Of two breaks with one deadline, the second is only shown once the first has begun.
+- **Should someone who's on a break be told to finish it?** They aren't. A break that's still going on counts as long enough, so it has no row, though leaving in the middle of it would make it short. Its row comes back if it ends early and the deadline hasn't passed. Listing it would change `next_break`.
 - **When does a day begin?** For the command, at local midnight, so a split shift that resumes at 00:30 gets a new cap. A caller of the library chooses each `Shift.day`, which allows a day that begins at 04:00, but a wrong one isn't noticed. If the policy said when a day begins, the library could work it out.
 
 ## Rules that must always hold
@@ -12,7 +12,7 @@ SPEC.md leaves these open. Each says what the program does today.
 4. A waiver applies only to the shift lengths it names, and only to the worker who signed it.
 5. A worker's premiums for a day never exceed the policy's cap.
 6. Nobody is paid less than the full premium unless that day's cap has been reached.
-7. Someone who is still working is given the nearest deadline that they could still miss.
+7. Someone who is still working is told of every break's deadline before it passes, whenever they end up leaving, and of none that they couldn't miss.
 8. A charge that isn't provisional is never changed by later work.
 
 ## Other rules
@@ -32,7 +32,8 @@ SPEC.md leaves these open. Each says what the program does today.
 - Two short breaks don't add up to a full one.
 - A shift that has ended owes all that it earned, even a break whose deadline is after clock-out.
 - A shift that hasn't ended is judged by its length so far, and only on deadlines that have passed. Its premiums count in the totals, marked as provisional. A break that's still going on counts as long enough.
-- The next deadline includes breaks that the shift will only earn by going on, and says past what time.
+- Someone still working is given every break whose deadline hasn't passed, and that they'd miss by leaving now or later without another break. Each is given once, with its earliest "if working past" time, unless it's owed already.
+- Those breaks are in order of deadline, then of which is owed soonest, then as the policy lists them. The table has a row for each, or one that says "none".
 - A shortfall past the cap is still listed. The premium that reaches the cap's amount is paid in part.
 - Nothing is priced if any record can't be true: a time after now, an end before its start, a repeated shift id, one worker's overlapping shifts or breaks, a break outside its shift or left open in one that has ended, a worker's name typed two ways, or a waiver of an unknown rule. If two shifts share an id, its breaks are all judged against the one that's listed last.
 - A local time that a clock change skipped or repeated is refused, unless it has an offset. The tables print a repeated one with its offset.

@@ -1,11 +1,13 @@
 # Missed Break Premiums
 
-A library, with a small command, that matches the breaks workers took to the ones their shifts earned. It prices those that were late, short, interrupted or missing, and gives the next break deadline for anyone still working.
+A library, with a small command, that matches the breaks workers took to the ones their shifts earned. It prices those that were late, short, interrupted or missing, and gives every break deadline for anyone still working.
 
     stet build
     tmp/main sample/policy.json sample/shifts.csv sample/breaks.csv sample/waivers.csv --now "2027-01-05 14:00"
 
 That prints [sample/report.txt](sample/report.txt). The waivers are optional, `--now` defaults to the clock, and `--json` prints the findings for another program. It exits with 1 if the policy or the records are wrong, 2 for a wrong option or a file that can't be read, and 3 if output was lost.
+
+In the JSON and the library, each person still working has `breaks_due`, a list of every break that they could still miss, which is there even when it's empty. `next_break` is the first of them.
 
 ## The files
 [sample/](sample) has one of each. Lengths are in minutes. Times are local, as in `2027-01-04 09:30`, and may have seconds or an offset from UTC.
@@ -47,8 +49,9 @@ Set each `Shift.day` to the local date of its clock-in, as in `local.to_local(st
 - A worker's premiums for a day never exceed any limit of the cap.
 - Each premium is the policy's minutes at the shift's rate, to the nearest cent. It's less only if that day's cap was reached.
 - Everyone who is still working is listed once, and nobody else is.
-- However long they go on working, they can't miss a deadline that's still to come before the one that they're given, or any if they're given none. Nor can they miss that one by leaving at or before its "if working past" time. This counts a break that's still going on as long enough.
-- The deadline that they're given hasn't passed, and is for a break that they'd miss by leaving now, or just after its "if working past" time. They're given only one, so another may fall at the same time or just after it.
+- They're given every break whose deadline hasn't passed, and that they'd miss by leaving now or at any later time without another break. They can't miss one by leaving at or before its "if working past" time. This counts a break that's still going on as long enough.
+- They're given no other: each deadline hasn't passed, and is for a break that they'd miss by leaving just after its "if working past" time, or now if it has none.
+- Each break is given once, in order of deadline and then of which is owed soonest. `next_break` is the first.
 
 Of the command:
 - Each shift's day is the date of its clock-in, in the policy's time zone. That takes the zone library's word for the date. A caller of the library sets `Shift.day` itself, and nothing checks it.
@@ -59,7 +62,7 @@ The proofs are about calls that return. No index in this project's code can go o
 They're about `review` in src/audit.stet. That the public `review` passes its arguments on to it is only tested.
 
 ## What's only tested
-- Against a model that tries every pairing, on 4,000 random payrolls: which name a shortfall gets, including that it's "missing" only if no leftover break explains it; who wins when two deadlines are the same; which premiums the cap cuts; and the order of the charges.
+- Against a model that tries every pairing, on 4,000 random payrolls: which name a shortfall gets, including that it's "missing" only if no leftover break explains it; who wins when two deadlines are the same; which premiums the cap cuts; the order of the charges; and that breaks due which tie are in the policy's order.
 - Against that model, on 200 payrolls around midnight and clock changes: the whole command, from its files to the JSON's charges and the printed totals.
 - On 2,000 random payrolls each: that later work never changes a charge that isn't provisional, and that the records' order never changes any.
 - On random payrolls with one bad record: that the refusal names that record and its flaw.

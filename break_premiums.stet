@@ -44,7 +44,7 @@ pub type BadRecords = audit.BadRecords
 pub type Mistake = mistakes.Mistake
 pub type Flaw = mistakes.Flaw
 
-// Prices every shortfall as of `now`, and gives the next deadline of each shift that hasn't ended.
+// Prices every shortfall as of `now`, and gives every deadline of each shift that hasn't ended.
 // What's proved of the result is claimed in src/audit.stet.
 pub fn review(terms: Policy, shifts: [Shift], waivers: [Waiver], now: Moment) -> Findings
     fails BadRecords {

@@ -12,5 +12,8 @@ Ben        18.50
 Cy         44.00
 Total     102.50  of which 20.00 is provisional
 
-Still working  Shift  Since             Next break  Not before  Begin by
-Ana            105    2027-01-05 09:30  first meal  09:30       14:30     if working past 14:30
+Still working  Shift  Since             Next break   Not before  Begin by
+Ana            105    2027-01-05 09:30  first meal   09:30       14:30     if working past 14:30
+Ana            105    2027-01-05 09:30  second rest  13:30       17:30     if working past 15:30
+Ana            105    2027-01-05 09:30  second meal  09:30       19:30     if working past 19:30
+Ana            105    2027-01-05 09:30  third rest   17:30       21:30     if working past 19:30

@@ -25,7 +25,7 @@ pub data Working {
 
 pub data BadRecords { mistakes: List<Mistake> }
 
-// Prices every shortfall as of `now`, and gives the next deadline of each shift that hasn't ended.
+// Prices every shortfall as of `now`, and gives every deadline of each shift that hasn't ended.
 pub fn review(policy: Policy, shifts: [Shift], waivers: [Waiver], now: Moment) -> Findings
     fails BadRecords {
   claim fails == not can_be_true(policy.rules, shifts, waivers, now)

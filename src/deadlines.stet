@@ -18,16 +18,69 @@ pub fn breaks_due(rules: [Rule], waivers: [Waiver], shift: Shift, now: Moment) -
   claim is_full_warning(rules, waivers, shift, now, result)
 
   so_far = shift.length(now)
-  var nearest = first_pending(rules, waivers, shift, so_far, now)
-    .map(need => NextBreak { need, owed_after: none })
-  for threshold in thresholds(rules, waivers) {
+  var due = Map<Requirement, NextBreak>()
+  add_new(edit due, pending(rules, waivers, shift, so_far, now), none)
+  lengths = thresholds(rules, waivers)
+  for at, threshold in lengths {
+    invariant every need, next in due {
+      next.need == need
+        and is_needed(rules, waivers, shift, now, next)
+        and if next.owed_after is some(after) { at > 0 and after - shift.start <= lengths[at - 1] }
+    }
+
+    invariant has_all_missed_at(so_far, rules, waivers, shift, now, due)
+    invariant every i in 0..at {
+      if lengths[i] >= so_far {
+        has_all_missed_at(lengths[i] + 1us, rules, waivers, shift, now, due)
+      }
+    }
+
     if threshold < so_far { continue }
-    need = first_pending(rules, waivers, shift, threshold + 1us, now) else continue
-    if nearest is some(known) and known.need.deadline <= need.deadline { continue }
-    nearest = NextBreak { need, owed_after: shift.start + threshold }
+    add_new(edit due, pending(rules, waivers, shift, threshold + 1us, now), shift.start + threshold)
   }
 
-  if nearest is some(next) { [next] } else { [] }
+  told = in_order(due, now)
+  prove every length: Duration {
+    if has_all_missed_at(length, rules, waivers, shift, now, due) {
+      hides_nothing_at(length, rules, waivers, shift, now, told)
+    }
+  }
+
+  prove every length: Duration {
+    if length >= so_far { hides_nothing_at(length, rules, waivers, shift, now, told) }
+  } by {
+    thresholds_stand_for_all(rules, waivers, shift, now, told, lengths, so_far, length)
+  }
+
+  told
+}
+
+// A break that's there already keeps its earlier time.
+fn add_new(edit due: Map<Requirement, NextBreak>, needs: [Requirement], owed_after: Moment?) {
+  claim every need: Requirement {
+    due.get(need)
+      == if needs.has(need) and not (old due).has(need) {
+        some(NextBreak { need, owed_after })
+      } else {
+        (old due).get(need)
+      }
+  }
+
+  for need in needs {
+    if not due.has(need) { due[need] = NextBreak { need, owed_after } }
+  }
+}
+
+// Breaks that tie were added together, in the policy's order, and the sort keeps that.
+fn in_order(due: Map<Requirement, NextBreak>, now: Moment) -> List<NextBreak> {
+  proved require every need, next in due { next.need == need }
+  claim every _, next in due { result.has(next) }
+  claim every next in result { due.get(next.need) == next }
+  claim result.all_distinct(next => next.need)
+  claim every i in 1..result.size { may_precede(result[i - 1], result[i]) }
+
+  due.values()
+    .sorted_by(next => (next.need.deadline, next.owed_after is not none, next.owed_after else now))
 }
 
 // The lengths past which what a shift earns may change: where a rule or a waiver begins or ends.
@@ -52,22 +105,17 @@ fn thresholds(rules: [Rule], waivers: [Waiver]) -> List<Duration> {
   lengths
 }
 
-// The first requirement of a shift of this length that has no break, and can still get one.
-fn first_pending(
+// The requirements of a shift of this length that have no break, and can still get one.
+fn pending(
   rules: [Rule],
   waivers: [Waiver],
   shift: Shift,
   length: Duration,
   now: Moment,
-) -> Requirement? {
+) -> List<Requirement> {
   claim every need: Requirement {
-    if is_missed(need, owed(rules, waivers, shift, length), shift) and need.deadline >= now {
-      result is some(first) and first.deadline <= need.deadline
-    }
-  }
-
-  claim if result is some(need) {
-    need.deadline >= now and is_missed(need, owed(rules, waivers, shift, length), shift)
+    result.has(need)
+      == (is_missed(need, owed(rules, waivers, shift, length), shift) and need.deadline >= now)
   }
 
   needs = requirements.earned(rules, waivers, shift, length)
@@ -81,11 +129,17 @@ fn first_pending(
     shortfalls.best_pairings_agree(needs, shift.breaks, pairs, other)
   }
 
+  var found = List<Requirement>()
   for r, need in needs {
-    if pairs[r] is none and need.deadline >= now { return need }
+    invariant every other: Requirement {
+      found.has(other)
+        == (other.deadline >= now and any i in 0..r { needs[i] == other and pairs[i] is none })
+    }
+
+    if pairs[r] is none and need.deadline >= now { found.push(need) }
   }
 
-  none
+  found
 }
 
 // `told` has each break that the shift could still miss, once and in order, and no other.

@@ -2,6 +2,7 @@
 import json { Json }
 import time
 import ./audit { Findings, Working }
+import ./deadlines { NextBreak }
 import ./policy { Kind, Money }
 import ./premiums { Charge }
 import ./records { Break }
@@ -24,7 +25,14 @@ data ShortfallEntry {
   is_provisional: Bool,
 }
 
-data WorkingEntry { worker: Text, shift: Text, since: Moment, next_break: NextEntry? }
+data WorkingEntry {
+  worker: Text,
+  shift: Text,
+  since: Moment,
+  next_break: NextEntry?,
+  breaks_due: List<NextEntry>,
+}
+
 data NextEntry { rule: Text, kind: Kind, begin_from: Moment, begin_by: Moment, owed_after: Moment? }
 
 pub fn render(findings: Findings) -> Text { json.encode(report_of(findings)) + "\n" }
@@ -73,13 +81,21 @@ fn shortfall_entry(charge: Charge) -> ShortfallEntry {
 }
 
 fn working_entry(working: Working) -> WorkingEntry {
-  next_break = working.next_break.map(next => NextEntry {
+  WorkingEntry {
+    worker: working.worker,
+    shift: working.shift,
+    since: working.since,
+    next_break: working.next_break.map(next_entry),
+    breaks_due: working.breaks_due.map(next_entry),
+  }
+}
+
+fn next_entry(next: NextBreak) -> NextEntry {
+  NextEntry {
     rule: next.need.rule,
     kind: next.need.kind,
     begin_from: next.need.opens,
     begin_by: next.need.deadline,
     owed_after: next.owed_after,
-  })
-
-  WorkingEntry { worker: working.worker, shift: working.shift, since: working.since, next_break }
+  }
 }

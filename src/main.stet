@@ -9,7 +9,7 @@ import ./mistakes { Mistake }
 import ./records { Waiver }
 import ./text_report
 
-// Prices late, short, interrupted and missing breaks, and gives the next deadline for anyone who is
+// Prices late, short, interrupted and missing breaks, and gives every deadline for anyone who is
 // still working.
 data Options {
   policy: cli.File,    // the break policy, in JSON

@@ -68,7 +68,16 @@ test "--json gives the same findings" with scenarios {
     expect report.at("still_working").json()
       == `[{"worker":"Ana","shift":"105","since":"2027-01-05T17:30:00.000Z","next_break":`
         + `{"rule":"first meal","kind":"meal","begin_from":"2027-01-05T17:30:00.000Z",`
-        + `"begin_by":"2027-01-05T22:30:00.000Z","owed_after":"2027-01-05T22:30:00.000Z"}}]`
+        + `"begin_by":"2027-01-05T22:30:00.000Z","owed_after":"2027-01-05T22:30:00.000Z"},`
+        + `"breaks_due":[`
+        + `{"rule":"first meal","kind":"meal","begin_from":"2027-01-05T17:30:00.000Z",`
+        + `"begin_by":"2027-01-05T22:30:00.000Z","owed_after":"2027-01-05T22:30:00.000Z"},`
+        + `{"rule":"second rest","kind":"rest","begin_from":"2027-01-05T21:30:00.000Z",`
+        + `"begin_by":"2027-01-06T01:30:00.000Z","owed_after":"2027-01-05T23:30:00.000Z"},`
+        + `{"rule":"second meal","kind":"meal","begin_from":"2027-01-05T17:30:00.000Z",`
+        + `"begin_by":"2027-01-06T03:30:00.000Z","owed_after":"2027-01-06T03:30:00.000Z"},`
+        + `{"rule":"third rest","kind":"rest","begin_from":"2027-01-06T01:30:00.000Z",`
+        + `"begin_by":"2027-01-06T05:30:00.000Z","owed_after":"2027-01-06T03:30:00.000Z"}]}]`
   })
 }
 
@@ -86,32 +95,6 @@ test "a payroll with no shortfalls says so" with scenarios {
   })
 }
 
-// The last line of the report on one shift, which hasn't ended.
-fn deadline_line(start: Str, now: Str) -> Text {
-  write_file("shifts", "{shifts_file.lines()[0]}\n1,Ana,{start},,20\n")
-  write_file("breaks", "{breaks_file.lines()[0]}\n")
-  report = run_command("policy shifts breaks --now {now}").stdout
-  (report.lines().last() else "").words().list().join(" ")
-}
-
-test "a deadline in the hour that the clocks repeat says which of the two it is" with scenarios {
-  with_sample(() => {
-    expect deadline_line("2026-10-31 21:30", "2026-11-01T01:10-07:00")
-      == "Ana 1 2026-10-31 21:30 first rest 21:30 2026-11-01 01:30-07:00"
-    expect deadline_line("2026-10-31 21:30", "2026-11-01T01:40-07:00")
-      == "Ana 1 2026-10-31 21:30 first meal 21:30 2026-11-01 01:30-08:00"
-        + " if working past 2026-11-01 01:30-08:00"
-  })
-}
-
-test "a deadline is printed to the second, or as none once they've all passed" with scenarios {
-  with_sample(() => {
-    expect deadline_line("2027-01-05 09:00:30", "2027-01-05T13:00:30")
-      == "Ana 1 2027-01-05 09:00:30 first rest 09:00:30 13:00:30"
-    expect deadline_line("2027-01-05 09:00", "2027-01-05T21:00:01") == "Ana 1 2027-01-05 09:00 none"
-  })
-}
-
 // The lines of one of the report's tables, with single spaces between their words.
 fn table_lines(report: Str, heading: Str) -> List<Text> {
   report.split_text("\n\n")
@@ -119,6 +102,10 @@ fn table_lines(report: Str, heading: Str) -> List<Text> {
       .first_where(lines => lines.first() == heading)
       .map(lines => copy lines[1..])
     else []
+}
+
+fn shortfall_rows(command: Str) -> List<Text> {
+  table_lines(run_command(command).stdout, "Worker Day Shift Break Shortfall Premium")
 }
 
 fn deadline_rows(command: Str) -> List<Text> {
@@ -131,6 +118,51 @@ fn deadline_rows(command: Str) -> List<Text> {
 fn write_records(shifts: [Str], breaks: [Str] = []) {
   write_file("shifts", "{shifts_file.lines()[0]}\n{shifts.join("\n")}")
   write_file("breaks", "{breaks_file.lines()[0]}\n{breaks.join("\n")}")
+}
+
+// The deadlines of one shift, which hasn't ended.
+fn deadlines_since(start: Str, now: Str) -> List<Text> {
+  write_records(["1,Ana,{start},,20"])
+  deadline_rows("policy shifts breaks --now {now}")
+}
+
+test "a deadline in the hour that the clocks repeat says which of the two it is" with scenarios {
+  with_sample(() => {
+    expect deadlines_since("2026-10-31 21:30", "2026-11-01T01:10-07:00")[0]
+      == "Ana 1 2026-10-31 21:30 first rest 21:30 2026-11-01 01:30-07:00"
+    expect deadlines_since("2026-10-31 21:30", "2026-11-01T01:40-07:00")[0]
+      == "Ana 1 2026-10-31 21:30 first meal 21:30 2026-11-01 01:30-08:00"
+        + " if working past 2026-11-01 01:30-08:00"
+  })
+}
+
+test "a deadline is printed to the second, or as none once they've all passed" with scenarios {
+  with_sample(() => {
+    expect deadlines_since("2027-01-05 09:00:30", "2027-01-05T13:00:30")[0]
+      == "Ana 1 2027-01-05 09:00:30 first rest 09:00:30 13:00:30"
+    expect deadlines_since("2027-01-05 09:00", "2027-01-05T21:00:01")
+      == ["Ana 1 2027-01-05 09:00 none"]
+  })
+}
+
+test "each break has a row until it's taken, with its own time to work past" with scenarios {
+  later: List<Text> = [
+    "Ana 1 2027-01-05 09:00 second rest 13:00 17:00 if working past 15:00",
+    "Ana 1 2027-01-05 09:00 second meal 09:00 19:00 if working past 19:00",
+    "Ana 1 2027-01-05 09:00 third rest 17:00 21:00 if working past 19:00",
+  ]
+  with_sample(() => {
+    expect deadlines_since("2027-01-05 09:00", "2027-01-05T10:00")
+      == [
+        "Ana 1 2027-01-05 09:00 first rest 09:00 13:00 if working past 12:30",
+        "Ana 1 2027-01-05 09:00 first meal 09:00 14:00 if working past 14:00",
+      ] + later
+
+    write_records(["1,Ana,2027-01-05 09:00,,20"], ["1,rest,2027-01-05 11:00,2027-01-05 11:10,"])
+    write_file("waivers", waivers_file.replace("Ben", "Ana"))
+    expect deadline_rows("policy shifts breaks waivers --now 2027-01-05T13:00")
+      == ["Ana 1 2027-01-05 09:00 first meal 09:00 14:00 if working past 15:00"] + later
+  })
 }
 
 fn write_meal_and_rest(rest_begins_by: Int) {
@@ -154,6 +186,33 @@ test "a meal that may never be owed doesn't hide a rest that's owed already" wit
       "Ana 1 2027-01-05 09:00 meal 09:00 14:00 if working past 15:00",
       "Ana 1 2027-01-05 09:00 rest 09:00 14:10",
     ]
+
+    report = json.parse(run_command("{command} --json").stdout)
+    working = report.at("still_working").item(0)
+    meal = `{"rule":"meal","kind":"meal","begin_from":"2027-01-05T17:00:00.000Z",`
+      + `"begin_by":"2027-01-05T22:00:00.000Z","owed_after":"2027-01-05T23:00:00.000Z"}`
+    rest = `{"rule":"rest","kind":"rest","begin_from":"2027-01-05T17:00:00.000Z",`
+      + `"begin_by":"2027-01-05T22:10:00.000Z"}`
+    expect working.at("next_break").json() == meal
+    expect working.at("breaks_due").json() == "[{meal},{rest}]"
+  })
+}
+
+test "two breaks with one deadline are listed until it passes, the one that's owed first"
+    with scenarios {
+  with_sample(() => {
+    write_meal_and_rest(300)
+    expect deadlines_since("2027-01-05 09:00", each("2027-01-05T13:50", "2027-01-05T14:00")) == [
+      "Ana 1 2027-01-05 09:00 rest 09:00 14:00",
+      "Ana 1 2027-01-05 09:00 meal 09:00 14:00 if working past 15:00",
+    ]
+
+    command = "policy shifts breaks --now 2027-01-05T14:00:01"
+    expect shortfall_rows(command)
+      == ["Ana 2027-01-05 1 rest missing, due 09:00 to 14:00 20.00 provisional"]
+    expect deadline_rows(command) == ["Ana 1 2027-01-05 09:00 none"]
+    expect json.parse(run_command("{command} --json").stdout).at("still_working").json()
+      == `[{"worker":"Ana","shift":"1","since":"2027-01-05T17:00:00.000Z","breaks_due":[]}]`
   })
 }
 
@@ -169,15 +228,19 @@ test "both reports keep apart when a break may begin, must begin and becomes owe
         1,meal,2027-01-05 12:00,2027-01-05 12:30,
         """,
     )
-    expect run_command(arguments).stdout
-      .words()
-      .list()
-      .join(" ")
-      .ends_with("Ana 1 2027-01-05 09:00 second rest 13:00 17:00 if working past 15:00")
+    expect deadline_rows(arguments)[0]
+      == "Ana 1 2027-01-05 09:00 second rest 13:00 17:00 if working past 15:00"
     expect json.parse(run_command("{arguments} --json").stdout).at("still_working").json()
       == `[{"worker":"Ana","shift":"1","since":"2027-01-05T17:00:00.000Z","next_break":`
         + `{"rule":"second rest","kind":"rest","begin_from":"2027-01-05T21:00:00.000Z",`
-        + `"begin_by":"2027-01-06T01:00:00.000Z","owed_after":"2027-01-05T23:00:00.000Z"}}]`
+        + `"begin_by":"2027-01-06T01:00:00.000Z","owed_after":"2027-01-05T23:00:00.000Z"},`
+        + `"breaks_due":[`
+        + `{"rule":"second rest","kind":"rest","begin_from":"2027-01-05T21:00:00.000Z",`
+        + `"begin_by":"2027-01-06T01:00:00.000Z","owed_after":"2027-01-05T23:00:00.000Z"},`
+        + `{"rule":"second meal","kind":"meal","begin_from":"2027-01-05T17:00:00.000Z",`
+        + `"begin_by":"2027-01-06T03:00:00.000Z","owed_after":"2027-01-06T03:00:00.000Z"},`
+        + `{"rule":"third rest","kind":"rest","begin_from":"2027-01-06T01:00:00.000Z",`
+        + `"begin_by":"2027-01-06T05:00:00.000Z","owed_after":"2027-01-06T03:00:00.000Z"}]}]`
   })
 }
 
@@ -326,12 +389,6 @@ fn total_line(label: Str, charges: [ModelCharge]) -> Text {
   "{label} {charges.sum(charge => charge.premium)}{remark}"
 }
 
-// The lines of the report's second table, with single spaces between their words.
-fn printed_totals(report: Str) -> List<Text> {
-  section = report.split_text("\n\n").get(1) else return []
-  section.lines().map(line => line.words().list().join(" "))
-}
-
 test "random payrolls around midnight are paid what the model says, from files to report"
     with scenarios {
   midnight = midnights[each(0..midnights.size)]
@@ -360,13 +417,13 @@ test "random payrolls around midnight are paid what the model says, from files t
     if charges.is_empty() {
       expect printed.starts_with("No shortfalls.\n")
     } else {
-      var lines: List<Text> = ["Worker Premiums"]
+      var lines = List<Text>()
       for own in charges.chunks_by(charge => charge.workday.worker[..]) {
         lines.push(total_line(own[0].workday.worker, own))
       }
 
       lines.push(total_line("Total", charges))
-      expect printed_totals(printed) == lines
+      expect table_lines(printed, "Worker Premiums") == lines
     }
   })
 }

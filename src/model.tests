@@ -121,23 +121,29 @@ pub fn model_charges(
   charges
 }
 
-fn model_next_break(
+fn model_breaks_due(
   policy: Policy,
   shift: Shift,
   waivers: [Waiver],
   now: Moment,
-) -> (Text, Moment, Moment?)? {
+) -> List<(Text, Moment, Moment?)> {
   so_far = (now - shift.start) / 1m
+  var due = List<(Text, Moment, Moment?)>()
   for deadline in so_far..=2 * longest {
     for minutes in so_far..=3 * longest {
-      missed = missed_rules(owed_rules(policy, waivers, shift, minutes), shift)
-      rule = missed.first_where(each => each.begin_by == deadline) else continue
-      owed_after = if minutes == so_far { none } else { some(shift.start + (minutes - 1) * 1m) }
-      return (rule.name, shift.start + deadline * 1m, owed_after)
+      for rule in policy.rules {
+        if rule.begin_by != deadline or due.any(listed => listed.0 == rule.name) { continue }
+        if not missed_rules(owed_rules(policy, waivers, shift, minutes), shift).has(rule) {
+          continue
+        }
+
+        owed_after = if minutes == so_far { none } else { some(shift.start + (minutes - 1) * 1m) }
+        due.push((rule.name, shift.start + deadline * 1m, owed_after))
+      }
     }
   }
 
-  none
+  due
 }
 
 // The breaks that are left over, for each way of satisfying all of these rules.
@@ -318,12 +324,12 @@ test "random payrolls get the model's charges and deadlines" {
   expect findings.still_working.map(
     working => (
       working.shift,
-      working.next_break.map(next => (next.need.rule, next.need.deadline, next.owed_after)),
+      working.breaks_due.map(next => (next.need.rule, next.need.deadline, next.owed_after)),
     )
   )
     == shuffled
       .filter(shift => shift.end is none)
-      .map(shift => (shift.id, model_next_break(terms, shift, waivers, now)))
+      .map(shift => (shift.id, model_breaks_due(terms, shift, waivers, now)))
 }
 
 // This doesn't use the model. It clocks the worker out at each later minute, and sees what's

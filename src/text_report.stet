@@ -71,22 +71,21 @@ fn deadline_table(still_working: [Working], local: Zone) -> Text {
     ["Still working", "Shift", "Since", "Next break", "Not before", "Begin by"],
   ]
   for working in still_working {
-    var row: List<Text> = [working.worker, working.shift, time_text(working.since, local, none)]
-    if working.next_break is some(next) {
-      day = local.to_local(working.since).date
-      row.extend([
+    who: List<Text> = [working.worker, working.shift, time_text(working.since, local, none)]
+    if working.breaks_due.is_empty() { rows.push(who + ["none"]) }
+    day = local.to_local(working.since).date
+    for next in working.breaks_due {
+      var row = who + [
         next.need.rule,
         time_text(next.need.opens, local, day),
         time_text(next.need.deadline, local, day),
-      ])
+      ]
       if next.owed_after is some(after) {
         row.push("if working past {time_text(after, local, day)}")
       }
-    } else {
-      row.push("none")
-    }
 
-    rows.push(row)
+      rows.push(row)
+    }
   }
 
   unicode.format_table(rows, [])

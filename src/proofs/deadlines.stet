@@ -11,6 +11,22 @@ spec fn has_every_threshold(lengths: [Duration], rules: [Rule], waivers: [Waiver
     }
 }
 
+// This is `hides_nothing_at`, for breaks that haven't been put in order yet.
+spec fn has_all_missed_at(
+  length: Duration,
+  rules: [Rule],
+  waivers: [Waiver],
+  shift: Shift,
+  now: Moment,
+  due: Map<Requirement, NextBreak>,
+) -> Bool {
+  every need: Requirement {
+    if is_missed(need, owed(rules, waivers, shift, length), shift) and need.deadline >= now {
+      due.get(need) is some(next) and applies_at(length, next, shift)
+    }
+  }
+}
+
 // Any length earns the same as the one just past the last threshold that it has crossed.
 proof fn thresholds_stand_for_all(
   rules: [Rule],
