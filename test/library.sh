@@ -10,7 +10,6 @@ stet add "$library" restaurants/break_premiums
 cat > src/main.stet <<'END'
 import restaurants/break_premiums { Cap, Policy, PremiumMinutes, Rule, Shift, Waiver }
 import time
-import tzdata
 
 fn main() {
   policy = Policy {
@@ -19,14 +18,13 @@ fn main() {
     daily_cap: Cap { meal_premiums: 1 },
   }
 
-  // Ana and Ben each work six hours twice on Monday, though the second is on Tuesday in UTC.
-  local = tzdata.load("America/Los_Angeles") else panic("it's a zone")
+  // Ana and Ben each work six hours twice on Monday in Los Angeles. The second is on Tuesday in UTC.
   monday = time.Date { year: 2027, month: 1, day: 4 }
   morning = monday.start_of_day() + 16h
   var shifts = List<Shift>()
   for worker in ["Ana", "Ben"] {
     for start in [morning, morning + 9h] {
-      day = local.to_local(start).date
+      day = time.date(start)
       shifts.push(Shift { id: "{shifts.size}", worker, day, start, end: start + 6h, hourly_rate: 20 })
     }
   }
@@ -34,10 +32,11 @@ fn main() {
   waiver = Waiver { worker: "Ben", rule: "meal", shifts_over: 300, shifts_up_to: 360, signed: monday }
   findings = break_premiums.review(policy, shifts, [waiver], morning + 24h)
   for charge in findings.charges {
-    Console.print("{charge.workday.worker}: {charge.shortfall.need.rule}, {charge.premium}")
+    workday = charge.workday
+    Console.print("{workday.worker} {workday.date}: {charge.shortfall.need.rule}, {charge.premium}")
   }
 }
 END
 
 stet run src/main.stet > charges
-printf 'Ana: meal, 20.00\nAna: meal, 0.00\n' | diff - charges
+printf 'Ana 2027-01-04: meal, 20.00\nAna 2027-01-04: meal, 0.00\n' | diff - charges
