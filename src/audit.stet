@@ -35,6 +35,11 @@ pub fn review(policy: Policy, shifts: [Shift], waivers: [Waiver], now: Moment) -
     every moment: Moment { is_nobody_on_two_breaks(shifts, moment) }
   }
 
+  // The days are the policy's own, so no caller can split one in two.
+  claim if succeeds {
+    every charge in result.charges { charge.workday.date == policy.day_of(charge.clock_in) }
+  }
+
   // A worker's premiums for a day never exceed the cap, and none is cut unless it's been reached.
   claim if succeeds {
     every day: Workday { is_within_cap(policy.daily_cap, result.charges, day) }
@@ -227,7 +232,7 @@ spec fn is_justified(policy: Policy, shift: Shift, needs: [Requirement], charge:
   charge.shift == shift.id
     and charge.clock_in == shift.start
     and charge.workday.worker == shift.worker
-    and charge.workday.date == shift.day
+    and charge.workday.date == policy.day_of(shift.start)
     and charge.full_premium == pay_for(minutes, shift.hourly_rate)
     and charge.is_provisional == (shift.end is none)
     and needs.has(charge.shortfall.need)

@@ -3,17 +3,21 @@
 must only panic explicitly
 
 import csv
-import format
 import json { Json }
 import time
 import tzdata
 import zone { Zone }
-import ./policy { Kind, Minutes, Policy }
+import ./policy { Cap, Kind, Minutes, Policy, PremiumMinutes, Rule, has_distinct_names }
 import ./records { Break, HourlyRate, Shift, Waiver }
 
 pub data Invalid { message: Text }
 
-data PolicyFile is Json { time_zone: Text, terms: format.Flat<Policy> }
+data PolicyFile is Json {
+  time_zone: Text,
+  rules: List<Rule>,
+  premium_minutes: PremiumMinutes,
+  daily_cap: Cap,
+} where has_distinct_names(rules), "two rules have the same name"
 
 type Name = Text where not it.is_blank(), "can't be blank"
 type Answer = yes | no
@@ -37,13 +41,18 @@ data WaiverRow is csv.Csv {
 }
 
 // A misspelled name is refused, since it could silently drop a cap or a limit.
-pub fn parse_policy(text: Str) -> (Policy, Zone) fails Invalid {
+pub fn parse_policy(text: Str) -> Policy fails Invalid {
   file = json.decode_strict<PolicyFile>(text) catch e { fail Invalid { message: "{e}" } }
-  local = tzdata.load(file.time_zone) else fail Invalid {
+  time_zone = tzdata.load(file.time_zone) else fail Invalid {
     message: "\"{file.time_zone}\" isn't a time zone, such as America/Los_Angeles",
   }
 
-  (file.terms.value, local)
+  Policy {
+    time_zone,
+    rules: file.rules,
+    premium_minutes: file.premium_minutes,
+    daily_cap: file.daily_cap,
+  }
 }
 
 // The shifts have no breaks until `add_breaks`. Each belongs to the local date on which it starts.

@@ -19,7 +19,8 @@ const waivers_text =
   "worker,rule,shifts_over,shifts_up_to,signed\nAna,first meal,300,360,2027-01-04\n"
 
 test "each file is read into the library's records" {
-  (terms, utc) = parse_policy(policy_text)
+  terms = parse_policy(policy_text)
+  utc = terms.time_zone
   expect terms.rules == samples.rules[..2] and terms.daily_cap.amount == 45.50
   expect add_breaks(parse_shifts(shifts_text, utc), breaks_text, utc)
     == [shift_of(none, [interrupted(meal(60)), rest(120, none)])]

@@ -1,11 +1,10 @@
 // These tests run the real main on a simulated machine, with the files in sample/.
-import format
 import json
 import random { Rng }
 import time { Date }
 import server/scenarios { CommandResult, run_command, write_file }
 import ./model { ModelCharge, Payroll }
-import ./policy { Policy }
+import ./policy { Cap, PremiumMinutes, Rule }
 import ./records { Break, Shift }
 import ./samples { minute, monday }
 
@@ -352,7 +351,12 @@ fn Midnight.cell(self, edit rng: Rng, moment: Moment?) -> Text {
   time.format(known + offset).first_bytes(16) + suffix
 }
 
-data PolicyFile is json.Json { time_zone: Text, terms: format.Flat<Policy> }
+data PolicyFile is json.Json {
+  time_zone: Text,
+  rules: List<Rule>,
+  premium_minutes: PremiumMinutes,
+  daily_cap: Cap,
+}
 
 fn write_payroll(edit rng: Rng, payroll: Payroll, midnight: Midnight) {
   var shifts = List<Text>(), breaks = List<Text>()
@@ -375,7 +379,9 @@ fn write_payroll(edit rng: Rng, payroll: Payroll, midnight: Midnight) {
   )
   write_file("policy", json.encode(PolicyFile {
     time_zone: midnight.zone,
-    terms: format.Flat { value: payroll.terms },
+    rules: payroll.terms.rules,
+    premium_minutes: payroll.terms.premium_minutes,
+    daily_cap: payroll.terms.daily_cap,
   }))
 
   write_file("shifts", "{shifts_file.lines()[0]}\n{shifts.join("")}")

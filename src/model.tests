@@ -1,6 +1,7 @@
 // Compares the library with a slow model that tries every pairing, and every length that an open
 // shift could reach. Shifts last only a few minutes, so that ties and near misses are common.
 import random { Rng }
+import zone { Offset, Zone }
 import ./audit
 import ./mistakes { Flaw, Mistake }
 import ./policy { Cap, Kind, Money, Policy, PremiumMinutes, Rule }
@@ -213,6 +214,8 @@ fn random_kind(edit rng: Rng) -> Kind {
   if rng.below(4) == 0 { :meal } else { :rest }
 }
 
+pub fn offset_of(ahead: Duration) -> Offset { Offset { seconds: ahead / 1s, name: "local" } }
+
 fn random_policy(edit rng: Rng) -> Policy {
   var rules = List<Rule>(), cap = Cap {}
   for number in 0..=rng.below(6) {
@@ -233,6 +236,7 @@ fn random_policy(edit rng: Rng) -> Policy {
   if rng.below(2) == 0 { cap.rest_premiums = rng.below(4) }
   if rng.below(2) == 0 { cap.amount = Money.units(rng.below(6000)) }
   Policy {
+    time_zone: Zone.from_changes(offset_of(tuesday.start_of_day() - minute(150)), []),
     rules,
     premium_minutes: PremiumMinutes { meal: 60, rest: rng.below(61) },
     daily_cap: cap,

@@ -1,5 +1,8 @@
 // What the employer has promised: which shifts earn which breaks, and what a missed one costs.
 
+import time
+import zone { Zone }
+
 pub type Kind = meal | rest
 
 // Up to a year, which is far beyond any shift and well inside a Duration's range.
@@ -11,8 +14,12 @@ pub type Amount = Money where it >= 0
 // Up to a whole day's pay, so that a premium and a payroll's total both fit in Money.
 pub type PaidMinutes = Int where 0 <= it <= 1440
 
-pub data Policy { rules: List<Rule>, premium_minutes: PremiumMinutes, daily_cap: Cap }
-  where has_distinct_names(rules), "two rules have the same name"
+pub data Policy {
+  time_zone: Zone,
+  rules: List<Rule>,
+  premium_minutes: PremiumMinutes,
+  daily_cap: Cap,
+} where has_distinct_names(rules), "two rules have the same name"
 
 // The minutes of pay that one shortfall of each kind costs.
 pub data PremiumMinutes { meal: PaidMinutes, rest: PaidMinutes }
@@ -37,6 +44,9 @@ pub data Rule {
     if shifts_up_to is some(limit) { shifts_over < limit } else { true },
     "shifts_up_to must be above shifts_over"
 
+// The day that a shift belongs to, for the cap, for waivers and in the reports.
+pub fn Policy.day_of(self, clock_in: Moment) -> time.Date { @time_zone.to_local(clock_in).date }
+
 pub fn Rule.is_earned_by(self, length: Duration) -> Bool {
   if @shifts_up_to is some(limit) and length > limit * 1m { return false }
   length > @shifts_over * 1m
@@ -57,7 +67,7 @@ pub fn Cap.premiums(self, kind: Kind) -> Size? {
 }
 
 // A waiver finds its rule by name.
-fn has_distinct_names(rules: [Rule]) -> Bool {
+pub fn has_distinct_names(rules: [Rule]) -> Bool {
   claim result == rules.all_distinct(rule => rule.name)
 
   rules.all(rule => rules.count(other => other.name == rule.name) == 1)

@@ -1,5 +1,6 @@
 // Values that the tests share. Times are in minutes after `clock_in`.
 import time
+import zone { Zone }
 import ./policy { Cap, Kind, Policy, PremiumMinutes, Rule }
 import ./records { Break, Shift, Waiver }
 
@@ -22,6 +23,7 @@ pub const rules: List<Rule> = [
 ]
 
 pub const one_of_each = Policy {
+  time_zone: Zone.new_utc(),
   rules,
   premium_minutes: PremiumMinutes { meal: 60, rest: 30 },
   daily_cap: Cap { meal_premiums: 1, rest_premiums: 1 },

@@ -10,9 +10,11 @@ stet add "$library" restaurants/break_premiums
 cat > src/main.stet <<'END'
 import restaurants/break_premiums { Cap, Policy, PremiumMinutes, Rule, Shift, Waiver }
 import time
+import tzdata
 
 fn main() {
   policy = Policy {
+    time_zone: tzdata.load("America/Los_Angeles") else panic("it's a zone"),
     rules: [Rule { name: "meal", kind: :meal, shifts_over: 300, lasts: 30, begin_by: 300 }],
     premium_minutes: PremiumMinutes { meal: 60, rest: 60 },
     daily_cap: Cap { meal_premiums: 1 },
