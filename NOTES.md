@@ -3,14 +3,13 @@
 ## Open questions
 SPEC.md leaves these open. Each says what the program does today.
 - **Should someone who's on a break be told to finish it?** They aren't. A break that's still going on counts as long enough, so it has no row, though leaving in the middle of it would make it short. Its row comes back if it ends early and the deadline hasn't passed. Listing it would change `next_break`.
-- **When does a day begin?** For the command, at local midnight, so a split shift that resumes at 00:30 gets a new cap. A caller of the library chooses each `Shift.day`, which allows a day that begins at 04:00, but a wrong one isn't noticed. If the policy said when a day begins, the library could work it out.
 
 ## Rules that must always hold
 1. One recorded break never satisfies two requirements.
 2. Breaks are paired in the way that satisfies the most, so no premium is charged when some valid pairing satisfies every requirement.
 3. A break that was late, short, interrupted or missing is never overlooked.
 4. A waiver applies only to the shift lengths it names, and only to the worker who signed it.
-5. A worker's premiums for a day never exceed the policy's cap.
+5. A worker's premiums for one of the policy's days never exceed its cap, whether they come from the command or the library.
 6. Nobody is paid less than the full premium unless that day's cap has been reached.
 7. Someone who is still working is told of every break's deadline before it passes, whenever they end up leaving, and of none that they couldn't miss.
 8. A charge that isn't provisional is never changed by later work.

@@ -37,7 +37,7 @@ for charge in findings.charges {
 }
 ```
 
-Set each `Shift.day` to the local date of its clock-in, as in `local.to_local(start).date`. The cap and the waivers go by that field, and nothing checks it. With the date in UTC, one working day can get two caps.
+A `Policy` has the same fields as the file. Its `time_zone` is a `Zone`, such as `tzdata.load("America/Los_Angeles")` gives. `review` works out each shift's day from the policy.
 
 ## What's proved
 `review` refuses exactly those records that can't be true, as [NOTES.md](NOTES.md) lists them. So nothing is priced while a worker is on two breaks at once, as they would be if one was entered twice, or while a worker's name is typed two ways. Which spellings count as one name is only tested. Whenever `review` returns findings:
@@ -45,7 +45,8 @@ Set each `Shift.day` to the local date of its clock-in, as in `local.to_local(st
 - Each due requirement that this pairing leaves out is charged once, and nothing else is. So nothing is charged to a shift if some valid pairing satisfies all of its requirements.
 - A break that's called late, short or interrupted is one of that shift's, and really was.
 - A charge is provisional just if its shift hasn't ended.
-- A waiver removes only the break that it names, on the shift lengths that it names, for the worker who had signed it.
+- A waiver removes only the break that it names, on the shift lengths that it names, for the worker who had signed it by the shift's day.
+- Each charge is on its shift's day, which is the date of the clock-in in the policy's time zone. That takes the zone library's word for what the clock read.
 - A worker's premiums for a day never exceed any limit of the cap.
 - Each premium is the policy's minutes at the shift's rate, to the nearest cent. It's less only if that day's cap was reached.
 - Everyone who is still working is listed once, and nobody else is.
@@ -54,7 +55,6 @@ Set each `Shift.day` to the local date of its clock-in, as in `local.to_local(st
 - Each break is given once, in order of deadline and then of which is owed soonest. `next_break` is the first.
 
 Of the command:
-- Each shift's day is the date of its clock-in, in the policy's time zone. That takes the zone library's word for the date. A caller of the library sets `Shift.day` itself, and nothing checks it.
 - The table of totals has one row for each worker who has a charge. That row, the grand total and their provisional parts are exact sums. The JSON's entries have each charge's worker, day and premium, and its total is their sum. Both proofs stop at the rows and entries, before they're laid out and printed.
 
 The proofs are about calls that return. No index in this project's code can go out of range, but they don't rule out every panic: a total could overflow after billions of charges, and the pairing recurses as deep as the policy has rules. Nor do they rule out running out of memory.

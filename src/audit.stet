@@ -94,7 +94,7 @@ pub fn review(policy: Policy, shifts: [Shift], waivers: [Waiver], now: Moment) -
 
     signed: [Waiver] = by_worker.get(shift.worker) else []
     prove due(policy, signed, shift, now) == due(policy, waivers, shift, now) by {
-      requirements.only_own_waivers_matter(policy.rules, signed, waivers, shift, shift.length(now))
+      requirements.only_own_waivers_matter(policy, signed, waivers, shift, shift.length(now))
     }
 
     added = uncapped_charges(policy, signed, shift, now)
@@ -107,8 +107,8 @@ pub fn review(policy: Policy, shifts: [Shift], waivers: [Waiver], now: Moment) -
     proof others_leave_it_settled(shift, due(policy, waivers, shift, now), added, uncapped)
     uncapped.append(added)
     if shift.end is none {
-      breaks_due = deadlines.breaks_due(policy.rules, signed, shift, now)
-      proof deadlines.only_own_waivers_matter(policy.rules, signed, waivers, shift, now, breaks_due)
+      breaks_due = deadlines.breaks_due(policy, signed, shift, now)
+      proof deadlines.only_own_waivers_matter(policy, signed, waivers, shift, now, breaks_due)
       still_working.push(Working {
         worker: shift.worker,
         shift: shift.id,
@@ -170,14 +170,14 @@ fn uncapped_charges(policy: Policy, waivers: [Waiver], shift: Shift, now: Moment
 
   claim is_settled(shift, due(policy, waivers, shift, now), result)
 
-  needs = requirements.earned(policy.rules, waivers, shift, shift.length(now))
+  needs = requirements.earned(policy, waivers, shift, shift.length(now))
     .filter(need => shift.end is not none or need.deadline < now)
   prove needs.all_distinct(need => need.rule)
   found = shortfalls.find(needs, shift.breaks)
   charges = found.map(shortfall => {
     full_premium = pay_for(policy.premium_minutes.for_kind(shortfall.need.kind), shift.hourly_rate)
     Charge {
-      workday: Workday { worker: shift.worker, date: shift.day },
+      workday: Workday { worker: shift.worker, date: policy.day_of(shift.start) },
       shift: shift.id,
       clock_in: shift.start,
       shortfall,
@@ -217,8 +217,7 @@ spec fn is_during(taken: Break, moment: Moment) -> Bool {
 // All that a finished shift earned. Of one that's going on, only those whose deadlines have passed.
 spec fn due(policy: Policy, waivers: [Waiver], shift: Shift, now: Moment) -> [Requirement] {
   length = (shift.end else now) - shift.start
-  owed(policy.rules, waivers, shift, length)
-    .filter(need => shift.end is not none or need.deadline < now)
+  owed(policy, waivers, shift, length).filter(need => shift.end is not none or need.deadline < now)
 }
 
 // The charge is for one of this shift's requirements, at its rate, and they can't all be satisfied.
@@ -275,6 +274,6 @@ spec fn is_told(
   entry.worker == shift.worker
     and entry.shift == shift.id
     and entry.since == shift.start
-    and is_full_warning(policy.rules, waivers, shift, now, entry.breaks_due)
+    and is_full_warning(policy, waivers, shift, now, entry.breaks_due)
     and entry.next_break == entry.breaks_due.first()
 }

@@ -1,7 +1,7 @@
 // Looks ahead for someone who is still working.
 part proofs/deadlines
 
-import ./policy { Rule }
+import ./policy { Policy }
 import ./records { Shift, Waiver }
 import ./requirements { Requirement, is_owed, owed }
 import ./shortfalls { is_best }
@@ -14,42 +14,46 @@ pub data NextBreak {
 
 // The breaks that are still to be taken, however long the shift turns out to be. Some may not be
 // owed yet, since a deadline often passes before the shift has earned its break.
-pub fn breaks_due(rules: [Rule], waivers: [Waiver], shift: Shift, now: Moment) -> List<NextBreak> {
-  claim is_full_warning(rules, waivers, shift, now, result)
+pub fn breaks_due(policy: Policy, waivers: [Waiver], shift: Shift, now: Moment) -> List<NextBreak> {
+  claim is_full_warning(policy, waivers, shift, now, result)
 
   so_far = shift.length(now)
   var due = Map<Requirement, NextBreak>()
-  add_new(edit due, pending(rules, waivers, shift, so_far, now), none)
-  lengths = thresholds(rules, waivers)
+  add_new(edit due, pending(policy, waivers, shift, so_far, now), none)
+  lengths = thresholds(policy, waivers)
   for at, threshold in lengths {
     invariant every need, next in due {
       next.need == need
-        and is_needed(rules, waivers, shift, now, next)
+        and is_needed(policy, waivers, shift, now, next)
         and if next.owed_after is some(after) { at > 0 and after - shift.start <= lengths[at - 1] }
     }
 
-    invariant has_all_missed_at(so_far, rules, waivers, shift, now, due)
+    invariant has_all_missed_at(so_far, policy, waivers, shift, now, due)
     invariant every i in 0..at {
       if lengths[i] >= so_far {
-        has_all_missed_at(lengths[i] + 1us, rules, waivers, shift, now, due)
+        has_all_missed_at(lengths[i] + 1us, policy, waivers, shift, now, due)
       }
     }
 
     if threshold < so_far { continue }
-    add_new(edit due, pending(rules, waivers, shift, threshold + 1us, now), shift.start + threshold)
+    add_new(
+      edit due,
+      pending(policy, waivers, shift, threshold + 1us, now),
+      shift.start + threshold,
+    )
   }
 
   told = in_order(due, now)
   prove every length: Duration {
-    if has_all_missed_at(length, rules, waivers, shift, now, due) {
-      hides_nothing_at(length, rules, waivers, shift, now, told)
+    if has_all_missed_at(length, policy, waivers, shift, now, due) {
+      hides_nothing_at(length, policy, waivers, shift, now, told)
     }
   }
 
   prove every length: Duration {
-    if length >= so_far { hides_nothing_at(length, rules, waivers, shift, now, told) }
+    if length >= so_far { hides_nothing_at(length, policy, waivers, shift, now, told) }
   } by {
-    thresholds_stand_for_all(rules, waivers, shift, now, told, lengths, so_far, length)
+    thresholds_stand_for_all(policy, waivers, shift, now, told, lengths, so_far, length)
   }
 
   told
@@ -84,13 +88,13 @@ fn in_order(due: Map<Requirement, NextBreak>, now: Moment) -> List<NextBreak> {
 }
 
 // The lengths past which what a shift earns may change: where a rule or a waiver begins or ends.
-fn thresholds(rules: [Rule], waivers: [Waiver]) -> List<Duration> {
-  claim has_every_threshold(result, rules, waivers)
+fn thresholds(policy: Policy, waivers: [Waiver]) -> List<Duration> {
+  claim has_every_threshold(result, policy, waivers)
   claim every length in result { 0s <= length <= 525_600 * 1m }
   claim every i in 1..result.size { result[i - 1] <= result[i] }
 
   var lengths = List<Duration>()
-  for rule in rules {
+  for rule in policy.rules {
     lengths.push(rule.shifts_over * 1m)
     if rule.shifts_up_to is some(limit) { lengths.push(limit * 1m) }
   }
@@ -107,7 +111,7 @@ fn thresholds(rules: [Rule], waivers: [Waiver]) -> List<Duration> {
 
 // The requirements of a shift of this length that have no break, and can still get one.
 fn pending(
-  rules: [Rule],
+  policy: Policy,
   waivers: [Waiver],
   shift: Shift,
   length: Duration,
@@ -115,10 +119,10 @@ fn pending(
 ) -> List<Requirement> {
   claim every need: Requirement {
     result.has(need)
-      == (is_missed(need, owed(rules, waivers, shift, length), shift) and need.deadline >= now)
+      == (is_missed(need, owed(policy, waivers, shift, length), shift) and need.deadline >= now)
   }
 
-  needs = requirements.earned(rules, waivers, shift, length)
+  needs = requirements.earned(policy, waivers, shift, length)
   pairs = shortfalls.pair(needs, shift.breaks)
   prove every other: List<Size?> {
     if is_best(needs, shift.breaks, other) {
@@ -144,7 +148,7 @@ fn pending(
 
 // `told` has each break that the shift could still miss, once and in order, and no other.
 pub spec fn is_full_warning(
-  rules: [Rule],
+  policy: Policy,
   waivers: [Waiver],
   shift: Shift,
   now: Moment,
@@ -152,10 +156,10 @@ pub spec fn is_full_warning(
 ) -> Bool {
   (every length: Duration {
     if length >= (shift.end else now) - shift.start {
-      hides_nothing_at(length, rules, waivers, shift, now, told)
+      hides_nothing_at(length, policy, waivers, shift, now, told)
     }
   })
-    and (every next in told { is_needed(rules, waivers, shift, now, next) })
+    and (every next in told { is_needed(policy, waivers, shift, now, next) })
     and told.all_distinct(next => next.need)
     and every i in 1..told.size { may_precede(told[i - 1], told[i]) }
 }
@@ -164,14 +168,14 @@ pub spec fn is_full_warning(
 // miss.
 spec fn hides_nothing_at(
   length: Duration,
-  rules: [Rule],
+  policy: Policy,
   waivers: [Waiver],
   shift: Shift,
   now: Moment,
   told: [NextBreak],
 ) -> Bool {
   every need: Requirement {
-    if is_missed(need, owed(rules, waivers, shift, length), shift) and need.deadline >= now {
+    if is_missed(need, owed(policy, waivers, shift, length), shift) and need.deadline >= now {
       any next in told { next.need == need and applies_at(length, next, shift) }
     }
   }
@@ -198,7 +202,7 @@ spec fn may_precede(first: NextBreak, second: NextBreak) -> Bool {
 // It's no false alarm. There's still time for the break, and the shift would miss it at the length
 // that it has now, or else on running just past `owed_after`.
 spec fn is_needed(
-  rules: [Rule],
+  policy: Policy,
   waivers: [Waiver],
   shift: Shift,
   now: Moment,
@@ -210,10 +214,10 @@ spec fn is_needed(
       any length: Duration {
         length >= so_far
           and after == shift.start + length
-          and is_missed(next.need, owed(rules, waivers, shift, length + 1us), shift)
+          and is_missed(next.need, owed(policy, waivers, shift, length + 1us), shift)
       }
     } else {
-      is_missed(next.need, owed(rules, waivers, shift, so_far), shift)
+      is_missed(next.need, owed(policy, waivers, shift, so_far), shift)
     }
 }
 

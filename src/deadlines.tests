@@ -1,3 +1,4 @@
+import ./policy { Rule }
 import ./records { Break }
 import ./samples { clock_in, interrupted, meal, meal_waiver, minute, rest, shift_of }
 
@@ -7,7 +8,8 @@ fn due_at(
   waivers: [Waiver] = [],
   rules: [Rule] = samples.rules,
 ) -> List<Text> {
-  breaks_due(rules, waivers, shift_of(none, breaks), minute(now)).map(next => {
+  terms = Policy { ..samples.one_of_each, rules }
+  breaks_due(terms, waivers, shift_of(none, breaks), minute(now)).map(next => {
     condition = if next.owed_after is some(after) {
       " if past {(after - clock_in) / 1m}"
     } else {

@@ -55,28 +55,20 @@ pub fn parse_policy(text: Str) -> Policy fails Invalid {
   }
 }
 
-// The shifts have no breaks until `add_breaks`. Each belongs to the local date on which it starts.
+// The shifts have no breaks until `add_breaks`.
 pub fn parse_shifts(text: Str, local: Zone) -> List<Shift> fails Invalid {
-  claim if succeeds { are_on_their_days(result, local) }
-
   var shifts = List<Shift>()
   each_row<ShiftRow>(text, row => {
-    start = parse_time(row.start, local)
     shifts.push(Shift {
       id: row.shift,
       worker: row.worker,
-      day: local.to_local(start).date,
-      start,
+      start: parse_time(row.start, local),
       end: parse_end(row.end, local),
       hourly_rate: row.hourly_rate,
     })
   })
 
   shifts
-}
-
-pub spec fn are_on_their_days(shifts: [Shift], local: Zone) -> Bool {
-  every shift in shifts { shift.day == local.to_local(shift.start).date }
 }
 
 pub fn add_breaks(take shifts: List<Shift>, text: Str, local: Zone) -> List<Shift> fails Invalid {
@@ -98,7 +90,7 @@ pub fn add_breaks(take shifts: List<Shift>, text: Str, local: Zone) -> List<Shif
   shifts
 }
 
-pub spec fn differ_only_in_breaks(shifts: [Shift], before: [Shift]) -> Bool {
+spec fn differ_only_in_breaks(shifts: [Shift], before: [Shift]) -> Bool {
   shifts.size == before.size
     and every at, shift in shifts { shift == Shift { ..before[at], breaks: shift.breaks } }
 }

@@ -28,7 +28,9 @@ test "each file is read into the library's records" {
 }
 
 test "a shift's day is the local date of its start" {
-  expect parse_shifts(shifts_text.replace("09:00", "23:30"), pacific())[0].day == monday
+  terms = parse_policy(policy_text.replace("UTC", "America/Los_Angeles"))
+  shift = parse_shifts(shifts_text.replace("09:00", "23:30"), pacific())[0]
+  expect terms.day_of(shift.start) == monday
 }
 
 fn policy_complaint(from: Str, to: Str) -> Text {

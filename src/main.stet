@@ -56,13 +56,6 @@ fn describe(mistake: Mistake) -> Text {
 }
 
 fn run(options: Options) fails Failure {
-  // The cap is for each day, and a shift's day is the date of its clock-in in the policy's zone.
-  claim before audit.review(_, reviewed, _, _) {
-    any inputs.parse_policy(_) returned parsed {
-      inputs.are_on_their_days(reviewed, parsed.time_zone)
-    }
-  }
-
   policy = load(options.policy, inputs.parse_policy)
   local = policy.time_zone
   now = if options.now is some(given) {

@@ -2,9 +2,10 @@
 import json
 import random { Rng }
 import time { Date }
+import zone { Zone }
 import server/scenarios { CommandResult, run_command, write_file }
 import ./model { ModelCharge, Payroll }
-import ./policy { Cap, PremiumMinutes, Rule }
+import ./policy { Cap, Policy, PremiumMinutes, Rule }
 import ./records { Break, Shift }
 import ./samples { minute, monday }
 
@@ -321,7 +322,6 @@ fn Midnight.moved(self, payroll: Payroll, pivot: Moment) -> Payroll {
   eve = time.date(@date.start_of_day() - 1h)
   shifts = payroll.shifts.map(shift => Shift {
     ..shift,
-    day: if shift.start < pivot { eve } else { @date },
     start: shift.start + change,
     end: shift.end.map(end => end + change),
     breaks: shift.breaks.map(taken => Break {
@@ -336,7 +336,8 @@ fn Midnight.moved(self, payroll: Payroll, pivot: Moment) -> Payroll {
     signed: if waiver.signed == monday { eve } else { @date },
   })
 
-  Payroll { terms: payroll.terms, shifts, waivers, now: payroll.now + change }
+  terms = Policy { ..payroll.terms, time_zone: Zone.from_changes(model.offset_of(@offset), []) }
+  Payroll { terms, shifts, waivers, now: payroll.now + change }
 }
 
 // Writes a time on the local clock, or on one that may be showing another date.

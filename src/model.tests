@@ -1,6 +1,7 @@
 // Compares the library with a slow model that tries every pairing, and every length that an open
 // shift could reach. Shifts last only a few minutes, so that ties and near misses are common.
 import random { Rng }
+import time
 import zone { Offset, Zone }
 import ./audit
 import ./mistakes { Flaw, Mistake }
@@ -12,13 +13,17 @@ import ./shortfalls { Fault }
 
 const longest = 12
 
+fn model_day(policy: Policy, shift: Shift) -> time.Date {
+  time.date(shift.start + policy.time_zone.offset_at(shift.start).seconds * 1s)
+}
+
 fn owed_rules(policy: Policy, waivers: [Waiver], shift: Shift, minutes: Int) -> List<Rule> {
   var owed = List<Rule>()
   for rule in policy.rules {
     if minutes <= rule.shifts_over or minutes > (rule.shifts_up_to else 999) { continue }
     is_waived = waivers.any(waiver => {
       (waiver.worker, waiver.rule) == (shift.worker, rule.name)
-        and not waiver.signed.is_after(shift.day)
+        and not waiver.signed.is_after(model_day(policy, shift))
         and waiver.shifts_over + 1 <= minutes <= waiver.shifts_up_to
     })
 
@@ -86,7 +91,7 @@ pub fn model_charges(
   now: Moment,
 ) -> List<ModelCharge> {
   var charges = List<ModelCharge>()
-  for workday in shifts.chunks_by(shift => (shift.worker, shift.day)) {
+  for workday in shifts.chunks_by(shift => (shift.worker, model_day(policy, shift))) {
     var misses = List<(Shift, Rule)>()
     for shift in workday {
       for rule in missed_rules(due_rules(policy, waivers, shift, now), shift) {
@@ -109,7 +114,7 @@ pub fn model_charges(
       if premium > 0 { paid.push(rule.kind) }
       total += premium
       charges.push(ModelCharge {
-        workday: Workday { worker: shift.worker, date: shift.day },
+        workday: Workday { worker: shift.worker, date: model_day(policy, shift) },
         shift: shift.id,
         rule: rule.name,
         full_premium,
@@ -265,7 +270,6 @@ fn random_shift(edit rng: Rng, worker: Str, end: Int, is_open: Bool) -> Shift {
   Shift {
     id: "{rng.below(10)} {worker} {end}",
     worker,
-    day: if end <= 100 { monday } else { tuesday },
     start: minute(start),
     end: if is_open { none } else { minute(end) },
     hourly_rate: Rate.units(100_000 + rng.below(200_000)),

@@ -12,7 +12,6 @@ pub type HourlyRate = Rate where 0 < it <= 1_000_000
 pub data Shift {
   id: Text,
   worker: Text,
-  day: time.Date,  // The day whose cap this shift's premiums count toward.
   start: Moment,
   end: Moment?,  // This is none while the worker is still working.
   hourly_rate: HourlyRate,

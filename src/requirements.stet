@@ -1,5 +1,6 @@
 // Which breaks a shift earns, and what it takes to satisfy one.
-import ./policy { Kind, Rule }
+import time
+import ./policy { Kind, Policy, Rule }
 import ./records { Break, Shift, Waiver }
 
 // A rule as it applies to one shift.
@@ -7,32 +8,35 @@ pub data Requirement { rule: Text, kind: Kind, lasts: Duration, opens: Moment, d
 
 // The breaks that `shift` earns if it lasts for `length`, in order of their deadlines.
 pub fn earned(
-  rules: [Rule],
+  policy: Policy,
   waivers: [Waiver],
   shift: Shift,
   length: Duration,
 ) -> List<Requirement> {
   // Nothing is required but what a rule calls for.
   claim every need in result {
-    any rule in rules {
-      is_owed(rule, waivers, shift, length) and need == Requirement.of(rule, shift.start)
+    any rule in policy.rules {
+      is_owed(rule, policy, waivers, shift, length) and need == Requirement.of(rule, shift.start)
     }
   }
 
   // No break is lost, except to a waiver that names this length.
-  claim every rule in rules {
-    if is_owed(rule, waivers, shift, length) { result.has(Requirement.of(rule, shift.start)) }
+  claim every rule in policy.rules {
+    if is_owed(rule, policy, waivers, shift, length) {
+      result.has(Requirement.of(rule, shift.start))
+    }
   }
 
-  claim result.size == rules.count(rule => is_owed(rule, waivers, shift, length))
-  claim result == owed(rules, waivers, shift, length)
-  claim if rules.all_distinct(rule => rule.name) { result.all_distinct(need => need.rule) }
+  claim result.size == policy.rules.count(rule => is_owed(rule, policy, waivers, shift, length))
+  claim result == owed(policy, waivers, shift, length)
+  claim if policy.rules.all_distinct(rule => rule.name) { result.all_distinct(need => need.rule) }
 
-  applicable = rules.filter(
+  day = policy.day_of(shift.start)
+  applicable = policy.rules.filter(
     rule => rule.is_earned_by(length)
-      and not waivers.any(waiver => waives(waiver, rule, shift, length))
+      and not waivers.any(waiver => waives(waiver, rule, shift.worker, day, length))
   )
-  prove applicable == rules.filter(rule => is_owed(rule, waivers, shift, length))
+  prove applicable == policy.rules.filter(rule => is_owed(rule, policy, waivers, shift, length))
   by_deadline(applicable.map(rule => Requirement.of(rule, shift.start)))
 }
 
@@ -45,7 +49,7 @@ fn by_deadline(needs: [Requirement]) -> List<Requirement> {
 
 // Other workers' waivers make no difference.
 pub proof fn only_own_waivers_matter(
-  rules: [Rule],
+  policy: Policy,
   own: [Waiver],
   all: [Waiver],
   shift: Shift,
@@ -56,40 +60,48 @@ pub proof fn only_own_waivers_matter(
     if waiver.worker == shift.worker { own.has(waiver) }
   }
 
-  claim owed(rules, own, shift, length) == owed(rules, all, shift, length)
+  claim owed(policy, own, shift, length) == owed(policy, all, shift, length)
 
   filter_same(
-    rules,
-    rule => is_owed(rule, own, shift, length),
-    rule => is_owed(rule, all, shift, length),
+    policy.rules,
+    rule => is_owed(rule, policy, own, shift, length),
+    rule => is_owed(rule, policy, all, shift, length),
   )
 }
 
 pub spec fn owed(
-  rules: [Rule],
+  policy: Policy,
   waivers: [Waiver],
   shift: Shift,
   length: Duration,
 ) -> [Requirement] {
-  applicable = rules.filter(rule => is_owed(rule, waivers, shift, length))
+  applicable = policy.rules.filter(rule => is_owed(rule, policy, waivers, shift, length))
   by_deadline(applicable.map(rule => Requirement.of(rule, shift.start)))
 }
 
 // The rule covers this length, and the worker had signed no waiver of it that names this length.
-pub spec fn is_owed(rule: Rule, waivers: [Waiver], shift: Shift, length: Duration) -> Bool {
+pub spec fn is_owed(
+  rule: Rule,
+  policy: Policy,
+  waivers: [Waiver],
+  shift: Shift,
+  length: Duration,
+) -> Bool {
   rule.shifts_over * 1m < length
     and (if rule.shifts_up_to is some(limit) { length <= limit * 1m })
     and every waiver in waivers {
-      if waiver.worker == shift.worker and waiver.rule == rule.name and waiver.signed <= shift.day {
+      if waiver.worker == shift.worker
+          and waiver.rule == rule.name
+          and waiver.signed <= policy.day_of(shift.start) {
         length <= waiver.shifts_over * 1m or length > waiver.shifts_up_to * 1m
       }
     }
 }
 
-fn waives(waiver: Waiver, rule: Rule, shift: Shift, length: Duration) -> Bool {
-  waiver.worker == shift.worker
+fn waives(waiver: Waiver, rule: Rule, worker: Str, day: time.Date, length: Duration) -> Bool {
+  waiver.worker == worker
     and waiver.rule == rule.name
-    and waiver.signed <= shift.day
+    and waiver.signed <= day
     and waiver.shifts_over * 1m < length <= waiver.shifts_up_to * 1m
 }
 

@@ -5,7 +5,8 @@ fn earned_names(
   waivers: [Waiver] = [],
   rules: [Rule] = samples.rules,
 ) -> List<Text> {
-  earned(rules, waivers, shift_of(none), length).map(need => need.rule)
+  earned(Policy { ..samples.one_of_each, rules }, waivers, shift_of(none), length)
+    .map(need => need.rule)
 }
 
 test "a shift earns a break once it's over the rule's length" {

@@ -41,7 +41,7 @@ pub fn minute(minutes: Int) -> Moment { clock_in + minutes * 1m }
 
 pub fn shift_of(minutes: Int?, breaks: List<Break> = []) -> Shift {
   end = minutes.map(length => minute(length))
-  Shift { id: "s1", worker: "Ana", day: monday, start: clock_in, end, hourly_rate: 20, breaks }
+  Shift { id: "s1", worker: "Ana", start: clock_in, end, hourly_rate: 20, breaks }
 }
 
 pub fn break_of(kind: Kind, start: Int, minutes: Int?) -> Break {

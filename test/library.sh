@@ -26,8 +26,7 @@ fn main() {
   var shifts = List<Shift>()
   for worker in ["Ana", "Ben"] {
     for start in [morning, morning + 9h] {
-      day = time.date(start)
-      shifts.push(Shift { id: "{shifts.size}", worker, day, start, end: start + 6h, hourly_rate: 20 })
+      shifts.push(Shift { id: "{shifts.size}", worker, start, end: start + 6h, hourly_rate: 20 })
     }
   }
 
