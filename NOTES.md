@@ -21,7 +21,8 @@ SPEC.md leaves these open. Each says what the program does today.
 - Any break may be waived. Whether a waiver is lawful is for the clerk to judge.
 - A name identifies a worker, so "Jose" and "José" are two people, and two people with one name are one worker.
 - A shortfall may be called "missing" where another equally good pairing would call it "late".
-- A shift's premiums belong to the local date on which it starts, even if it runs past midnight.
+- A shift's day is the local date of its clock-in, or the date before if the local clock then read earlier than `day_begins`. The cap, a waiver's signing date and the reports all go by that day, even if the shift runs into the next.
+- On the night of a clock change, the day still goes by what the clock read. So if it begins in the repeated hour, a later shift can belong to the earlier day. No day is earlier than 0000-01-01.
 - Times aren't rounded, so a second late is late, though the tables print a time without any fraction of a second. Half a cent is rounded up.
 - A waiver counts from the day it's signed. To revoke one, leave it out.
 - Workers, shifts and rules are matched by their exact spelling, apart from spaces around a CSV cell. A waiver whose worker has no shift is ignored.

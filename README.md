@@ -14,7 +14,8 @@ In the JSON and the library, each person still working has `breaks_due`, a list 
 
 | In the policy | Meaning |
 |-|-|
-| `time_zone` | The zone of the records' times. |
+| `time_zone` | The zone of the records' times, and of the days. |
+| `day_begins` | The local time at which a day begins, as HH:MM from `"00:00"` (if left out) to `"23:59"`. A shift that starts earlier belongs to the date before. |
 | `rules` | One for each break. A shift over `shifts_over`, and no longer than any `shifts_up_to`, earns a `meal` or `rest` that `lasts` at least so long. It must begin from `begin_from` (0 if left out) to `begin_by` after clock-in. |
 | `premium_minutes` | The minutes of pay that one `meal` or `rest` shortfall costs. |
 | `daily_cap` | For each worker and day, any of: the most `meal_premiums`, the most `rest_premiums`, and the largest total `amount` of money. |
@@ -37,7 +38,7 @@ for charge in findings.charges {
 }
 ```
 
-A `Policy` has the same fields as the file. Its `time_zone` is a `Zone`, such as `tzdata.load("America/Los_Angeles")` gives. `review` works out each shift's day from the policy.
+A `Policy` has the same fields as the file. Its `time_zone` is a `Zone`, such as `tzdata.load("America/Los_Angeles")` gives, and its optional `day_begins` is a `time.TimeOfDay`. `review` works out each shift's day from the policy.
 
 ## What's proved
 `review` refuses exactly those records that can't be true, as [NOTES.md](NOTES.md) lists them. So nothing is priced while a worker is on two breaks at once, as they would be if one was entered twice, or while a worker's name is typed two ways. Which spellings count as one name is only tested. Whenever `review` returns findings:
@@ -46,7 +47,7 @@ A `Policy` has the same fields as the file. Its `time_zone` is a `Zone`, such as
 - A break that's called late, short or interrupted is one of that shift's, and really was.
 - A charge is provisional just if its shift hasn't ended.
 - A waiver removes only the break that it names, on the shift lengths that it names, for the worker who had signed it by the shift's day.
-- Each charge is on its shift's day, which is the date of the clock-in in the policy's time zone. That takes the zone library's word for what the clock read.
+- Each charge is on its shift's day, which is the date of the clock-in in the policy's time zone, or the date before (if there is one) when the clock read earlier than `day_begins`. That takes the zone library's word for what the clock read.
 - A worker's premiums for a day never exceed any limit of the cap.
 - Each premium is the policy's minutes at the shift's rate, to the nearest cent. It's less only if that day's cap was reached.
 - Everyone who is still working is listed once, and nobody else is.
@@ -63,10 +64,10 @@ They're about `review` in src/audit.stet. That the public `review` passes its ar
 
 ## What's only tested
 - Against a model that tries every pairing, on 4,000 random payrolls: which name a shortfall gets, including that it's "missing" only if no leftover break explains it; who wins when two deadlines are the same; which premiums the cap cuts; the order of the charges; and that breaks due which tie are in the policy's order.
-- Against that model, on 200 payrolls around midnight and clock changes: the whole command, from its files to the JSON's charges and the printed totals.
+- Against that model, on 600 payrolls around the start of a day and clock changes: the whole command, from its files to the JSON's charges and the printed totals.
 - On 2,000 random payrolls each: that later work never changes a charge that isn't provisional, and that the records' order never changes any.
 - On random payrolls with one bad record: that the refusal names that record and its flaw.
-- By examples: refusing files and local times that can't be read; the wording of the other two tables, with the deadlines that they print; the JSON's other fields; reading the clock; the exit codes; and adding the library to another project.
+- By examples: reading `day_begins`; refusing files and local times that can't be read; the wording of the other two tables, with the deadlines that they print; the JSON's other fields; reading the clock; the exit codes; and adding the library to another project.
 
 ## What's checked at run time
 The rules on a policy, a waiver and a rate, such as their ranges and that no two rules share a name, are checked whenever one is read or built. The proofs rely on them.

@@ -14,6 +14,7 @@ pub data Invalid { message: Text }
 
 data PolicyFile is Json {
   time_zone: Text,
+  day_begins: Text = "00:00",
   rules: List<Rule>,
   premium_minutes: PremiumMinutes,
   daily_cap: Cap,
@@ -49,10 +50,17 @@ pub fn parse_policy(text: Str) -> Policy fails Invalid {
 
   Policy {
     time_zone,
+    day_begins: parse_day_begins(file.day_begins),
     rules: file.rules,
     premium_minutes: file.premium_minutes,
     daily_cap: file.daily_cap,
   }
+}
+
+fn parse_day_begins(text: Str) -> time.TimeOfDay fails Invalid {
+  // `parse` would also take seconds.
+  if text.size == "HH:MM".size and time.TimeOfDay.parse(text) is some(begins) { return begins }
+  fail Invalid { message: `"day_begins": must be written HH:MM, from 00:00 to 23:59` }
 }
 
 // The shifts have no breaks until `add_breaks`.

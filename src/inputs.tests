@@ -48,6 +48,33 @@ test "a policy that makes no sense is refused" {
   expect policy_complaint("UTC", "Mars").contains("isn't a time zone")
 }
 
+fn with_day_begins(value: Str) -> Text {
+  policy_text.replace(`"UTC"`, `"UTC", "day_begins": ` + value)
+}
+
+test "a day may begin at any minute" {
+  (hour, minute) = (each(0..24), each(0..60))
+  terms = parse_policy(with_day_begins(json.quote("{hour.zero_pad(2)}:{minute.zero_pad(2)}")))
+  expect time.TimeOfDay.of(hour, minute, 0) == terms.day_begins
+}
+
+test "a day_begins that isn't HH:MM is refused by name" {
+  value = each(
+    `""`,
+    `"4:00"`,
+    `" 4:00"`,
+    `"+4:00"`,
+    `"04:00 "`,
+    `"04:00:00"`,
+    `"04.00"`,
+    `"04:60"`,
+    `"24:00"`,
+    "400",
+    "null",
+  )
+  expect complaint(() => parse_policy(with_day_begins(value))).contains("day_begins")
+}
+
 test "a bad row is refused with its line" {
   local = pacific()
   expect complaint(

@@ -254,6 +254,71 @@ test "without --now, it goes by the clock" with scenarios {
   })
 }
 
+fn write_day_begins(text: Str) {
+  write_file("policy", policy_file.replace(`"rules"`, "\"day_begins\": \"{text}\", \"rules\""))
+}
+
+// Ana works on Monday evening, and comes back in the night.
+fn write_split_shift(start: Str, end: Str) {
+  write_records([
+    "1,Ana,2027-01-04 18:00,2027-01-04 22:00,20",
+    "2,Ana,2027-01-05 {start},2027-01-05 {end},20",
+  ])
+}
+
+const evening_row = "Ana 2027-01-04 1 first rest missing, due 18:00 to 22:00 20.00"
+
+fn total_of(command: Str) -> Text {
+  json.parse(run_command("{command} --json").stdout).at("total").json()
+}
+
+test "a shift that starts before the day begins shares the cap of the day before" with scenarios {
+  with_sample(() => {
+    write_split_shift("00:30", "04:30")
+    expect shortfall_rows(arguments)
+      == [evening_row, "Ana 2027-01-05 2 first rest missing, due 00:30 to 04:30 20.00"]
+    expect total_of(arguments) == "40.00"
+
+    write_day_begins("04:00")
+    expect shortfall_rows(arguments) == [
+      evening_row,
+      "Ana 2027-01-04 2 first rest missing, due 2027-01-05 00:30 to 2027-01-05 04:30 0.00 capped from 20.00",
+    ]
+    expect total_of(arguments) == "20.00"
+  })
+}
+
+test "the new day begins on the second" with scenarios {
+  with_sample(() => {
+    write_day_begins("04:00")
+    write_split_shift("03:59:59", "07:59:59")
+    expect total_of(arguments) == "20.00"
+
+    write_split_shift("04:00", "08:00")
+    expect shortfall_rows(arguments)
+      == [evening_row, "Ana 2027-01-05 2 first rest missing, due 04:00 to 08:00 20.00"]
+    expect total_of(arguments) == "40.00"
+  })
+}
+
+test "a waiver signed on Tuesday doesn't cover a night that belongs to Monday" with scenarios {
+  with_sample(() => {
+    write_records(["1,Ana,2027-01-05 00:30,2027-01-05 04:30,20"])
+    write_file("waivers", "{waivers_file.lines()[0]}\nAna,first rest,210,240,2027-01-05")
+    expect total_of(arguments) == "0.00"
+    write_day_begins("04:00")
+    expect total_of(arguments) == "20.00"
+  })
+}
+
+test "a wrong day_begins is a wrong policy" with scenarios {
+  with_sample(() => {
+    write_day_begins(each("24:00", "4am"))
+    expect run_command(arguments)
+      == refusal(1, [`policy: "day_begins": must be written HH:MM, from 00:00 to 23:59`])
+  })
+}
+
 test "every impossible record is listed, and nothing is priced" with scenarios {
   with_sample(() => {
     write_file("breaks", "{breaks_file}{breaks_file.lines()[1]}")
@@ -286,8 +351,8 @@ test "a file or a time that can't be read is named" with scenarios {
   })
 }
 
-// The start of a local day. The offsets are written out, so that no time zone code is shared.
-data Midnight { zone: Text, date: Date, offset: Duration }
+// The start of a local day. The offsets are written out, so that no time zone data is shared.
+data Midnight { zone: Text, date: Date, offset: Duration, clock_change: Duration = 0s }
 
 const midnights = [
   // The clocks change two hours after each of the first two, and had changed before the next two.
@@ -295,11 +360,13 @@ const midnights = [
     zone: "America/Los_Angeles",
     date: Date { year: 2026, month: 11, day: 1 },
     offset: -7h,
+    clock_change: -1h,
   },
   Midnight {
     zone: "America/Los_Angeles",
     date: Date { year: 2027, month: 3, day: 14 },
     offset: -8h,
+    clock_change: 1h,
   },
   Midnight {
     zone: "America/Los_Angeles",
@@ -316,9 +383,9 @@ const midnights = [
 
 fn Midnight.moment(self) -> Moment { @date.start_of_day() - @offset }
 
-// Moves the payroll in time, so that what happened at `pivot` happens at this midnight.
-fn Midnight.moved(self, payroll: Payroll, pivot: Moment) -> Payroll {
-  change = @moment() - pivot
+// Has the payroll's day begin this long after midnight, and moves what happened at `pivot` to then.
+fn Midnight.moved(self, payroll: Payroll, pivot: Moment, begins: Duration) -> Payroll {
+  change = @moment() + begins - pivot
   eve = time.date(@date.start_of_day() - 1h)
   shifts = payroll.shifts.map(shift => Shift {
     ..shift,
@@ -336,7 +403,13 @@ fn Midnight.moved(self, payroll: Payroll, pivot: Moment) -> Payroll {
     signed: if waiver.signed == monday { eve } else { @date },
   })
 
-  terms = Policy { ..payroll.terms, time_zone: Zone.from_changes(model.offset_of(@offset), []) }
+  changes = [(@moment() + 2h, model.offset_of(@offset + @clock_change))]
+  terms = Policy {
+    ..payroll.terms,
+    time_zone: Zone.from_changes(model.offset_of(@offset), changes),
+    day_begins: time.TimeOfDay.from_ms_since_midnight(begins.ms()),
+  }
+
   Payroll { terms, shifts, waivers, now: payroll.now + change }
 }
 
@@ -354,6 +427,7 @@ fn Midnight.cell(self, edit rng: Rng, moment: Moment?) -> Text {
 
 data PolicyFile is json.Json {
   time_zone: Text,
+  day_begins: Text?,
   rules: List<Rule>,
   premium_minutes: PremiumMinutes,
   daily_cap: Cap,
@@ -378,8 +452,10 @@ fn write_payroll(edit rng: Rng, payroll: Payroll, midnight: Midnight) {
   waivers = payroll.waivers.map(
     each => "{each.worker},{each.rule},{each.shifts_over},{each.shifts_up_to},{each.signed}\n"
   )
+  day_begins = "{payroll.terms.day_begins}".first_bytes(5)
   write_file("policy", json.encode(PolicyFile {
     time_zone: midnight.zone,
+    day_begins: if day_begins == "00:00" { none } else { day_begins },
     rules: payroll.terms.rules,
     premium_minutes: payroll.terms.premium_minutes,
     daily_cap: payroll.terms.daily_cap,
@@ -396,12 +472,15 @@ fn total_line(label: Str, charges: [ModelCharge]) -> Text {
   "{label} {charges.sum(charge => charge.premium)}{remark}"
 }
 
-test "random payrolls around midnight are paid what the model says, from files to report"
+test "random payrolls around a day's start are paid what the model says, from files to report"
     with scenarios {
   midnight = midnights[each(0..midnights.size)]
   var rng = random.new(each(0..40) * 10 + midnight.date.day)
   pivot = minute(if rng.below(4) == 0 { 90 + rng.below(10) } else { 280 + rng.below(20) })
-  payroll = midnight.moved(model.random_payroll(edit rng), pivot)
+
+  // The last two are just before and just after the clocks change.
+  begins = each(0m, 118m, 122m)
+  payroll = midnight.moved(model.random_payroll(edit rng), pivot, begins)
   charges = model.model_charges(payroll.terms, payroll.shifts, payroll.waivers, payroll.now)
   with_sample(() => {
     write_payroll(edit rng, payroll, midnight)

@@ -14,7 +14,11 @@ import ./shortfalls { Fault }
 const longest = 12
 
 fn model_day(policy: Policy, shift: Shift) -> time.Date {
-  time.date(shift.start + policy.time_zone.offset_at(shift.start).seconds * 1s)
+  time.date(
+    shift.start
+      + policy.time_zone.offset_at(shift.start).seconds * 1s
+      - policy.day_begins.ms_since_midnight() * 1ms
+  )
 }
 
 fn owed_rules(policy: Policy, waivers: [Waiver], shift: Shift, minutes: Int) -> List<Rule> {
@@ -91,7 +95,8 @@ pub fn model_charges(
   now: Moment,
 ) -> List<ModelCharge> {
   var charges = List<ModelCharge>()
-  for workday in shifts.chunks_by(shift => (shift.worker, model_day(policy, shift))) {
+  by_day = shifts.sorted_by(shift => (shift.worker, model_day(policy, shift)))
+  for workday in by_day.chunks_by(shift => (shift.worker, model_day(policy, shift))) {
     var misses = List<(Shift, Rule)>()
     for shift in workday {
       for rule in missed_rules(due_rules(policy, waivers, shift, now), shift) {
@@ -240,8 +245,12 @@ fn random_policy(edit rng: Rng) -> Policy {
   if rng.below(2) == 0 { cap.meal_premiums = rng.below(3) }
   if rng.below(2) == 0 { cap.rest_premiums = rng.below(4) }
   if rng.below(2) == 0 { cap.amount = Money.units(rng.below(6000)) }
+
+  // Whatever the clock reads then, Tuesday begins at minute 150.
+  day_begins = time.TimeOfDay.from_ms_since_midnight(rng.below(1440) * 60_000)
   Policy {
-    time_zone: Zone.from_changes(offset_of(tuesday.start_of_day() - minute(150)), []),
+    time_zone: Zone.from_changes(offset_of(tuesday.at(day_begins) - minute(150)), []),
+    day_begins,
     rules,
     premium_minutes: PremiumMinutes { meal: 60, rest: rng.below(61) },
     daily_cap: cap,

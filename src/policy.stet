@@ -16,6 +16,7 @@ pub type PaidMinutes = Int where 0 <= it <= 1440
 
 pub data Policy {
   time_zone: Zone,
+  day_begins: time.TimeOfDay = time.TimeOfDay { hour: 0, minute: 0, second: 0, ms: 0 },
   rules: List<Rule>,
   premium_minutes: PremiumMinutes,
   daily_cap: Cap,
@@ -44,8 +45,23 @@ pub data Rule {
     if shifts_up_to is some(limit) { shifts_over < limit } else { true },
     "shifts_up_to must be above shifts_over"
 
-// The day that a shift belongs to, for the cap, for waivers and in the reports.
-pub fn Policy.day_of(self, clock_in: Moment) -> time.Date { @time_zone.to_local(clock_in).date }
+// The day that a shift belongs to, for the cap, for waivers and in the reports. It goes by what the
+// clock read, so when the clocks go back, a later shift can belong to an earlier day.
+pub fn Policy.day_of(self, clock_in: Moment) -> time.Date {
+  spec shown = @time_zone.to_local(clock_in)
+
+  claim if shown.time >= @day_begins { result == shown.date }
+  claim if shown.time < @day_begins and shown.date != first_date {
+    time.epoch_day(result) == time.epoch_day(shown.date) - 1
+  }
+
+  wall = @time_zone.to_local(clock_in)
+  if wall.time >= @day_begins { return wall.date }
+  wall.date.plus_days(-1) else first_date
+}
+
+// No Date is earlier, so `to_local` also gives this one for any time before it.
+const first_date = time.Date { year: 0, month: 1, day: 1 }
 
 pub fn Rule.is_earned_by(self, length: Duration) -> Bool {
   if @shifts_up_to is some(limit) and length > limit * 1m { return false }
