@@ -330,6 +330,18 @@ test "every impossible record is listed, and nothing is priced" with scenarios {
   })
 }
 
+test "a repeated shift id is reported, and doesn't blame a good break" with scenarios {
+  var shifts = [
+    "1,Ana,2027-01-04 09:00,2027-01-04 13:00,20",
+    "1,Ben,2027-01-04 14:00,2027-01-04 18:00,20",
+  ]
+  if each(false, true) { shifts.reverse() }
+  with_sample(() => {
+    write_records(shifts, ["1,rest,2027-01-04 11:00,2027-01-04 11:10,"])
+    expect run_command(arguments) == refusal(1, ["shift 1: another shift has the same id"])
+  })
+}
+
 test "a name that's typed two ways is refused, with a shift to compare it to" with scenarios {
   with_sample(() => {
     write_file("shifts", shifts_file.replace("105,Ana", "105,Ana\u{a0}"))
