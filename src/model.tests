@@ -454,3 +454,31 @@ test "so is a waiver of a rule that the policy doesn't have" {
   rng.shuffle(edit bad)
   expect refusals(terms, shifts, bad, now) == [:unknown_rule(unknown)]
 }
+
+test "shifts that share an id are blamed for no break, and hide no other shift's flaw" {
+  var rng = random.new(each(0..300))
+  flaw = each(Flaw.all)
+  var payroll = random_payroll(edit rng)
+  rng.shuffle(edit payroll.shifts)
+  Payroll { terms, shifts, waivers, now } = payroll
+  var bad = spoiled(edit rng, shifts[0], flaw, now) else return
+
+  // Two or three shifts get one id, and breaks that may have any flaw.
+  sharing = 2 + rng.below(2)
+  for shift in shifts[1..1 + sharing] {
+    start = shift.start + (rng.below(2 * longest) - 4) * 1m
+    end = if rng.below(4) == 0 { none } else { some(start + (rng.below(5) - 1) * 1m) }
+    bad.push(Shift {
+      ..shift,
+      id: "shared",
+      breaks: shift.breaks + [Break { kind: :rest, start, end }],
+    })
+  }
+
+  bad.extend(shifts[1 + sharing..])
+  rng.shuffle(edit bad)
+  found = refusals(terms, bad, waivers, now)
+  repeat = Mistake.in_shift("shared", :repeated_id)
+  expect found.count(mistake => mistake == repeat) == sharing - 1
+  expect found.filter(mistake => mistake != repeat) == [:in_shift(shifts[0].id, flaw)]
+}
