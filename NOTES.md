@@ -35,6 +35,7 @@ SPEC.md leaves these open. Each says what the program does today.
 - Someone still working is given every break whose deadline hasn't passed, and that they'd miss by leaving now or later without another break. Each is given once, with its earliest "if working past" time, unless it's owed already.
 - Those breaks are in order of deadline, then of which is owed soonest, then as the policy lists them. The table has a row for each, or one that says "none".
 - A shortfall past the cap is still listed. The premium that reaches the cap's amount is paid in part.
-- Nothing is priced if any record can't be true: a time after now, an end before its start, a repeated shift id, one worker's overlapping shifts or breaks, a break outside its shift or left open in one that has ended, a worker's name typed two ways, or a waiver of an unknown rule. If two shifts share an id, its breaks are all judged against the one that's listed last.
+- Nothing is priced if any record can't be true: a time after now, an end before its start, a repeated shift id, one worker's overlapping shifts or breaks, a break outside its shift or left open in one that has ended, a worker's name typed two ways, or a waiver of an unknown rule.
+- Where shifts share an id, that's reported, with any flaw in their own times, and nothing is said about that id's breaks. A row that can't be read at all is refused before any records are compared.
 - A local time that a clock change skipped or repeated is refused, unless it has an offset. The tables print a repeated one with its offset.
 - A length may be up to a year, a premium up to 1,440 minutes of pay, and an hourly rate above 0 and up to 1,000,000, with up to four decimal places.

@@ -66,7 +66,7 @@ They're about `review` in src/audit.stet. That the public `review` passes its ar
 - Against a model that tries every pairing, on 4,000 random payrolls: which name a shortfall gets, including that it's "missing" only if no leftover break explains it; who wins when two deadlines are the same; which premiums the cap cuts; the order of the charges; and that breaks due which tie are in the policy's order.
 - Against that model, on 600 payrolls around the start of a day and clock changes: the whole command, from its files to the JSON's charges and the printed totals.
 - On 2,000 random payrolls each: that later work never changes a charge that isn't provisional, and that the records' order never changes any.
-- On random payrolls with one bad record: that the refusal names that record and its flaw.
+- On random payrolls with one bad record: that the refusal names that record and its flaw. With a repeated id too: that nothing is said about that id's breaks.
 - By examples: reading `day_begins`; refusing files and local times that can't be read; the wording of the other two tables, with the deadlines that they print; the JSON's other fields; reading the clock; the exit codes; and adding the library to another project.
 
 ## What's checked at run time

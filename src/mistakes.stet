@@ -118,10 +118,11 @@ fn flawed_shifts(shifts: [Shift], now: Moment) -> List<Mistake> {
   claim result.is_empty() == can_all_be_worked(shifts, now)
 
   var found = List<Mistake>(), ids = Set<Text>(), busy_until = Map<Text, Moment?>()
+  repeated = repeated_ids(shifts)
   order = records.time_order(shifts)
   for done, at in order {
     invariant found.is_empty() == every i in 0..done {
-      is_possible(shifts[order[i]], now)
+      is_possible(as_judged(shifts[order[i]], repeated), now)
         and every j in 0..i { not clash(shifts[order[i]], shifts[order[j]]) }
     }
 
@@ -147,7 +148,13 @@ fn flawed_shifts(shifts: [Shift], now: Moment) -> List<Mistake> {
     }
 
     shift = shifts[at]
-    var flaws = own_flaws(shift, now)
+    var flaws = if repeated.has(shift.id) {
+      // There's no telling which of the id's shifts a break belongs to.
+      own_flaws(Shift { ..shift, breaks: [] }, now)
+    } else {
+      own_flaws(shift, now)
+    }
+
     if ids.has(shift.id) { flaws.push(:repeated_id) }
     ids.add(shift.id)
 
@@ -158,7 +165,30 @@ fn flawed_shifts(shifts: [Shift], now: Moment) -> List<Mistake> {
     for flaw in flaws { found.push(:in_shift(shift.id, flaw)) }
   }
 
+  prove if found.is_empty() { shifts.all_distinct(shift => shift.id) }
   found
+}
+
+spec fn as_judged(shift: Shift, repeated: Set<Text>) -> Shift {
+  if repeated.has(shift.id) { Shift { ..shift, breaks: [] } } else { shift }
+}
+
+fn repeated_ids(shifts: [Shift]) -> Set<Text> {
+  claim if shifts.all_distinct(shift => shift.id) { result.is_empty() }
+
+  var ids = Set<Text>(), repeated = Set<Text>()
+  for at, shift in shifts {
+    invariant every id in ids {
+      any i in 0..at { shifts[i].id == id }
+    }
+
+    invariant if shifts.all_distinct(each => each.id) { repeated.is_empty() }
+
+    if ids.has(shift.id) { repeated.add(shift.id) }
+    ids.add(shift.id)
+  }
+
+  repeated
 }
 
 // What's wrong with a shift, whatever the others say.

@@ -52,6 +52,11 @@ test "two workers may share hours, but not an id" {
   expect flaws_of([shift_of(480), bens]) == [("s1", :repeated_id)]
 }
 
+test "shifts that share an id are still judged on their own times" {
+  expect flaws_of([span("a", 0, 601), span("a", 100, 99)])
+    == [("a", :in_future), ("a", :backward), ("a", :repeated_id), ("a", :overlapping)]
+}
+
 test "a waiver has to name one of the policy's rules" {
   misspelled = Waiver { ..meal_waiver, rule: "frist meal" }
   expect find(samples.rules, [], [meal_waiver, misspelled], minute(0))
