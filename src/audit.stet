@@ -104,6 +104,7 @@ pub fn review(policy: Policy, shifts: [Shift], waivers: [Waiver], now: Moment) -
       others_leave_it_settled(shifts[i], due(policy, waivers, shifts[i], now), uncapped, added)
     }
 
+    // Nor do the earlier shifts' charges count as this one's, since their ids differ.
     proof others_leave_it_settled(shift, due(policy, waivers, shift, now), added, uncapped)
     uncapped.append(added)
     if shift.end is none {

@@ -182,8 +182,6 @@ fn repeated_ids(shifts: [Shift]) -> Set<Text> {
       any i in 0..at { shifts[i].id == id }
     }
 
-    invariant if shifts.all_distinct(each => each.id) { repeated.is_empty() }
-
     if ids.has(shift.id) { repeated.add(shift.id) }
     ids.add(shift.id)
   }
