@@ -36,8 +36,25 @@ fn main() {
     workday = charge.workday
     Console.print("{workday.worker} {workday.date}: {charge.shortfall.need.rule}, {charge.premium}")
   }
+
+  // With days that begin at noon, the mornings are Sunday's, before Ben signed his waiver.
+  day_begins = time.TimeOfDay.of(12, 0, 0) else panic("it's a time")
+  shifts.push(Shift { id: "open", worker: "Cy", start: morning + 24h, end: none, hourly_rate: 20 })
+  later = break_premiums.review(Policy { ..policy, day_begins }, shifts, [waiver], morning + 24h)
+  for charge in later.charges {
+    Console.print("{charge.workday.worker} {charge.workday.date}: {charge.premium}")
+  }
+
+  for next in later.still_working[0].breaks_due { Console.print("Cy: {next.need.rule}") }
 }
 END
 
 stet run src/main.stet > charges
-printf 'Ana 2027-01-04: meal, 20.00\nAna 2027-01-04: meal, 0.00\n' | diff - charges
+diff - charges <<'END'
+Ana 2027-01-04: meal, 20.00
+Ana 2027-01-04: meal, 0.00
+Ana 2027-01-03: 20.00
+Ana 2027-01-04: 20.00
+Ben 2027-01-03: 20.00
+Cy: meal
+END
