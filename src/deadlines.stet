@@ -2,58 +2,68 @@
 part proofs/deadlines
 
 import ./policy { Policy }
-import ./records { Shift, Waiver }
+import ./records { Waiver }
 import ./requirements { Requirement, is_owed, owed }
 import ./shortfalls { is_best }
+import ./stretches { Stretch }
 
 pub data NextBreak {
   need: Requirement,
-  // It's only owed if the shift runs past this time. This is none if it's owed already.
+  // It's only owed if the stretch runs past this time. This is none if it's owed already.
   owed_after: Moment?,
 }
 
-// The breaks that are still to be taken, however long the shift turns out to be. Some may not be
-// owed yet, since a deadline often passes before the shift has earned its break.
-pub fn breaks_due(policy: Policy, waivers: [Waiver], shift: Shift, now: Moment) -> List<NextBreak> {
-  claim is_full_warning(policy, waivers, shift, now, result)
+// The breaks that are still to be taken, however long the stretch turns out to be. Some may not be
+// owed yet, since a deadline often passes before the stretch has earned its break.
+pub fn breaks_due(
+  policy: Policy,
+  waivers: [Waiver],
+  stretch: Stretch,
+  now: Moment,
+) -> List<NextBreak> {
+  claim is_full_warning(policy, waivers, stretch, now, result)
 
-  so_far = shift.length(now)
+  so_far = stretch.length(now)
   var due = Map<Requirement, NextBreak>()
-  add_new(edit due, pending(policy, waivers, shift, so_far, now), none)
+  add_new(edit due, pending(policy, waivers, stretch, so_far, now), none)
   lengths = thresholds(policy, waivers)
   for at, threshold in lengths {
     invariant every need, next in due {
       next.need == need
-        and is_needed(policy, waivers, shift, now, next)
-        and if next.owed_after is some(after) { at > 0 and after - shift.start <= lengths[at - 1] }
+        and is_needed(policy, waivers, stretch, now, next)
+        and if next.owed_after is some(after) {
+          at > 0 and after - stretch.start <= lengths[at - 1]
+        }
     }
 
-    invariant has_all_missed_at(so_far, policy, waivers, shift, now, due)
+    invariant has_all_missed_at(so_far, policy, waivers, stretch, now, due)
     invariant every i in 0..at {
       if lengths[i] >= so_far {
-        has_all_missed_at(lengths[i] + 1us, policy, waivers, shift, now, due)
+        has_all_missed_at(lengths[i] + 1us, policy, waivers, stretch, now, due)
       }
     }
 
     if threshold < so_far { continue }
     add_new(
       edit due,
-      pending(policy, waivers, shift, threshold + 1us, now),
-      shift.start + threshold,
+      pending(policy, waivers, stretch, threshold + 1us, now),
+      stretch.start + threshold,
     )
   }
 
   told = in_order(due, now)
   prove every length: Duration {
-    if has_all_missed_at(length, policy, waivers, shift, now, due) {
-      hides_nothing_at(length, policy, waivers, shift, now, told)
+    if has_all_missed_at(length, policy, waivers, stretch, now, due) {
+      hides_nothing_at(length, policy, waivers, stretch, now, told)
     }
   }
 
   prove every length: Duration {
-    if length >= so_far { hides_nothing_at(length, policy, waivers, shift, now, told) }
+    if length >= so_far {
+      hides_nothing_at(length, policy, waivers, stretch, now, told)
+    }
   } by {
-    thresholds_stand_for_all(policy, waivers, shift, now, told, lengths, so_far, length)
+    thresholds_stand_for_all(policy, waivers, stretch, now, told, lengths, so_far, length)
   }
 
   told
@@ -87,7 +97,7 @@ fn in_order(due: Map<Requirement, NextBreak>, now: Moment) -> List<NextBreak> {
     .sorted_by(next => (next.need.deadline, next.owed_after is not none, next.owed_after else now))
 }
 
-// The lengths past which what a shift earns may change: where a rule or a waiver begins or ends.
+// The lengths past which what a stretch earns may change: where a rule or a waiver begins or ends.
 fn thresholds(policy: Policy, waivers: [Waiver]) -> List<Duration> {
   claim has_every_threshold(result, policy, waivers)
   claim every length in result { 0s <= length <= 525_600 * 1m }
@@ -109,28 +119,28 @@ fn thresholds(policy: Policy, waivers: [Waiver]) -> List<Duration> {
   lengths
 }
 
-// The requirements of a shift of this length that have no break, and can still get one.
+// The requirements of a stretch of this length that have no break, and can still get one.
 fn pending(
   policy: Policy,
   waivers: [Waiver],
-  shift: Shift,
+  stretch: Stretch,
   length: Duration,
   now: Moment,
 ) -> List<Requirement> {
   claim every need: Requirement {
     result.has(need)
-      == (is_missed(need, owed(policy, waivers, shift, length), shift) and need.deadline >= now)
+      == (is_missed(need, owed(policy, waivers, stretch, length), stretch) and need.deadline >= now)
   }
 
-  needs = requirements.earned(policy, waivers, shift, length)
-  pairs = shortfalls.pair(needs, shift.breaks)
+  needs = requirements.earned(policy, waivers, stretch, length)
+  pairs = shortfalls.pair(needs, stretch.breaks)
   prove every other: List<Size?> {
-    if is_best(needs, shift.breaks, other) {
+    if is_best(needs, stretch.breaks, other) {
       every r in 0..needs.size { (pairs[r] is none) == (other[r] is none) }
     }
   } by {
     // So it doesn't matter which of the best pairings `pair` chose.
-    shortfalls.best_pairings_agree(needs, shift.breaks, pairs, other)
+    shortfalls.best_pairings_agree(needs, stretch.breaks, pairs, other)
   }
 
   var found = List<Requirement>()
@@ -146,44 +156,44 @@ fn pending(
   found
 }
 
-// `told` has each break that the shift could still miss, once and in order, and no other.
+// `told` has each break that the stretch could still miss, once and in order, and no other.
 pub spec fn is_full_warning(
   policy: Policy,
   waivers: [Waiver],
-  shift: Shift,
+  stretch: Stretch,
   now: Moment,
   told: [NextBreak],
 ) -> Bool {
   (every length: Duration {
-    if length >= (shift.end else now) - shift.start {
-      hides_nothing_at(length, policy, waivers, shift, now, told)
+    if length >= (stretch.end else now) - stretch.start {
+      hides_nothing_at(length, policy, waivers, stretch, now, told)
     }
   })
-    and (every next in told { is_needed(policy, waivers, shift, now, next) })
+    and (every next in told { is_needed(policy, waivers, stretch, now, next) })
     and told.all_distinct(next => next.need)
     and every i in 1..told.size { may_precede(told[i - 1], told[i]) }
 }
 
-// `told` has each break whose deadline is still to come, and that a shift of this length would
+// `told` has each break whose deadline is still to come, and that a stretch of this length would
 // miss.
 spec fn hides_nothing_at(
   length: Duration,
   policy: Policy,
   waivers: [Waiver],
-  shift: Shift,
+  stretch: Stretch,
   now: Moment,
   told: [NextBreak],
 ) -> Bool {
   every need: Requirement {
-    if is_missed(need, owed(policy, waivers, shift, length), shift) and need.deadline >= now {
-      any next in told { next.need == need and applies_at(length, next, shift) }
+    if is_missed(need, owed(policy, waivers, stretch, length), stretch) and need.deadline >= now {
+      any next in told { next.need == need and applies_at(length, next, stretch) }
     }
   }
 }
 
-// Its "if working past" time doesn't excuse a shift of this length.
-spec fn applies_at(length: Duration, next: NextBreak, shift: Shift) -> Bool {
-  if next.owed_after is some(after) { length > after - shift.start } else { true }
+// Its "if working past" time doesn't excuse a stretch of this length.
+spec fn applies_at(length: Duration, next: NextBreak, stretch: Stretch) -> Bool {
+  if next.owed_after is some(after) { length > after - stretch.start } else { true }
 }
 
 // The order is by deadline, and then by which is owed soonest.
@@ -199,32 +209,33 @@ spec fn may_precede(first: NextBreak, second: NextBreak) -> Bool {
   }
 }
 
-// It's no false alarm. There's still time for the break, and the shift would miss it at the length
-// that it has now, or else on running just past `owed_after`.
+// It's no false alarm. There's still time for the break, and the stretch would miss it at the
+// length that it has now, or else on running just past `owed_after`.
 spec fn is_needed(
   policy: Policy,
   waivers: [Waiver],
-  shift: Shift,
+  stretch: Stretch,
   now: Moment,
   next: NextBreak,
 ) -> Bool {
-  so_far = (shift.end else now) - shift.start
+  so_far = (stretch.end else now) - stretch.start
   next.need.deadline >= now
     and if next.owed_after is some(after) {
       any length: Duration {
         length >= so_far
-          and after == shift.start + length
-          and is_missed(next.need, owed(policy, waivers, shift, length + 1us), shift)
+          and after == stretch.start + length
+          and is_missed(next.need, owed(policy, waivers, stretch, length + 1us), stretch)
       }
     } else {
-      is_missed(next.need, owed(policy, waivers, shift, so_far), shift)
+      is_missed(next.need, owed(policy, waivers, stretch, so_far), stretch)
     }
 }
 
-// It's one of these requirements, and the best pairing of the shift's breaks so far leaves it out.
-spec fn is_missed(need: Requirement, needs: [Requirement], shift: Shift) -> Bool {
+// It's one of these requirements, and the best pairing of the stretch's breaks so far leaves it
+// out.
+spec fn is_missed(need: Requirement, needs: [Requirement], stretch: Stretch) -> Bool {
   any pairs: List<Size?> {
-    is_best(needs, shift.breaks, pairs)
+    is_best(needs, stretch.breaks, pairs)
       and any r in 0..needs.size { needs[r] == need and pairs[r] is none }
   }
 }

@@ -1,6 +1,6 @@
 import ./policy { Rule }
 import ./records { Break }
-import ./samples { clock_in, interrupted, meal, meal_waiver, minute, rest, shift_of }
+import ./samples { clock_in, interrupted, meal, meal_waiver, minute, rest, stretch_of }
 
 fn due_at(
   now: Int,
@@ -9,7 +9,7 @@ fn due_at(
   rules: [Rule] = samples.rules,
 ) -> List<Text> {
   terms = Policy { ..samples.one_of_each, rules }
-  breaks_due(terms, waivers, shift_of(none, breaks), minute(now)).map(next => {
+  breaks_due(terms, waivers, stretch_of(none, breaks), minute(now)).map(next => {
     condition = if next.owed_after is some(after) {
       " if past {(after - clock_in) / 1m}"
     } else {

@@ -15,6 +15,7 @@ data ShortfallEntry {
   worker: Text,
   day: time.Date,
   shift: Text,
+  shifts: List<Text>,
   rule: Text,
   kind: Kind,
   begin_by: Moment,
@@ -28,6 +29,7 @@ data ShortfallEntry {
 data WorkingEntry {
   worker: Text,
   shift: Text,
+  shifts: List<Text>,
   since: Moment,
   next_break: NextEntry?,
   breaks_due: List<NextEntry>,
@@ -69,6 +71,7 @@ fn shortfall_entry(charge: Charge) -> ShortfallEntry {
     worker: charge.workday.worker,
     day: charge.workday.date,
     shift: charge.shift,
+    shifts: charge.shifts,
     rule: need.rule,
     kind: need.kind,
     begin_by: need.deadline,
@@ -84,6 +87,7 @@ fn working_entry(working: Working) -> WorkingEntry {
   WorkingEntry {
     worker: working.worker,
     shift: working.shift,
+    shifts: working.shifts,
     since: working.since,
     next_break: working.next_break.map(next_entry),
     breaks_due: working.breaks_due.map(next_entry),

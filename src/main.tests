@@ -54,7 +54,8 @@ test "--json gives the same findings" with scenarios {
         "missing 0.00",
       ]
     expect report.at("shortfalls").item(0).json()
-      == `{"worker":"Ana","day":"2027-01-04","shift":"101","rule":"first meal","kind":"meal",`
+      == `{"worker":"Ana","day":"2027-01-04","shift":"101","shifts":["101"],`
+        + `"rule":"first meal","kind":"meal",`
         + `"begin_by":"2027-01-04T22:00:00.000Z","fault":"late","attempt":{"kind":"meal",`
         + `"start":"2027-01-04T22:20:00.000Z","end":"2027-01-04T22:50:00.000Z",`
         + `"was_interrupted":false},"full_premium":20.00,"premium":20.00,"is_provisional":false}`
@@ -62,11 +63,13 @@ test "--json gives the same findings" with scenarios {
       == `{"kind":"rest","start":"2027-01-05T02:00:00.000Z","end":"2027-01-05T02:06:00.000Z",`
         + `"was_interrupted":false}`
     expect report.at("shortfalls").item(5).json()
-      == `{"worker":"Cy","day":"2027-01-04","shift":"103","rule":"second rest","kind":"rest",`
+      == `{"worker":"Cy","day":"2027-01-04","shift":"103","shifts":["103"],`
+        + `"rule":"second rest","kind":"rest",`
         + `"begin_by":"2027-01-05T08:00:00.000Z","fault":"missing","full_premium":22.00,`
         + `"premium":0.00,"is_provisional":false}`
     expect report.at("still_working").json()
-      == `[{"worker":"Ana","shift":"105","since":"2027-01-05T17:30:00.000Z","next_break":`
+      == `[{"worker":"Ana","shift":"105","shifts":["105"],`
+        + `"since":"2027-01-05T17:30:00.000Z","next_break":`
         + `{"rule":"first meal","kind":"meal","begin_from":"2027-01-05T17:30:00.000Z",`
         + `"begin_by":"2027-01-05T22:30:00.000Z","owed_after":"2027-01-05T22:30:00.000Z"},`
         + `"breaks_due":[`
@@ -212,7 +215,8 @@ test "two breaks with one deadline are listed until it passes, the one that's ow
       == ["Ana 2027-01-05 1 rest missing, due 09:00 to 14:00 20.00 provisional"]
     expect deadline_rows(command) == ["Ana 1 2027-01-05 09:00 none"]
     expect json.parse(run_command("{command} --json").stdout).at("still_working").json()
-      == `[{"worker":"Ana","shift":"1","since":"2027-01-05T17:00:00.000Z","breaks_due":[]}]`
+      == `[{"worker":"Ana","shift":"1","shifts":["1"],`
+        + `"since":"2027-01-05T17:00:00.000Z","breaks_due":[]}]`
   })
 }
 
@@ -231,7 +235,8 @@ test "both reports keep apart when a break may begin, must begin and becomes owe
     expect deadline_rows(arguments)[0]
       == "Ana 1 2027-01-05 09:00 second rest 13:00 17:00 if working past 15:00"
     expect json.parse(run_command("{arguments} --json").stdout).at("still_working").json()
-      == `[{"worker":"Ana","shift":"1","since":"2027-01-05T17:00:00.000Z","next_break":`
+      == `[{"worker":"Ana","shift":"1","shifts":["1"],`
+        + `"since":"2027-01-05T17:00:00.000Z","next_break":`
         + `{"rule":"second rest","kind":"rest","begin_from":"2027-01-05T21:00:00.000Z",`
         + `"begin_by":"2027-01-06T01:00:00.000Z","owed_after":"2027-01-05T23:00:00.000Z"},`
         + `"breaks_due":[`

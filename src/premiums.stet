@@ -9,7 +9,8 @@ pub data Workday { worker: Text, date: time.Date }
 // A shortfall and what it costs.
 pub data Charge {
   workday: Workday,
-  shift: Text,
+  shift: Text,         // The first of `shifts`.
+  shifts: List<Text>,  // The ids of the stretch's shifts, in order.
   clock_in: Moment,
   shortfall: Shortfall,
   full_premium: Amount,  // What it would cost with no cap.

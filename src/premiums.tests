@@ -12,6 +12,7 @@ fn missed(kind: Kind, worker: Str = "Ana", date: time.Date = monday) -> Charge {
   Charge {
     workday: Workday { worker, date },
     shift: "s1",
+    shifts: ["s1"],
     clock_in,
     shortfall,
     full_premium: 20,

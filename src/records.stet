@@ -41,9 +41,6 @@ pub fn name_key(name: Str) -> Text {
   unicode.name_key(unicode.words(visible).join(" "))
 }
 
-// The time from clock-in to clock-out, or until `now` for someone who's still working.
-pub fn Shift.length(self, now: Moment) -> Duration { (@end else now) - @start }
-
 fn Shift.has_length(self) -> Bool {
   if @end is some(end) { end > @start } else { true }
 }

@@ -1,43 +1,45 @@
-// Which breaks a shift earns, and what it takes to satisfy one.
+// Which breaks a stretch earns, and what it takes to satisfy one.
 import time
 import ./policy { Kind, Policy, Rule }
-import ./records { Break, Shift, Waiver }
+import ./records { Break, Waiver }
+import ./stretches { Stretch }
 
-// A rule as it applies to one shift.
+// A rule as it applies to one stretch.
 pub data Requirement { rule: Text, kind: Kind, lasts: Duration, opens: Moment, deadline: Moment }
 
-// The breaks that `shift` earns if it lasts for `length`, in order of their deadlines.
+// The breaks that `stretch` earns if it lasts for `length`, in order of their deadlines.
 pub fn earned(
   policy: Policy,
   waivers: [Waiver],
-  shift: Shift,
+  stretch: Stretch,
   length: Duration,
 ) -> List<Requirement> {
   // Nothing is required but what a rule calls for.
   claim every need in result {
     any rule in policy.rules {
-      is_owed(rule, policy, waivers, shift, length) and need == Requirement.of(rule, shift.start)
+      is_owed(rule, policy, waivers, stretch, length)
+        and need == Requirement.of(rule, stretch.start)
     }
   }
 
   // No break is lost, except to a waiver that names this length.
   claim every rule in policy.rules {
-    if is_owed(rule, policy, waivers, shift, length) {
-      result.has(Requirement.of(rule, shift.start))
+    if is_owed(rule, policy, waivers, stretch, length) {
+      result.has(Requirement.of(rule, stretch.start))
     }
   }
 
-  claim result.size == policy.rules.count(rule => is_owed(rule, policy, waivers, shift, length))
-  claim result == owed(policy, waivers, shift, length)
+  claim result.size == policy.rules.count(rule => is_owed(rule, policy, waivers, stretch, length))
+  claim result == owed(policy, waivers, stretch, length)
   claim if policy.rules.all_distinct(rule => rule.name) { result.all_distinct(need => need.rule) }
 
-  day = policy.day_of(shift.start)
+  day = policy.day_of(stretch.start)
   applicable = policy.rules.filter(
     rule => rule.is_earned_by(length)
-      and not waivers.any(waiver => waives(waiver, rule, shift.worker, day, length))
+      and not waivers.any(waiver => waives(waiver, rule, stretch.worker, day, length))
   )
-  prove applicable == policy.rules.filter(rule => is_owed(rule, policy, waivers, shift, length))
-  by_deadline(applicable.map(rule => Requirement.of(rule, shift.start)))
+  prove applicable == policy.rules.filter(rule => is_owed(rule, policy, waivers, stretch, length))
+  by_deadline(applicable.map(rule => Requirement.of(rule, stretch.start)))
 }
 
 fn by_deadline(needs: [Requirement]) -> List<Requirement> {
@@ -52,31 +54,31 @@ pub proof fn only_own_waivers_matter(
   policy: Policy,
   own: [Waiver],
   all: [Waiver],
-  shift: Shift,
+  stretch: Stretch,
   length: Duration,
 ) {
   require every waiver in own { all.has(waiver) }
   require every waiver in all {
-    if waiver.worker == shift.worker { own.has(waiver) }
+    if waiver.worker == stretch.worker { own.has(waiver) }
   }
 
-  claim owed(policy, own, shift, length) == owed(policy, all, shift, length)
+  claim owed(policy, own, stretch, length) == owed(policy, all, stretch, length)
 
   filter_same(
     policy.rules,
-    rule => is_owed(rule, policy, own, shift, length),
-    rule => is_owed(rule, policy, all, shift, length),
+    rule => is_owed(rule, policy, own, stretch, length),
+    rule => is_owed(rule, policy, all, stretch, length),
   )
 }
 
 pub spec fn owed(
   policy: Policy,
   waivers: [Waiver],
-  shift: Shift,
+  stretch: Stretch,
   length: Duration,
 ) -> [Requirement] {
-  applicable = policy.rules.filter(rule => is_owed(rule, policy, waivers, shift, length))
-  by_deadline(applicable.map(rule => Requirement.of(rule, shift.start)))
+  applicable = policy.rules.filter(rule => is_owed(rule, policy, waivers, stretch, length))
+  by_deadline(applicable.map(rule => Requirement.of(rule, stretch.start)))
 }
 
 // The rule covers this length, and the worker had signed no waiver of it that names this length.
@@ -84,15 +86,15 @@ pub spec fn is_owed(
   rule: Rule,
   policy: Policy,
   waivers: [Waiver],
-  shift: Shift,
+  stretch: Stretch,
   length: Duration,
 ) -> Bool {
   rule.shifts_over * 1m < length
     and (if rule.shifts_up_to is some(limit) { length <= limit * 1m })
     and every waiver in waivers {
-      if waiver.worker == shift.worker
+      if waiver.worker == stretch.worker
           and waiver.rule == rule.name
-          and waiver.signed <= policy.day_of(shift.start) {
+          and waiver.signed <= policy.day_of(stretch.start) {
         length <= waiver.shifts_over * 1m or length > waiver.shifts_up_to * 1m
       }
     }

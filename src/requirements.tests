@@ -1,11 +1,11 @@
-import ./samples { clock_in, interrupted, meal, meal_waiver, minute, rest, shift_of, tuesday }
+import ./samples { clock_in, interrupted, meal, meal_waiver, minute, rest, stretch_of, tuesday }
 
 fn earned_names(
   length: Duration,
   waivers: [Waiver] = [],
   rules: [Rule] = samples.rules,
 ) -> List<Text> {
-  earned(Policy { ..samples.one_of_each, rules }, waivers, shift_of(none), length)
+  earned(Policy { ..samples.one_of_each, rules }, waivers, stretch_of(none), length)
     .map(need => need.rule)
 }
 

@@ -3,6 +3,7 @@ import time
 import zone { Zone }
 import ./policy { Cap, Kind, Policy, PremiumMinutes, Rule }
 import ./records { Break, Shift, Waiver }
+import ./stretches { Stretch }
 
 pub const monday = time.Date { year: 2027, month: 1, day: 4 }
 pub const tuesday = time.Date { year: 2027, month: 1, day: 5 }
@@ -42,6 +43,10 @@ pub fn minute(minutes: Int) -> Moment { clock_in + minutes * 1m }
 pub fn shift_of(minutes: Int?, breaks: List<Break> = []) -> Shift {
   end = minutes.map(length => minute(length))
   Shift { id: "s1", worker: "Ana", start: clock_in, end, hourly_rate: 20, breaks }
+}
+
+pub fn stretch_of(minutes: Int?, breaks: List<Break> = []) -> Stretch {
+  Stretch.of(shift_of(minutes, breaks))
 }
 
 pub fn break_of(kind: Kind, start: Int, minutes: Int?) -> Break {

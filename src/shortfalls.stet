@@ -1,4 +1,4 @@
-// Matches one shift's breaks to its requirements, and says what went wrong with the rest.
+// Matches one stretch's breaks to its requirements, and says what went wrong with the rest.
 
 must only panic explicitly
 

@@ -1,7 +1,7 @@
-import ./samples { interrupted, meal, rest, shift_of }
+import ./samples { interrupted, meal, rest, stretch_of }
 
 fn faults(minutes: Int, breaks: [Break]) -> List<(Text, Fault)> {
-  needs = requirements.earned(samples.one_of_each, [], shift_of(minutes), minutes * 1m)
+  needs = requirements.earned(samples.one_of_each, [], stretch_of(minutes), minutes * 1m)
   find(needs, breaks).map(shortfall => (shortfall.need.rule, shortfall.fault))
 }
 

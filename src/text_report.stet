@@ -29,7 +29,7 @@ fn shortfall_table(charges: [Charge], local: Zone) -> Text {
     var row: List<Text> = [
       charge.workday.worker,
       "{charge.workday.date}",
-      charge.shift,
+      stretch_name(charge.shifts),
       charge.shortfall.need.rule,
       describe(charge.shortfall, local, charge.workday.date),
       "{charge.premium}",
@@ -43,6 +43,8 @@ fn shortfall_table(charges: [Charge], local: Zone) -> Text {
 
   unicode.format_table(rows, [:left, :left, :left, :left, :left, :right])
 }
+
+fn stretch_name(ids: [Text]) -> Text { ids.join("+") }
 
 fn describe(shortfall: Shortfall, local: Zone, day: time.Date) -> Text {
   need = shortfall.need
@@ -71,7 +73,11 @@ fn deadline_table(still_working: [Working], local: Zone) -> Text {
     ["Still working", "Shift", "Since", "Next break", "Not before", "Begin by"],
   ]
   for working in still_working {
-    who: List<Text> = [working.worker, working.shift, time_text(working.since, local, none)]
+    who: List<Text> = [
+      working.worker,
+      stretch_name(working.shifts),
+      time_text(working.since, local, none),
+    ]
     if working.breaks_due.is_empty() { rows.push(who + ["none"]) }
     day = local.to_local(working.since).date
     for next in working.breaks_due {

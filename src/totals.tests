@@ -8,6 +8,7 @@ fn paid(worker: Str, premium: Amount, is_provisional: Bool = false) -> Charge {
   Charge {
     workday: Workday { worker, date: monday },
     shift: "s1",
+    shifts: ["s1"],
     clock_in,
     shortfall: Shortfall { need: Requirement.of(samples.rules[0], clock_in), fault: :missing },
     full_premium: 20,

@@ -2,11 +2,12 @@
 part of audit
 
 proof fn others_leave_it_settled(
-  shift: Shift,
+  stretch: Stretch,
   needs: [Requirement],
   charges: [Charge],
   others: [Charge],
 ) {
-  require is_settled(shift, needs, charges), every other in others { other.shift != shift.id }
-  claim is_settled(shift, needs, charges + others) and is_settled(shift, needs, others + charges)
+  require is_settled(stretch, needs, charges), every other in others { other.shift != stretch.id }
+  claim is_settled(stretch, needs, charges + others)
+    and is_settled(stretch, needs, others + charges)
 }

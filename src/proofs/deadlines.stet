@@ -16,13 +16,13 @@ spec fn has_all_missed_at(
   length: Duration,
   policy: Policy,
   waivers: [Waiver],
-  shift: Shift,
+  stretch: Stretch,
   now: Moment,
   due: Map<Requirement, NextBreak>,
 ) -> Bool {
   every need: Requirement {
-    if is_missed(need, owed(policy, waivers, shift, length), shift) and need.deadline >= now {
-      due.get(need) is some(next) and applies_at(length, next, shift)
+    if is_missed(need, owed(policy, waivers, stretch, length), stretch) and need.deadline >= now {
+      due.get(need) is some(next) and applies_at(length, next, stretch)
     }
   }
 }
@@ -31,7 +31,7 @@ spec fn has_all_missed_at(
 proof fn thresholds_stand_for_all(
   policy: Policy,
   waivers: [Waiver],
-  shift: Shift,
+  stretch: Stretch,
   now: Moment,
   told: [NextBreak],
   lengths: [Duration],
@@ -40,38 +40,38 @@ proof fn thresholds_stand_for_all(
 ) {
   require has_every_threshold(lengths, policy, waivers), so_far <= length
   require every i in 1..lengths.size { lengths[i - 1] <= lengths[i] }
-  require hides_nothing_at(so_far, policy, waivers, shift, now, told)
+  require hides_nothing_at(so_far, policy, waivers, stretch, now, told)
   require every threshold in lengths {
     if threshold >= so_far {
-      hides_nothing_at(threshold + 1us, policy, waivers, shift, now, told)
+      hides_nothing_at(threshold + 1us, policy, waivers, stretch, now, told)
     }
   }
 
-  claim hides_nothing_at(length, policy, waivers, shift, now, told)
+  claim hides_nothing_at(length, policy, waivers, stretch, now, told)
 
   if lengths.find_last_where(threshold => so_far <= threshold < length) is some(last) {
-    owed_is_same_between(policy, waivers, shift, lengths, lengths[last] + 1us, length)
+    owed_is_same_between(policy, waivers, stretch, lengths, lengths[last] + 1us, length)
   } else {
-    owed_is_same_between(policy, waivers, shift, lengths, so_far, length)
+    owed_is_same_between(policy, waivers, stretch, lengths, so_far, length)
   }
 }
 
 proof fn owed_is_same_between(
   policy: Policy,
   waivers: [Waiver],
-  shift: Shift,
+  stretch: Stretch,
   lengths: [Duration],
   shorter: Duration,
   longer: Duration,
 ) {
   require has_every_threshold(lengths, policy, waivers), shorter <= longer
   require every threshold in lengths { threshold < shorter or threshold >= longer }
-  claim owed(policy, waivers, shift, longer) == owed(policy, waivers, shift, shorter)
+  claim owed(policy, waivers, stretch, longer) == owed(policy, waivers, stretch, shorter)
 
   filter_same(
     policy.rules,
-    rule => is_owed(rule, policy, waivers, shift, longer),
-    rule => is_owed(rule, policy, waivers, shift, shorter),
+    rule => is_owed(rule, policy, waivers, stretch, longer),
+    rule => is_owed(rule, policy, waivers, stretch, shorter),
   )
 }
 
@@ -80,22 +80,22 @@ pub proof fn only_own_waivers_matter(
   policy: Policy,
   own: [Waiver],
   all: [Waiver],
-  shift: Shift,
+  stretch: Stretch,
   now: Moment,
   told: [NextBreak],
 ) {
   require every waiver in own { all.has(waiver) }
   require every waiver in all {
-    if waiver.worker == shift.worker { own.has(waiver) }
+    if waiver.worker == stretch.worker { own.has(waiver) }
   }
 
-  claim if is_full_warning(policy, own, shift, now, told) {
-    is_full_warning(policy, all, shift, now, told)
+  claim if is_full_warning(policy, own, stretch, now, told) {
+    is_full_warning(policy, all, stretch, now, told)
   }
 
   prove every length: Duration {
-    owed(policy, own, shift, length) == owed(policy, all, shift, length)
+    owed(policy, own, stretch, length) == owed(policy, all, stretch, length)
   } by {
-    requirements.only_own_waivers_matter(policy, own, all, shift, length)
+    requirements.only_own_waivers_matter(policy, own, all, stretch, length)
   }
 }
