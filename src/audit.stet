@@ -54,7 +54,7 @@ pub fn review(policy: Policy, shifts: [Shift], waivers: [Waiver], now: Moment) -
   // Nothing is charged to a stretch if some valid pairing satisfies all of its requirements.
   claim if succeeds {
     every charge in result.charges {
-      any stretch in stretches.find(shifts) {
+      any stretch in stretches.find(policy, shifts, now) {
         is_justified(policy, stretch, due(policy, waivers, stretch, now), charge)
       }
     }
@@ -62,20 +62,20 @@ pub fn review(policy: Policy, shifts: [Shift], waivers: [Waiver], now: Moment) -
 
   // Each requirement that the best pairing leaves out is charged for once, and no other is.
   claim if succeeds {
-    every stretch in stretches.find(shifts) {
+    every stretch in stretches.find(policy, shifts, now) {
       is_settled(stretch, due(policy, waivers, stretch, now), result.charges)
     }
   }
 
   // Everyone who is still working is listed, and nobody else, with every deadline they could miss.
   claim if succeeds {
-    are_all_told(policy, waivers, stretches.find(shifts), now, result.still_working)
+    are_all_told(policy, waivers, stretches.find(policy, shifts, now), now, result.still_working)
   }
 
   found = mistakes.find(policy.rules, shifts, waivers, now)
   if not found.is_empty() { fail BadRecords { mistakes: found } }
 
-  judged = stretches.find(shifts)
+  judged = stretches.find(policy, shifts, now)
   by_worker = waivers.group_by(waiver => waiver.worker)
   var uncapped = List<Charge>(), still_working = List<Working>()
   for at, stretch in judged {
@@ -229,7 +229,7 @@ spec fn is_during(taken: Break, moment: Moment) -> Bool {
 // All that a finished stretch earned. Of one that's going on, only those whose deadlines have
 // passed.
 spec fn due(policy: Policy, waivers: [Waiver], stretch: Stretch, now: Moment) -> [Requirement] {
-  length = (stretch.end else now) - stretch.start
+  length = stretch.timeline.worked_by(stretch.end else now)
   owed(policy, waivers, stretch, length)
     .filter(need => stretch.end is not none or need.deadline < now)
 }

@@ -32,7 +32,7 @@ pub fn breaks_due(
       next.need == need
         and is_needed(policy, waivers, stretch, now, next)
         and if next.owed_after is some(after) {
-          at > 0 and after - stretch.start <= lengths[at - 1]
+          at > 0 and stretch.timeline.worked_by(after) <= lengths[at - 1]
         }
     }
 
@@ -47,7 +47,7 @@ pub fn breaks_due(
     add_new(
       edit due,
       pending(policy, waivers, stretch, threshold + 1us, now),
-      stretch.start + threshold,
+      stretch.timeline.passes(threshold),
     )
   }
 
@@ -165,7 +165,7 @@ pub spec fn is_full_warning(
   told: [NextBreak],
 ) -> Bool {
   (every length: Duration {
-    if length >= (stretch.end else now) - stretch.start {
+    if length >= stretch.timeline.worked_by(stretch.end else now) {
       hides_nothing_at(length, policy, waivers, stretch, now, told)
     }
   })
@@ -193,7 +193,7 @@ spec fn hides_nothing_at(
 
 // Its "if working past" time doesn't excuse a stretch of this length.
 spec fn applies_at(length: Duration, next: NextBreak, stretch: Stretch) -> Bool {
-  if next.owed_after is some(after) { length > after - stretch.start } else { true }
+  if next.owed_after is some(after) { length > stretch.timeline.worked_by(after) } else { true }
 }
 
 // The order is by deadline, and then by which is owed soonest.
@@ -218,12 +218,12 @@ spec fn is_needed(
   now: Moment,
   next: NextBreak,
 ) -> Bool {
-  so_far = (stretch.end else now) - stretch.start
+  so_far = stretch.timeline.worked_by(stretch.end else now)
   next.need.deadline >= now
     and if next.owed_after is some(after) {
       any length: Duration {
         length >= so_far
-          and after == stretch.start + length
+          and after == stretch.timeline.passes(length)
           and is_missed(next.need, owed(policy, waivers, stretch, length + 1us), stretch)
       }
     } else {

@@ -18,6 +18,7 @@ data PolicyFile is Json {
   rules: List<Rule>,
   premium_minutes: PremiumMinutes,
   daily_cap: Cap,
+  unpaid_meals: Bool = false,
 } where has_distinct_names(rules), "two rules have the same name"
 
 type Name = Text where not it.is_blank(), "can't be blank"
@@ -54,6 +55,7 @@ pub fn parse_policy(text: Str) -> Policy fails Invalid {
     rules: file.rules,
     premium_minutes: file.premium_minutes,
     daily_cap: file.daily_cap,
+    unpaid_meals: file.unpaid_meals,
   }
 }
 

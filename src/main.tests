@@ -259,9 +259,12 @@ test "without --now, it goes by the clock" with scenarios {
   })
 }
 
-fn write_day_begins(text: Str) {
-  write_file("policy", policy_file.replace(`"rules"`, "\"day_begins\": \"{text}\", \"rules\""))
+// Adds these to the sample's policy.
+fn write_settings(settings: Str) {
+  write_file("policy", policy_file.replace(`"rules"`, "{settings}, \"rules\""))
 }
+
+fn write_day_begins(text: Str) { write_settings("\"day_begins\": \"{text}\"") }
 
 // Ana works on Monday evening, and comes back in the night.
 fn write_split_shift(start: Str, end: Str) {
@@ -321,6 +324,79 @@ test "a wrong day_begins is a wrong policy" with scenarios {
     write_day_begins(each("24:00", "4am"))
     expect run_command(arguments)
       == refusal(1, [`policy: "day_begins": must be written HH:MM, from 00:00 to 23:59`])
+  })
+}
+
+const unpaid = `"unpaid_meals": true`
+
+// Ana's shifts on Monday, as in "08:00 12:00", and her breaks, as in "1 meal 09:00 09:30 yes".
+fn write_monday(shifts: [Str], breaks: [Str] = []) {
+  var shift_rows = shifts_file.lines()[0] + "\n", break_rows = breaks_file.lines()[0] + "\n"
+  for at, shift in shifts {
+    shift_rows.add("{at + 1},Ana,{monday_cells(shift.words().list())},20\n")
+  }
+
+  for taken in breaks {
+    words = taken.words().list()
+    break_rows.add("{words[0]},{words[1]},{monday_cells(words[2..])},{words.get(4) else ""}\n")
+  }
+
+  write_file("shifts", shift_rows)
+  write_file("breaks", break_rows)
+}
+
+fn monday_cells(times: [Str]) -> Text {
+  "{monday} {times[0]}," + if times.get(1) is some(end) { "{monday} {end}" } else { "" }
+}
+
+test "an unpaid meal isn't time worked, unless it was interrupted" with scenarios {
+  rests = ["1 rest 10:00 10:10", "1 rest 15:00 15:10"]
+  with_sample(() => {
+    write_settings(unpaid)
+    write_monday(["08:00 18:30"], rests + ["1 meal 12:00 12:30"])
+    expect run_command(arguments).stdout == "No shortfalls.\n"
+
+    write_monday(["08:00 18:30:01"], rests + ["1 meal 12:00 12:30"])
+    expect shortfall_rows(arguments) == [
+      "Ana 2027-01-04 1 second meal missing, due 08:00 to 18:30 20.00",
+      "Ana 2027-01-04 1 third rest missing, due 16:30 to 20:30 20.00",
+    ]
+    expect total_of(arguments) == "40.00"
+
+    write_monday(["08:00 18:30"], rests + ["1 meal 12:00 12:30 yes"])
+    expect shortfall_rows(arguments) == [
+      "Ana 2027-01-04 1 first meal interrupted, began 12:00 20.00",
+      "Ana 2027-01-04 1 second meal missing, due 08:00 to 18:00 0.00 capped from 20.00",
+      "Ana 2027-01-04 1 third rest missing, due 16:00 to 20:00 20.00",
+    ]
+
+    write_settings(`"unpaid_meals": false`)
+    write_monday(["08:00 18:30"], rests + ["1 meal 12:00 12:30"])
+    expect total_of(arguments) == "40.00"
+  })
+}
+
+test "during an unpaid meal, the deadlines suppose that work begins again now" with scenarios {
+  with_sample(() => {
+    write_settings(unpaid)
+    write_monday(["08:00"], ["1 rest 10:00 10:10", "1 meal 12:00"])
+    command = "policy shifts breaks --now 2027-01-04T12:20"
+    expect run_command(command).stdout.starts_with("No shortfalls.\n")
+    expect deadline_rows(command) == [
+      "Ana 1 2027-01-04 08:00 second rest 12:00 16:20 if working past 14:20",
+      "Ana 1 2027-01-04 08:00 second meal 08:00 18:20 if working past 18:20",
+      "Ana 1 2027-01-04 08:00 third rest 16:20 20:20 if working past 18:20",
+    ]
+  })
+}
+
+test "a wrong setting is a wrong policy, and is named" with scenarios {
+  name = "unpaid_meals"
+  value = each(`"yes"`, "1", "null")
+  with_sample(() => {
+    write_settings("\"{name}\": {value}")
+    refused = run_command(arguments)
+    expect refused.exit_code == 1 and refused.stdout == "" and refused.stderr.contains(name)
   })
 }
 

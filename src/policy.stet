@@ -20,6 +20,7 @@ pub data Policy {
   rules: List<Rule>,
   premium_minutes: PremiumMinutes,
   daily_cap: Cap,
+  unpaid_meals: Bool = false,  // If true, a meal isn't time worked unless it was interrupted.
 } where has_distinct_names(rules), "two rules have the same name"
 
 // The minutes of pay that one shortfall of each kind costs.
@@ -28,14 +29,14 @@ pub data PremiumMinutes { meal: PaidMinutes, rest: PaidMinutes }
 // The most that one worker is paid for one day. A limit that's none doesn't apply.
 pub data Cap { meal_premiums: Size? = none, rest_premiums: Size? = none, amount: Amount? = none }
 
-// One break, and the shift lengths that earn it.
+// One break, and the lengths that earn it. All but `lasts` go by time worked.
 pub data Rule {
   name: Text,
   kind: Kind,
   shifts_over: Minutes,
   shifts_up_to: Minutes? = none,
   lasts: Minutes,
-  // The break must begin this long after clock-in. Both ends count as on time.
+  // The break must begin when this much has been worked. Both ends count as on time.
   begin_from: Minutes = 0,
   begin_by: Minutes,
 }

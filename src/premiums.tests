@@ -7,7 +7,7 @@ expect pay_for(0, 20) == 0
 expect pay_for(1440, 1_000_000) == 24_000_000
 
 fn missed(kind: Kind, worker: Str = "Ana", date: time.Date = monday) -> Charge {
-  need = Requirement { ..Requirement.of(samples.rules[0], clock_in), kind }
+  need = Requirement { ..Requirement.of(samples.rules[0], samples.unbroken), kind }
   shortfall = Shortfall { need, fault: :missing }
   Charge {
     workday: Workday { worker, date },

@@ -3,11 +3,12 @@ import time
 import ./policy { Kind, Policy, Rule }
 import ./records { Break, Waiver }
 import ./stretches { Stretch }
+import ./timelines { Timeline }
 
 // A rule as it applies to one stretch.
 pub data Requirement { rule: Text, kind: Kind, lasts: Duration, opens: Moment, deadline: Moment }
 
-// The breaks that `stretch` earns if it lasts for `length`, in order of their deadlines.
+// The breaks that `stretch` earns if `length` is worked in it, in order of their deadlines.
 pub fn earned(
   policy: Policy,
   waivers: [Waiver],
@@ -18,14 +19,14 @@ pub fn earned(
   claim every need in result {
     any rule in policy.rules {
       is_owed(rule, policy, waivers, stretch, length)
-        and need == Requirement.of(rule, stretch.start)
+        and need == Requirement.of(rule, stretch.timeline)
     }
   }
 
   // No break is lost, except to a waiver that names this length.
   claim every rule in policy.rules {
     if is_owed(rule, policy, waivers, stretch, length) {
-      result.has(Requirement.of(rule, stretch.start))
+      result.has(Requirement.of(rule, stretch.timeline))
     }
   }
 
@@ -39,7 +40,7 @@ pub fn earned(
       and not waivers.any(waiver => waives(waiver, rule, stretch.worker, day, length))
   )
   prove applicable == policy.rules.filter(rule => is_owed(rule, policy, waivers, stretch, length))
-  by_deadline(applicable.map(rule => Requirement.of(rule, stretch.start)))
+  by_deadline(applicable.map(rule => Requirement.of(rule, stretch.timeline)))
 }
 
 fn by_deadline(needs: [Requirement]) -> List<Requirement> {
@@ -78,7 +79,7 @@ pub spec fn owed(
   length: Duration,
 ) -> [Requirement] {
   applicable = policy.rules.filter(rule => is_owed(rule, policy, waivers, stretch, length))
-  by_deadline(applicable.map(rule => Requirement.of(rule, stretch.start)))
+  by_deadline(applicable.map(rule => Requirement.of(rule, stretch.timeline)))
 }
 
 // The rule covers this length, and the worker had signed no waiver of it that names this length.
@@ -107,17 +108,17 @@ fn waives(waiver: Waiver, rule: Rule, worker: Str, day: time.Date, length: Durat
     and waiver.shifts_over * 1m < length <= waiver.shifts_up_to * 1m
 }
 
-pub fn Requirement.of(rule: Rule, clock_in: Moment) -> Requirement {
+internal fn Requirement.of(rule: Rule, timeline: Timeline) -> Requirement {
   claim result.rule == rule.name and result.kind == rule.kind and result.lasts == rule.lasts * 60s
-  claim result.opens == clock_in + rule.begin_from * 60s
-  claim result.deadline == clock_in + rule.begin_by * 60s
+  claim result.opens == timeline.reaches(rule.begin_from * 60s)
+  claim result.deadline == timeline.passes(rule.begin_by * 60s)
 
   Requirement {
     rule: rule.name,
     kind: rule.kind,
     lasts: rule.lasts * 1m,
-    opens: clock_in + rule.begin_from * 1m,
-    deadline: clock_in + rule.begin_by * 1m,
+    opens: timeline.reaches(rule.begin_from * 1m),
+    deadline: timeline.passes(rule.begin_by * 1m),
   }
 }
 

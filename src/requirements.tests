@@ -1,4 +1,4 @@
-import ./samples { clock_in, interrupted, meal, meal_waiver, minute, rest, stretch_of, tuesday }
+import ./samples { interrupted, meal, meal_waiver, minute, rest, stretch_of, tuesday }
 
 fn earned_names(
   length: Duration,
@@ -39,7 +39,7 @@ test "a waiver doesn't cover another worker, another rule or a day before it was
   expect earned_names(6h, [waiver]) == ["first rest", "first meal"]
 }
 
-const second_rest = Requirement.of(samples.rules[3], clock_in)
+const second_rest = Requirement.of(samples.rules[3], samples.unbroken)
 
 test "a break may begin at either end of its window, run long or still be going on" {
   expect second_rest.is_satisfied_by(each(rest(240), rest(480), rest(300, 45), rest(300, none)))

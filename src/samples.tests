@@ -4,10 +4,12 @@ import zone { Zone }
 import ./policy { Cap, Kind, Policy, PremiumMinutes, Rule }
 import ./records { Break, Shift, Waiver }
 import ./stretches { Stretch }
+import ./timelines { Timeline }
 
 pub const monday = time.Date { year: 2027, month: 1, day: 4 }
 pub const tuesday = time.Date { year: 2027, month: 1, day: 5 }
 pub const clock_in: Moment = monday.start_of_day() + 9h
+pub const unbroken = Timeline(clock_in)
 
 pub const rules: List<Rule> = [
   Rule { name: "first meal", kind: :meal, shifts_over: 300, lasts: 30, begin_by: 300 },
@@ -46,7 +48,7 @@ pub fn shift_of(minutes: Int?, breaks: List<Break> = []) -> Shift {
 }
 
 pub fn stretch_of(minutes: Int?, breaks: List<Break> = []) -> Stretch {
-  Stretch.of(shift_of(minutes, breaks))
+  Stretch.of(one_of_each, shift_of(minutes, breaks), minute(2000))
 }
 
 pub fn break_of(kind: Kind, start: Int, minutes: Int?) -> Break {

@@ -10,7 +10,10 @@ fn paid(worker: Str, premium: Amount, is_provisional: Bool = false) -> Charge {
     shift: "s1",
     shifts: ["s1"],
     clock_in,
-    shortfall: Shortfall { need: Requirement.of(samples.rules[0], clock_in), fault: :missing },
+    shortfall: Shortfall {
+      need: Requirement.of(samples.rules[0], samples.unbroken),
+      fault: :missing,
+    },
     full_premium: 20,
     premium,
     is_provisional,
