@@ -19,6 +19,7 @@ pub type PremiumMinutes = policy.PremiumMinutes
 pub type Cap = policy.Cap
 pub type Minutes = policy.Minutes
 pub type PaidMinutes = policy.PaidMinutes
+pub type GapMinutes = policy.GapMinutes
 pub type Money = policy.Money
 pub type Amount = policy.Amount
 
@@ -44,7 +45,7 @@ pub type BadRecords = audit.BadRecords
 pub type Mistake = mistakes.Mistake
 pub type Flaw = mistakes.Flaw
 
-// Prices every shortfall as of `now`, and gives every deadline of each shift that hasn't ended.
+// Prices every shortfall as of `now`, and gives every deadline of each stretch that hasn't ended.
 // What's proved of the result is claimed in src/audit.stet.
 pub fn review(terms: Policy, shifts: [Shift], waivers: [Waiver], now: Moment) -> Findings
     fails BadRecords {

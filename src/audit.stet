@@ -12,7 +12,7 @@ import ./stretches { Stretch }
 
 pub data Findings {
   charges: List<Charge>,         // In order of worker, day, clock-in and deadline.
-  still_working: List<Working>,  // In the order that the shifts were given.
+  still_working: List<Working>,  // In the order that their open shifts were given.
 }
 
 pub data Working {
@@ -55,7 +55,7 @@ pub fn review(policy: Policy, shifts: [Shift], waivers: [Waiver], now: Moment) -
   claim if succeeds {
     every charge in result.charges {
       any stretch in stretches.find(policy, shifts, now) {
-        is_justified(policy, stretch, due(policy, waivers, stretch, now), charge)
+        is_justified(policy, stretch, due(policy, waivers, stretch, now), now, charge)
       }
     }
   }
@@ -81,7 +81,7 @@ pub fn review(policy: Policy, shifts: [Shift], waivers: [Waiver], now: Moment) -
   for at, stretch in judged {
     invariant every charge in uncapped {
       any done in judged {
-        is_justified(policy, done, due(policy, waivers, done, now), charge)
+        is_justified(policy, done, due(policy, waivers, done, now), now, charge)
       }
     }
 
@@ -175,7 +175,7 @@ fn uncapped_charges(
   now: Moment,
 ) -> List<Charge> {
   claim every charge in result {
-    is_justified(policy, stretch, due(policy, waivers, stretch, now), charge)
+    is_justified(policy, stretch, due(policy, waivers, stretch, now), now, charge)
   }
 
   claim is_settled(stretch, due(policy, waivers, stretch, now), result)
@@ -195,7 +195,7 @@ fn uncapped_charges(
       shortfall,
       full_premium,
       premium: full_premium,
-      is_provisional: stretch.end is none,
+      is_provisional: stretch.may_go_on(policy, now),
     }
   })
 
@@ -240,6 +240,7 @@ spec fn is_justified(
   policy: Policy,
   stretch: Stretch,
   needs: [Requirement],
+  now: Moment,
   charge: Charge,
 ) -> Bool {
   minutes = if charge.shortfall.need.kind is :meal {
@@ -254,7 +255,12 @@ spec fn is_justified(
     and charge.workday.worker == stretch.worker
     and charge.workday.date == policy.day_of(stretch.start)
     and charge.full_premium == pay_for(minutes, stretch.hourly_rate)
-    and charge.is_provisional == (stretch.end is none)
+    and charge.is_provisional
+      == (if stretch.end is some(clock_out) {
+        policy.join_within is some(most) and now - clock_out <= most * 60s
+      } else {
+        true
+      })
     and needs.has(charge.shortfall.need)
     and is_true_of(charge.shortfall.fault, charge.shortfall.need, stretch.breaks)
     and not can_satisfy_all(needs, stretch.breaks)

@@ -7,19 +7,22 @@ import json { Json }
 import time
 import tzdata
 import zone { Zone }
-import ./policy { Cap, Kind, Minutes, Policy, PremiumMinutes, Rule, has_distinct_names }
+import ./policy { Cap, GapMinutes, Kind, Minutes, Policy, PremiumMinutes, Rule, has_distinct_names }
 import ./records { Break, HourlyRate, Shift, Waiver }
 
 pub data Invalid { message: Text }
 
-data PolicyFile is Json {
+data PolicyFile {
   time_zone: Text,
   day_begins: Text = "00:00",
   rules: List<Rule>,
   premium_minutes: PremiumMinutes,
   daily_cap: Cap,
+  join_within: GapMinutes? = none,
   unpaid_meals: Bool = false,
 } where has_distinct_names(rules), "two rules have the same name"
+
+PolicyFile is Json { null_is_none = false }
 
 type Name = Text where not it.is_blank(), "can't be blank"
 type Answer = yes | no
@@ -55,6 +58,7 @@ pub fn parse_policy(text: Str) -> Policy fails Invalid {
     rules: file.rules,
     premium_minutes: file.premium_minutes,
     daily_cap: file.daily_cap,
+    join_within: file.join_within,
     unpaid_meals: file.unpaid_meals,
   }
 }

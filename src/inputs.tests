@@ -75,6 +75,14 @@ test "a day_begins that isn't HH:MM is refused by name" {
   expect complaint(() => parse_policy(with_day_begins(value))).contains("day_begins")
 }
 
+test "join_within may be anything from 0 to 720, and a rule's or a cap's limit may still be null" {
+  minutes = each(0, 720)
+  text = with_day_begins(`"00:00", "join_within": ` + "{minutes}")
+    .replace("45.50", "null")
+    .replace(`"lasts"`, `"shifts_up_to": null, "lasts"`)
+  expect parse_policy(text).join_within == minutes
+}
+
 test "a bad row is refused with its line" {
   local = pacific()
   expect complaint(

@@ -14,12 +14,16 @@ pub type Amount = Money where it >= 0
 // Up to a whole day's pay, so that a premium and a payroll's total both fit in Money.
 pub type PaidMinutes = Int where 0 <= it <= 1440
 
+pub type GapMinutes = Int where 0 <= it <= 720
+
 pub data Policy {
   time_zone: Zone,
   day_begins: time.TimeOfDay = time.TimeOfDay { hour: 0, minute: 0, second: 0, ms: 0 },
   rules: List<Rule>,
   premium_minutes: PremiumMinutes,
   daily_cap: Cap,
+  // A shift that begins no more than this long after the worker's previous one continues it.
+  join_within: GapMinutes? = none,
   unpaid_meals: Bool = false,  // If true, a meal isn't time worked unless it was interrupted.
 } where has_distinct_names(rules), "two rules have the same name"
 
@@ -46,8 +50,8 @@ pub data Rule {
     if shifts_up_to is some(limit) { shifts_over < limit } else { true },
     "shifts_up_to must be above shifts_over"
 
-// The day that a shift belongs to, for the cap, for waivers and in the reports. It goes by what the
-// clock read, so when the clocks go back, a later shift can belong to an earlier day.
+// The day that a stretch belongs to, for the cap, for waivers and in the reports. It goes by what
+// the clock read, so when the clocks go back, a later stretch can belong to an earlier day.
 pub fn Policy.day_of(self, clock_in: Moment) -> time.Date {
   spec shown = @time_zone.to_local(clock_in)
 
@@ -63,6 +67,11 @@ pub fn Policy.day_of(self, clock_in: Moment) -> time.Date {
 
 // No Date is earlier, so `to_local` also gives this one for any time before it.
 const first_date = time.Date { year: 0, month: 1, day: 1 }
+
+// Whether a shift that began at `clock_in` would continue one that ended at `clock_out`.
+pub fn Policy.joins(self, clock_out: Moment, clock_in: Moment) -> Bool {
+  @join_within is some(most) and clock_in - clock_out <= most * 1m
+}
 
 pub fn Rule.is_earned_by(self, length: Duration) -> Bool {
   if @shifts_up_to is some(limit) and length > limit * 1m { return false }

@@ -41,7 +41,7 @@ pub fn name_key(name: Str) -> Text {
   unicode.name_key(unicode.words(visible).join(" "))
 }
 
-fn Shift.has_length(self) -> Bool {
+internal fn Shift.has_length(self) -> Bool {
   if @end is some(end) { end > @start } else { true }
 }
 

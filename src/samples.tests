@@ -48,7 +48,7 @@ pub fn shift_of(minutes: Int?, breaks: List<Break> = []) -> Shift {
 }
 
 pub fn stretch_of(minutes: Int?, breaks: List<Break> = []) -> Stretch {
-  Stretch.of(one_of_each, shift_of(minutes, breaks), minute(2000))
+  Stretch.of(one_of_each, [shift_of(minutes, breaks)], minute(2000))
 }
 
 pub fn break_of(kind: Kind, start: Int, minutes: Int?) -> Break {

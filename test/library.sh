@@ -8,7 +8,7 @@ cd payroll
 stet add "$library" restaurants/break_premiums
 
 cat > src/main.stet <<'END'
-import restaurants/break_premiums { Cap, Policy, PremiumMinutes, Rule, Shift, Waiver }
+import restaurants/break_premiums { Break, Cap, Policy, PremiumMinutes, Rule, Shift, Waiver }
 import time
 import tzdata
 
@@ -46,6 +46,18 @@ fn main() {
   }
 
   for next in later.still_working[0].breaks_due { Console.print("Cy: {next.need.rule}") }
+
+  // Ana rests twice, and clocks out for a quarter of an hour at 12:30.
+  rests = [morning + 2h, morning + 7h].map(start => Break { kind: :rest, start, end: start + 10m })
+  first = Shift { ..shifts[0], id: "1", end: morning + 270m, breaks: [rests[0]] }
+  second = Shift { ..first, id: "2", start: morning + 285m, end: morning + 570m, breaks: [rests[1]] }
+  joining = Policy { ..policy, join_within: 60, unpaid_meals: true }
+  for charge in break_premiums.review(joining, [second, first], [], morning + 30h).charges {
+    deadline = policy.time_zone.format("%H:%M", charge.shortfall.need.deadline)
+    if charge.shortfall.fault is :short(_) {
+      Console.print("{charge.shift} of {charge.shifts.join("+")}: by {deadline}, {charge.premium}")
+    }
+  }
 }
 END
 
@@ -57,4 +69,5 @@ Ana 2027-01-03: 20.00
 Ana 2027-01-04: 20.00
 Ben 2027-01-03: 20.00
 Cy: meal
+1 of 1+2: by 13:15, 20.00
 END

@@ -1,0 +1,33 @@
+import ./samples { meal, minute, one_of_each, shift_of }
+
+const joining = Policy { ..one_of_each, join_within: 60 }
+
+fn span(id: Str, start: Int, end: Int?, worker: Str = "Ana") -> Shift {
+  Shift { ..shift_of(end), id, worker, start: minute(start) }
+}
+
+fn names(shifts: [Shift]) -> List<Text> {
+  find(joining, shifts, minute(600)).map(stretch => stretch.shifts.join("+"))
+}
+
+test "only one worker's shifts join" {
+  expect names([span("a", 0, 100), span("b", 100, 150, "Ben"), span("c", 160, 200)]) == ["b", "a+c"]
+}
+
+test "stretches are in the order that their last shifts were given" {
+  expect names([span("a", 0, 100), span("b", 200, none, "Ben"), span("c", 100, none)])
+    == ["b", "a+c"]
+}
+
+test "of shifts that begin together, those of no length go first, by id" {
+  var shifts = [span("9", 50, 50), span("1", 50, each(none, some(90))), span("10", 50, 50)]
+  if each(false, true) { shifts.reverse() }
+  expect names(shifts) == ["10+9+1"]
+}
+
+test "a shift of no length cuts a gap in two, and its rate counts" {
+  punch = Shift { ..span("b", 115, 115), hourly_rate: 30 }
+  stretch = find(joining, [span("a", 0, 100), punch, span("c", 130, 200)], minute(600))[0]
+  expect stretch.breaks == [meal(100, 15), meal(115, 15)]
+  expect stretch.hourly_rate == 30 and stretch.length(minute(600)) == 170m
+}
