@@ -654,6 +654,8 @@ data PolicyFile is json.Json {
   rules: List<Rule>,
   premium_minutes: PremiumMinutes,
   daily_cap: Cap,
+  join_within: Int?,
+  unpaid_meals: Bool?,
 }
 
 fn write_payroll(edit rng: Rng, payroll: Payroll, midnight: Midnight) {
@@ -682,6 +684,8 @@ fn write_payroll(edit rng: Rng, payroll: Payroll, midnight: Midnight) {
     rules: payroll.terms.rules,
     premium_minutes: payroll.terms.premium_minutes,
     daily_cap: payroll.terms.daily_cap,
+    join_within: payroll.terms.join_within,
+    unpaid_meals: if payroll.terms.unpaid_meals { true } else { none },
   }))
 
   write_file("shifts", "{shifts_file.lines()[0]}\n{shifts.join("")}")
@@ -703,7 +707,7 @@ test "random payrolls around a day's start are paid what the model says, from fi
 
   // The last two are just before and just after the clocks change.
   begins = each(0m, 118m, 122m)
-  payroll = midnight.moved(model.random_payroll(edit rng), pivot, begins)
+  payroll = midnight.moved(model.either_payroll(edit rng), pivot, begins)
   charges = model.model_charges(payroll.terms, payroll.shifts, payroll.waivers, payroll.now)
   with_sample(() => {
     write_payroll(edit rng, payroll, midnight)
@@ -714,12 +718,12 @@ test "random payrolls around a day's start are paid what the model says, from fi
     expect report.at("shortfalls")
         .items()
         .map(
-          entry => ["worker", "day", "shift", "rule", "premium", "is_provisional"]
+          entry => ["worker", "day", "shift", "shifts", "rule", "premium", "is_provisional"]
             .map(name => entry.at(name).json().replace(`"`, ""))
             .join("|")
         )
       == charges.map(
-        each => "{each.workday.worker}|{each.workday.date}|{each.shift}|{each.rule}|{each.premium}|{each.is_provisional}"
+        each => "{each.workday.worker}|{each.workday.date}|{each.shifts[0]}|[{each.shifts.join(",")}]|{each.rule}|{each.premium}|{each.is_provisional}"
       )
 
     printed = run_command(command).stdout

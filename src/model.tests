@@ -1,5 +1,6 @@
-// Compares the library with a slow model that tries every pairing, and every length that an open
-// shift could reach. Shifts last only a few minutes, so that ties and near misses are common.
+// Compares the library with a slow model that counts each minute worked, and tries every pairing
+// and every length that an open stretch could reach. Shifts last only a few minutes, so that ties
+// and near misses are common.
 import random { Rng }
 import time
 import zone { Offset, Zone }
@@ -13,21 +14,87 @@ import ./shortfalls { Fault }
 
 const longest = 12
 
-fn model_day(policy: Policy, shift: Shift) -> time.Date {
+data ModelStretch {
+  ids: List<Text>,
+  worker: Text,
+  start: Moment,
+  end: Moment?,
+  hourly_rate: Rate,
+  breaks: List<Break>,
+  is_worked: List<Bool>,  // For each minute that the records reach.
+}
+
+fn model_stretches(policy: Policy, shifts: [Shift], now: Moment) -> List<ModelStretch> {
+  var stretches = List<ModelStretch>()
+  for shift in shifts.sorted_by(
+    each => (each.worker, each.start, each.end != each.start, each.id)
+  ) {
+    Shift { id, worker, start, end, hourly_rate, breaks } = shift
+    is_worked = List.filled_by(((end else now) - start) / 1m, minutes => {
+      at = start + minutes * 1m
+      not breaks.any(
+        taken => policy.unpaid_meals
+          and (taken.kind, taken.was_interrupted) == (:meal, false)
+          and taken.start <= at < (taken.end else now)
+      )
+    })
+
+    if edit stretches.last() is some(last)
+        and last.worker == worker
+        and last.end is some(left)
+        and (start - left) / 1m <= (policy.join_within else -1) {
+      if start != left {
+        last.breaks.push(Break { kind: :meal, start: left, end: start })
+      }
+
+      last.is_worked.grow_by((start - left) / 1m, false)
+      last.is_worked.append(is_worked)
+      last.ids.push(id)
+      last.breaks.extend(breaks)
+      last.end = end
+      if hourly_rate > last.hourly_rate { last.hourly_rate = hourly_rate }
+    } else {
+      stretches.push(ModelStretch { ids: [id], worker, start, end, hourly_rate, breaks, is_worked })
+    }
+  }
+
+  stretches
+}
+
+fn ModelStretch.minutes_by(self, moment: Moment) -> Int {
+  passed = (moment - @start) / 1m
+  @is_worked.first_items(passed).count(is_worked => is_worked) + max(0, passed - @is_worked.size)
+}
+
+// The first and the last time when just this many minutes have been worked.
+fn ModelStretch.times_at(self, minutes: Int) -> (Moment, Moment) {
+  var first = @start
+  while @minutes_by(first) < minutes { first += 1m }
+  var last = first
+  while @minutes_by(last + 1m) == minutes { last += 1m }
+  (first, last)
+}
+
+fn model_day(policy: Policy, stretch: ModelStretch) -> time.Date {
   time.date(
-    shift.start
-      + policy.time_zone.offset_at(shift.start).seconds * 1s
+    stretch.start
+      + policy.time_zone.offset_at(stretch.start).seconds * 1s
       - policy.day_begins.ms_since_midnight() * 1ms
   )
 }
 
-fn owed_rules(policy: Policy, waivers: [Waiver], shift: Shift, minutes: Int) -> List<Rule> {
+fn owed_rules(
+  policy: Policy,
+  waivers: [Waiver],
+  stretch: ModelStretch,
+  minutes: Int,
+) -> List<Rule> {
   var owed = List<Rule>()
   for rule in policy.rules {
     if minutes <= rule.shifts_over or minutes > (rule.shifts_up_to else 999) { continue }
     is_waived = waivers.any(waiver => {
-      (waiver.worker, waiver.rule) == (shift.worker, rule.name)
-        and not waiver.signed.is_after(model_day(policy, shift))
+      (waiver.worker, waiver.rule) == (stretch.worker, rule.name)
+        and not waiver.signed.is_after(model_day(policy, stretch))
         and waiver.shifts_over + 1 <= minutes <= waiver.shifts_up_to
     })
 
@@ -37,57 +104,58 @@ fn owed_rules(policy: Policy, waivers: [Waiver], shift: Shift, minutes: Int) -> 
   owed.sorted_by(rule => rule.begin_by)
 }
 
-fn suits(taken: Break, rule: Rule, shift: Shift) -> Bool {
+fn suits(taken: Break, rule: Rule, stretch: ModelStretch) -> Bool {
   if taken.end is some(end) and (end - taken.start) / 1m < rule.lasts { return false }
-  timing(taken, rule, shift) is :in_window and not taken.was_interrupted
+  timing(taken, rule, stretch) is :in_window and not taken.was_interrupted
 }
 
 type Timing = unrelated | in_window | after_window
 
-fn timing(taken: Break, rule: Rule, shift: Shift) -> Timing {
-  began = (taken.start - shift.start) / 1m
+fn timing(taken: Break, rule: Rule, stretch: ModelStretch) -> Timing {
+  began = stretch.minutes_by(taken.start)
   if taken.kind != rule.kind or began < rule.begin_from { return :unrelated }
   if began <= rule.begin_by { :in_window } else { :after_window }
 }
 
 // Says which rules go unsatisfied: as few as possible, and then the latest.
-fn best_misses(rules: [Rule], shift: Shift, used: List<Int>) -> List<Bool> {
+fn best_misses(rules: [Rule], stretch: ModelStretch, used: List<Int>) -> List<Bool> {
   rule = rules.first() else return []
-  var best: List<Bool> = [true] + best_misses(rules[1..], shift, used)
-  for at, taken in shift.breaks {
-    if used.has(at) or not suits(taken, rule, shift) { continue }
-    rival: List<Bool> = [false] + best_misses(rules[1..], shift, used + [at])
+  var best: List<Bool> = [true] + best_misses(rules[1..], stretch, used)
+  for at, taken in stretch.breaks {
+    if used.has(at) or not suits(taken, rule, stretch) { continue }
+    rival: List<Bool> = [false] + best_misses(rules[1..], stretch, used + [at])
     if (rival.count(miss => miss), rival) < (best.count(miss => miss), best) { best = rival }
   }
 
   best
 }
 
-fn missed_rules(rules: [Rule], shift: Shift) -> List<Rule> {
+fn missed_rules(rules: [Rule], stretch: ModelStretch) -> List<Rule> {
   var missed = List<Rule>()
-  for at, is_missed in best_misses(rules, shift, []) {
+  for at, is_missed in best_misses(rules, stretch, []) {
     if is_missed { missed.push(rules[at]) }
   }
 
   missed
 }
 
-fn due_rules(policy: Policy, waivers: [Waiver], shift: Shift, now: Moment) -> List<Rule> {
-  minutes = ((shift.end else now) - shift.start) / 1m
-  owed_rules(policy, waivers, shift, minutes)
-    .filter(rule => shift.end is not none or rule.begin_by < minutes)
+fn due_rules(policy: Policy, waivers: [Waiver], stretch: ModelStretch, now: Moment) -> List<Rule> {
+  minutes = stretch.minutes_by(stretch.end else now)
+  owed_rules(policy, waivers, stretch, minutes)
+    .filter(rule => stretch.end is not none or rule.begin_by < minutes)
 }
 
 pub data ModelCharge {
   workday: Workday,
-  shift: Text,
+  shifts: List<Text>,
   rule: Text,
+  opens: Moment,
+  deadline: Moment,
   full_premium: Money,
   premium: Money,
   is_provisional: Bool,
 }
 
-// The shifts have to be in order of worker and time.
 pub fn model_charges(
   policy: Policy,
   shifts: [Shift],
@@ -95,23 +163,24 @@ pub fn model_charges(
   now: Moment,
 ) -> List<ModelCharge> {
   var charges = List<ModelCharge>()
-  by_day = shifts.sorted_by(shift => (shift.worker, model_day(policy, shift)))
-  for workday in by_day.chunks_by(shift => (shift.worker, model_day(policy, shift))) {
-    var misses = List<(Shift, Rule)>()
-    for shift in workday {
-      for rule in missed_rules(due_rules(policy, waivers, shift, now), shift) {
-        misses.push((shift, rule))
+  by_day = model_stretches(policy, shifts, now)
+    .sorted_by(stretch => (stretch.worker, model_day(policy, stretch)))
+  for workday in by_day.chunks_by(stretch => (stretch.worker, model_day(policy, stretch))) {
+    var misses = List<(ModelStretch, Rule)>()
+    for stretch in workday {
+      for rule in missed_rules(due_rules(policy, waivers, stretch, now), stretch) {
+        misses.push((stretch, rule))
       }
     }
 
     var total: Money = 0, paid = List<Kind>()
-    for (shift, rule) in misses {
+    for (stretch, rule) in misses {
       (paid_minutes, most) = match rule.kind {
         :meal => (policy.premium_minutes.meal, policy.daily_cap.meal_premiums)
         :rest => (policy.premium_minutes.rest, policy.daily_cap.rest_premiums)
       }
 
-      full_premium = Money.from_ratio(shift.hourly_rate.units * paid_minutes, 600_000, :half_up)
+      full_premium = Money.from_ratio(stretch.hourly_rate.units * paid_minutes, 600_000, :half_up)
         else panic("it's small")
       var premium = full_premium
       if paid.count(kind => kind == rule.kind) >= (most else 999) { premium = 0 }
@@ -119,12 +188,15 @@ pub fn model_charges(
       if premium > 0 { paid.push(rule.kind) }
       total += premium
       charges.push(ModelCharge {
-        workday: Workday { worker: shift.worker, date: model_day(policy, shift) },
-        shift: shift.id,
+        workday: Workday { worker: stretch.worker, date: model_day(policy, stretch) },
+        shifts: stretch.ids,
         rule: rule.name,
+        opens: stretch.times_at(rule.begin_from).0,
+        deadline: stretch.times_at(rule.begin_by).1,
         full_premium,
         premium,
-        is_provisional: shift.end is none,
+        is_provisional: stretch.end is none
+          or (now - (stretch.end else now)) / 1m <= (policy.join_within else -1),
       })
     }
   }
@@ -134,22 +206,24 @@ pub fn model_charges(
 
 fn model_breaks_due(
   policy: Policy,
-  shift: Shift,
+  stretch: ModelStretch,
   waivers: [Waiver],
   now: Moment,
-) -> List<(Text, Moment, Moment?)> {
-  so_far = (now - shift.start) / 1m
-  var due = List<(Text, Moment, Moment?)>()
+) -> List<(Text, Moment, Moment, Moment?)> {
+  so_far = stretch.minutes_by(now)
+  var due = List<(Text, Moment, Moment, Moment?)>()
   for deadline in so_far..=2 * longest {
-    for minutes in so_far..=3 * longest {
+    for minutes in so_far..=so_far + 3 * longest {
       for rule in policy.rules {
         if rule.begin_by != deadline or due.any(listed => listed.0 == rule.name) { continue }
-        if not missed_rules(owed_rules(policy, waivers, shift, minutes), shift).has(rule) {
+        if not missed_rules(owed_rules(policy, waivers, stretch, minutes), stretch).has(rule) {
           continue
         }
 
-        owed_after = if minutes == so_far { none } else { some(shift.start + (minutes - 1) * 1m) }
-        due.push((rule.name, shift.start + deadline * 1m, owed_after))
+        owed_after = if minutes == so_far { none } else { some(stretch.times_at(minutes - 1).1) }
+        due.push(
+          (rule.name, stretch.times_at(rule.begin_from).0, stretch.times_at(deadline).1, owed_after)
+        )
       }
     }
   }
@@ -158,12 +232,16 @@ fn model_breaks_due(
 }
 
 // The breaks that are left over, for each way of satisfying all of these rules.
-fn possible_leftovers(rules: [Rule], shift: Shift, breaks: List<Break>) -> List<List<Break>> {
+fn possible_leftovers(
+  rules: [Rule],
+  stretch: ModelStretch,
+  breaks: List<Break>,
+) -> List<List<Break>> {
   rule = rules.first() else return [breaks]
   var ways = List<List<Break>>()
   for at, taken in breaks {
-    if suits(taken, rule, shift) {
-      ways.append(possible_leftovers(rules[1..], shift, breaks[..at] + breaks[at + 1..]))
+    if suits(taken, rule, stretch) {
+      ways.append(possible_leftovers(rules[1..], stretch, breaks[..at] + breaks[at + 1..]))
     }
   }
 
@@ -171,18 +249,18 @@ fn possible_leftovers(rules: [Rule], shift: Shift, breaks: List<Break>) -> List<
 }
 
 // Each fault but `missing` is true of a leftover of its own, and no better one was passed over.
-fn are_named_after(leftovers: [Break], faults: [(Rule, Fault)], shift: Shift) -> Bool {
+fn are_named_after(leftovers: [Break], faults: [(Rule, Fault)], stretch: ModelStretch) -> Bool {
   var unnamed = copy leftovers, called_late = List<Break>()
   for (rule, fault) in faults {
     (taken, is_true) = match fault {
-      :late(taken) => (taken, timing(taken, rule, shift) is :after_window)
+      :late(taken) => (taken, timing(taken, rule, stretch) is :after_window)
       :interrupted(taken) =>
-        (taken, timing(taken, rule, shift) is :in_window and taken.was_interrupted)
+        (taken, timing(taken, rule, stretch) is :in_window and taken.was_interrupted)
       :short(taken) => (
         taken,
-        timing(taken, rule, shift) is :in_window
+        timing(taken, rule, stretch) is :in_window
           and not taken.was_interrupted
-          and not suits(taken, rule, shift),
+          and not suits(taken, rule, stretch),
       )
       :missing => continue
     }
@@ -194,8 +272,8 @@ fn are_named_after(leftovers: [Break], faults: [(Rule, Fault)], shift: Shift) ->
   }
 
   faults.all(((rule, fault)) => {
-    attempts = (unnamed + called_late).filter(other => timing(other, rule, shift) is :in_window)
-    latecomers = unnamed.filter(other => timing(other, rule, shift) is :after_window)
+    attempts = (unnamed + called_late).filter(other => timing(other, rule, stretch) is :in_window)
+    latecomers = unnamed.filter(other => timing(other, rule, stretch) is :after_window)
     match fault {
       :short(taken) | :interrupted(taken) => attempts.all(other => other.start >= taken.start)
       :late(taken) => attempts.is_empty() and latecomers.all(other => other.start >= taken.start)
@@ -205,19 +283,20 @@ fn are_named_after(leftovers: [Break], faults: [(Rule, Fault)], shift: Shift) ->
 }
 
 // Several best pairings may leave different breaks over, and the names have to fit one of them.
-fn are_named_rightly(due: [Rule], shift: Shift, charges: [Charge]) -> Bool {
+fn are_named_rightly(due: [Rule], stretch: ModelStretch, charges: [Charge]) -> Bool {
   var faults = List<(Rule, Fault)>(), satisfied = List<Rule>()
   for rule in due {
-    if charges.first_where(each => each.shift == shift.id and each.shortfall.need.rule == rule.name)
-        is some(charge) {
+    if charges.first_where(
+      each => each.shift == stretch.ids[0] and each.shortfall.need.rule == rule.name
+    ) is some(charge) {
       faults.push((rule, charge.shortfall.fault))
     } else {
       satisfied.push(rule)
     }
   }
 
-  possible_leftovers(satisfied, shift, shift.breaks)
-    .any(leftovers => are_named_after(leftovers, faults, shift))
+  possible_leftovers(satisfied, stretch, stretch.breaks)
+    .any(leftovers => are_named_after(leftovers, faults, stretch))
 }
 
 fn random_kind(edit rng: Rng) -> Kind {
@@ -258,8 +337,8 @@ fn random_policy(edit rng: Rng) -> Policy {
 }
 
 // An open shift is made as if it were now `end`.
-fn random_shift(edit rng: Rng, worker: Str, end: Int, is_open: Bool) -> Shift {
-  start = end - rng.below(longest + 1)
+fn random_shift(edit rng: Rng, worker: Str, end: Int, is_open: Bool, most: Int = longest) -> Shift {
+  start = end - rng.below(most + 1)
   var breaks = List<Break>(), at = start + rng.below(3)
   while at <= end {
     finish = at + rng.below(3)
@@ -286,7 +365,6 @@ fn random_shift(edit rng: Rng, worker: Str, end: Int, is_open: Bool) -> Shift {
   }
 }
 
-// The shifts are in order of worker and time.
 pub data Payroll { terms: Policy, shifts: List<Shift>, waivers: List<Waiver>, now: Moment }
 
 pub fn random_payroll(edit rng: Rng) -> Payroll {
@@ -318,64 +396,99 @@ pub fn random_payroll(edit rng: Rng) -> Payroll {
   Payroll { terms, shifts, waivers, now: minute(300) }
 }
 
+// Its policy has `join_within`, `unpaid_meals` or both. Each worker has one run of shifts, which
+// touch or are a few minutes apart.
+pub fn random_joined_payroll(edit rng: Rng) -> Payroll {
+  var payroll = random_payroll(edit rng)
+  if rng.below(5) > 0 { payroll.terms.join_within = rng.below(5) }
+  payroll.terms.unpaid_meals = payroll.terms.join_within is none or rng.below(3) > 0
+  payroll.shifts.clear()
+  for worker in ["Ana", "Ben"] {
+    var is_open = rng.below(2) == 0
+    var end = if is_open { 300 } else { 300 - rng.below(6) }
+    for number in 0..=rng.below(5) {
+      shift = random_shift(edit rng, worker, end, is_open, most: 1 + rng.below(longest))
+      payroll.shifts.push(Shift { ..shift, id: "{shift.id} {number}" })
+      end = (shift.start - minute(0)) / 1m - rng.below(2) * rng.below(6)
+      is_open = false
+    }
+  }
+
+  payroll
+}
+
+// Half of these have neither setting.
+pub fn either_payroll(edit rng: Rng) -> Payroll {
+  if each(false, true) { random_joined_payroll(edit rng) } else { random_payroll(edit rng) }
+}
+
 test "random payrolls get the model's charges and deadlines" {
   var rng = random.new(each(0..4000))
-  Payroll { terms, shifts, waivers, now } = random_payroll(edit rng)
+  Payroll { terms, shifts, waivers, now } = either_payroll(edit rng)
   var shuffled = copy shifts
   rng.shuffle(edit shuffled)
   findings = audit.review(terms, shuffled, waivers, now)
 
   expect findings.charges.map(charge => ModelCharge {
     workday: charge.workday,
-    shift: charge.shift,
+    shifts: charge.shifts,
     rule: charge.shortfall.need.rule,
+    opens: charge.shortfall.need.opens,
+    deadline: charge.shortfall.need.deadline,
     full_premium: charge.full_premium,
     premium: charge.premium,
     is_provisional: charge.is_provisional,
   }) == model_charges(terms, shifts, waivers, now)
 
-  for shift in shifts {
-    expect are_named_rightly(due_rules(terms, waivers, shift, now), shift, findings.charges)
+  stretches = model_stretches(terms, shifts, now)
+  for stretch in stretches {
+    expect are_named_rightly(due_rules(terms, waivers, stretch, now), stretch, findings.charges)
   }
 
   expect findings.still_working.map(
     working => (
-      working.shift,
-      working.breaks_due.map(next => (next.need.rule, next.need.deadline, next.owed_after)),
+      working.shifts,
+      working.since,
+      working.breaks_due.map(
+        next => (next.need.rule, next.need.opens, next.need.deadline, next.owed_after)
+      ),
     )
   )
     == shuffled
       .filter(shift => shift.end is none)
-      .map(shift => (shift.id, model_breaks_due(terms, shift, waivers, now)))
+      .flat_map(shift => stretches.filter(stretch => stretch.ids.has(shift.id)))
+      .map(stretch => (stretch.ids, stretch.start, model_breaks_due(terms, stretch, waivers, now)))
 }
 
 // This doesn't use the model. It clocks the worker out at each later minute, and sees what's
 // charged.
 test "someone still working is told of just the breaks that leaving later could be charged for" {
   var rng = random.new(each(0..1000))
-  Payroll { terms, shifts, waivers, now } = random_payroll(edit rng)
+  Payroll { terms, shifts, waivers, now } = either_payroll(edit rng)
   for shift in shifts {
     // Nobody can clock out with a break left open.
     if shift.end is not none or shift.breaks.any(taken => taken.end is none) { continue }
 
+    earlier = shifts.filter(other => other.worker == shift.worker and other.id != shift.id)
     var first_charged = Map<Text, Moment?>()
     for more in 0..=2 * longest {
       end = now + more * 1m
-      for charge in audit.review(terms, [Shift { ..shift, end }], waivers, end).charges {
+      for charge in audit.review(terms, earlier + [Shift { ..shift, end }], waivers, end).charges {
+        if not charge.shifts.has(shift.id) { continue }
         need = charge.shortfall.need
         if need.deadline < now or first_charged.has(need.rule) { continue }
         first_charged[need.rule] = if more == 0 { none } else { some(end - 1m) }
       }
     }
 
-    told = audit.review(terms, [shift], waivers, now).still_working[0].breaks_due
+    told = audit.review(terms, earlier + [shift], waivers, now).still_working[0].breaks_due
     expect Map.of(told, next => (next.need.rule, next.owed_after)) == first_charged
   }
 }
 
 test "the order of the records makes no difference to the charges" {
   var rng = random.new(each(0..2000))
-  var payroll = random_payroll(edit rng)
+  var payroll = either_payroll(edit rng)
   charges = audit.review(payroll.terms, payroll.shifts, payroll.waivers, payroll.now).charges
 
   rng.shuffle(edit payroll.shifts)
