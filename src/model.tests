@@ -511,6 +511,113 @@ test "a charge that isn't provisional stays the same, whatever is worked afterwa
   }
 }
 
+// The records as they stood at an earlier time.
+fn as_of(shifts: [Shift], then: Moment) -> List<Shift> {
+  shifts.filter(shift => shift.start <= then).map(shift => Shift {
+    ..shift,
+    end: if_past(shift.end, then),
+    breaks: shift.breaks
+      .filter(taken => taken.start < then or taken.end == then)
+      .map(taken => Break { ..taken, end: if_past(taken.end, then) }),
+  })
+}
+
+fn if_past(end: Moment?, then: Moment) -> Moment? {
+  if end is some(known) and known <= then { known } else { none }
+}
+
+test "nor does a return from a clock-out change it" {
+  var rng = random.new(each(0..1000))
+  Payroll { terms, shifts, waivers, now } = random_joined_payroll(edit rng)
+  charges = audit.review(terms, shifts, waivers, now).charges
+  for ago in 0..4 * longest {
+    // A shift that begins at this very moment may not have been recorded yet.
+    then = now - ago * 1m
+    known = as_of(shifts.filter(shift => shift.start < then), then)
+    for charge in audit.review(terms, known, waivers, then).charges {
+      expect charge.is_provisional or charges.has(charge)
+    }
+  }
+}
+
+// No drawn rule asks for over two minutes, so a break that's going on does prove long enough.
+test "each break that's charged was warned of in time, whatever unpaid time came after" {
+  var rng = random.new(each(0..1000))
+  Payroll { terms, shifts, waivers, now } = random_joined_payroll(edit rng)
+  charges = audit.review(terms, shifts, waivers, now).charges
+  for ago in 0..4 * longest {
+    then = now - ago * 1m
+    for working in audit.review(terms, as_of(shifts, then), waivers, then).still_working {
+      for charge in charges {
+        need = charge.shortfall.need
+        if charge.shift != working.shift or need.deadline < then { continue }
+        expect working.breaks_due.any(
+          next => next.need.rule == need.rule and then <= next.need.deadline <= need.deadline
+        )
+      }
+    }
+  }
+}
+
+// Has the worker clock out of the shift, and in again. No break may run into the time between.
+fn cut(shift: Shift, clock_out: Moment, clock_in: Moment) -> List<Shift> {
+  before = shift.breaks.filter(taken => taken.end is some(end) and end <= clock_out)
+  [
+    Shift { ..shift, id: "{shift.id} a", end: clock_out, breaks: before },
+    Shift {
+      ..shift,
+      id: "{shift.id} b",
+      start: clock_in,
+      breaks: shift.breaks.filter(taken => not before.has(taken)),
+    },
+  ]
+}
+
+fn premiums_of(payroll: Payroll, shifts: [Shift]) -> List<(Workday, Text, Money, Bool)> {
+  audit.review(payroll.terms, shifts, payroll.waivers, payroll.now).charges.map(
+    charge => (charge.workday, charge.shortfall.need.rule, charge.premium, charge.is_provisional)
+  )
+}
+
+test "cutting a shift into touching rows never changes a premium" {
+  var rng = random.new(each(0..500))
+  payroll = either_payroll(edit rng)
+  joining = Payroll {
+    ..payroll,
+    terms: Policy { ..payroll.terms, join_within: payroll.terms.join_within else 0 },
+  }
+
+  premiums = premiums_of(joining, payroll.shifts)
+  for at, shift in payroll.shifts {
+    for halves in 0..=((shift.end else payroll.now) - shift.start) / 30s {
+      moment = shift.start + halves * 30s
+      if shift.breaks.any(taken => taken.start < moment and if_past(taken.end, moment) is none) {
+        continue
+      }
+
+      others = payroll.shifts[..at] + payroll.shifts[at + 1..]
+      expect premiums_of(joining, cut(shift, moment, moment) + others) == premiums
+    }
+  }
+}
+
+test "nor does recording an unpaid meal as a clock-out" {
+  var rng = random.new(each(0..2000))
+  var payroll = either_payroll(edit rng)
+  most = payroll.terms.join_within else 2
+  payroll.terms = Policy { ..payroll.terms, join_within: most, unpaid_meals: true }
+  premiums = premiums_of(payroll, payroll.shifts)
+  for at, shift in payroll.shifts {
+    for b, taken in shift.breaks {
+      end = taken.end else continue
+      if taken.kind is :rest or taken.was_interrupted or end - taken.start > most * 1m { continue }
+      without = Shift { ..shift, breaks: shift.breaks[..b] + shift.breaks[b + 1..] }
+      others = payroll.shifts[..at] + payroll.shifts[at + 1..]
+      expect premiums_of(payroll, cut(without, taken.start, end) + others) == premiums
+    }
+  }
+}
+
 // Gives the shift this flaw and no other, which may take a second shift. Returns none if the shift
 // doesn't lend itself to it.
 fn spoiled(edit rng: Rng, shift: Shift, flaw: Flaw, now: Moment) -> List<Shift>? {
