@@ -3,7 +3,7 @@ import time
 import ./policy { Kind, Policy, Rule }
 import ./records { Break, Waiver }
 import ./stretches { Stretch }
-import ./timelines { Timeline }
+import ./timelines { Timeline, is_end_of_time }
 
 // A rule as it applies to one stretch.
 pub data Requirement { rule: Text, kind: Kind, lasts: Duration, opens: Moment, deadline: Moment }
@@ -110,8 +110,16 @@ fn waives(waiver: Waiver, rule: Rule, worker: Str, day: time.Date, length: Durat
 
 internal fn Requirement.of(rule: Rule, timeline: Timeline) -> Requirement {
   claim result.rule == rule.name and result.kind == rule.kind and result.lasts == rule.lasts * 60s
-  claim result.opens == timeline.reaches(rule.begin_from * 60s)
-  claim result.deadline == timeline.passes(rule.begin_by * 60s)
+
+  // A break is in its window just if the time worked before it began is in the rule's range.
+  claim every moment: Moment {
+    is_end_of_time(moment)
+      or (moment >= result.opens) == (timeline.worked_by(moment) >= rule.begin_from * 60s)
+  }
+
+  claim every moment: Moment {
+    (moment <= result.deadline) == (timeline.worked_by(moment) <= rule.begin_by * 60s)
+  }
 
   Requirement {
     rule: rule.name,

@@ -2,6 +2,8 @@
 
 must only panic explicitly
 
+part proofs/timelines
+
 // A time that isn't worked.
 pub data Pause { start: Moment, end: Moment }
 
@@ -22,9 +24,27 @@ pub spec fn are_in_order(start: Moment, pauses: [Pause]) -> Bool {
   }
 }
 
+// The microseconds from `start` to `moment`, less those that lie in a pause.
+pub spec fn micros_worked(start: Moment, pauses: [Pause], moment: Moment) -> Int {
+  moment.micros() - start.micros() - pauses.sum(pause => micros_before(pause, moment))
+}
+
+spec fn micros_before(pause: Pause, moment: Moment) -> Int {
+  max(0, min(pause.end, moment).micros() - pause.start.micros())
+}
+
+// It's the last that a Moment can hold, so it also stands for any time after that.
+pub spec fn is_end_of_time(moment: Moment) -> Bool { moment + 1us == moment }
+
 pub fn Timeline.worked_by(self, moment: Moment) -> Duration {
+  claim result.micros() == micros_worked(@start, @pauses, moment)
+
   var worked = moment - @start
-  for pause in @pauses {
+  for at, pause in @pauses {
+    invariant worked.micros() == micros_worked(@start, @pauses[..at], moment)
+    invariant worked >= moment - (if at == 0 { @start } else { @pauses[at - 1].end })
+    invariant if moment >= @start { worked >= 0s }
+
     if pause.start < moment { worked -= min(pause.end, moment) - pause.start }
   }
 
@@ -33,8 +53,13 @@ pub fn Timeline.worked_by(self, moment: Moment) -> Duration {
 
 // The first moment when this much has been worked.
 pub fn Timeline.reaches(self, length: Duration) -> Moment {
+  claim if length >= 0s { is_first_with(length, @start, @pauses, result) }
+
   var moment = @start + length
-  for pause in @pauses {
+  for at, pause in @pauses {
+    invariant if length >= 0s { is_first_with(length, @start, @pauses[..at], moment) }
+
+    proof pause_is_skipped(@start, @pauses, at)
     if pause.start < moment { moment += pause.end - pause.start }
   }
 
@@ -44,10 +69,28 @@ pub fn Timeline.reaches(self, length: Duration) -> Moment {
 // The last moment when no more than this has been worked. It's later than `reaches` if a pause
 // begins just then.
 pub fn Timeline.passes(self, length: Duration) -> Moment {
+  claim if length >= 0s { is_last_with(length, @start, @pauses, result) }
+
   var moment = @start + length
-  for pause in @pauses {
+  for at, pause in @pauses {
+    invariant if length >= 0s { is_last_with(length, @start, @pauses[..at], moment) }
+
+    proof pause_is_skipped(@start, @pauses, at)
     if pause.start <= moment { moment += pause.end - pause.start }
   }
 
   moment
+}
+
+spec fn is_first_with(length: Duration, start: Moment, pauses: [Pause], first: Moment) -> Bool {
+  every moment: Moment {
+    is_end_of_time(moment)
+      or (moment >= first) == (micros_worked(start, pauses, moment) >= length.micros())
+  }
+}
+
+spec fn is_last_with(length: Duration, start: Moment, pauses: [Pause], last: Moment) -> Bool {
+  every moment: Moment {
+    (moment <= last) == (micros_worked(start, pauses, moment) <= length.micros())
+  }
 }
