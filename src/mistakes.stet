@@ -32,7 +32,7 @@ pub spec fn can_be_true(rules: [Rule], shifts: [Shift], waivers: [Waiver], now: 
     }
 }
 
-spec fn can_all_be_worked(shifts: [Shift], now: Moment) -> Bool {
+pub spec fn can_all_be_worked(shifts: [Shift], now: Moment) -> Bool {
   (every shift in shifts { is_possible(shift, now) }) and every i, a in shifts {
     every j, b in shifts { i == j or not clash(a, b) }
   }

@@ -2,9 +2,10 @@
 
 must only panic explicitly
 
+import ./mistakes { is_possible, overlap }
 import ./policy { Policy }
 import ./records { Break, HourlyRate, Shift }
-import ./timelines { Pause, Timeline }
+import ./timelines { Pause, Timeline, are_in_order }
 
 // Shifts that are judged as one.
 pub data Stretch {
@@ -55,10 +56,21 @@ fn in_order(shifts: [Shift]) -> List<Size> {
 
 pub fn Stretch.of(policy: Policy, parts: [Shift], now: Moment) -> Stretch {
   require parts.size > 0
+  proved require is_run(policy, parts) and every shift in parts { is_possible(shift, now) }
+  claim is_made_of(result, policy, parts, now)
 
   first = parts[0]
   var breaks = List<Break>(), pauses = List<Pause>(), hourly_rate = first.hourly_rate
   for at, shift in parts {
+    invariant is_highest_rate(hourly_rate, parts[..max(at, 1)])
+    invariant are_breaks_of(breaks, parts[..at])
+    invariant are_one_at_a_time(breaks)
+    invariant every taken in breaks { at > 0 and is_over_by(taken, parts[at - 1].end) }
+    invariant are_pauses_of(pauses, policy, parts[..at], now)
+    invariant are_in_order(first.start, pauses)
+    invariant every pause in pauses { at > 0 and pause.end <= (parts[at - 1].end else now) }
+    invariant at == 0 or first.start <= (parts[at - 1].end else now)
+
     if at > 0 and parts[at - 1].end is some(clock_out) and clock_out < shift.start {
       breaks.push(Break { kind: :meal, start: clock_out, end: shift.start })
       pauses.push(Pause { start: clock_out, end: shift.start })
@@ -83,6 +95,14 @@ pub fn Stretch.of(policy: Policy, parts: [Shift], now: Moment) -> Stretch {
 
 // A meal that's still going on is unpaid only as far as `now`.
 fn unpaid_meals(policy: Policy, shift: Shift, now: Moment) -> List<Pause> {
+  proved require is_possible(shift, now)
+  claim every pause: Pause {
+    result.has(pause) == is_unpaid_meal(pause, policy, shift, now)
+  }
+
+  claim are_in_order(shift.start, result)
+  claim every pause in result { pause.end <= (shift.end else now) }
+
   if not policy.unpaid_meals { return [] }
   shift.breaks
     .filter(taken => taken.kind is :meal and not taken.was_interrupted)
@@ -96,4 +116,81 @@ pub fn Stretch.length(self, now: Moment) -> Duration { @timeline.worked_by(@end 
 // The worker is still working, or may yet come back.
 pub fn Stretch.may_go_on(self, policy: Policy, now: Moment) -> Bool {
   if @end is some(clock_out) { policy.joins(clock_out, now) } else { true }
+}
+
+// There's at least one shift, and each continues the one before.
+spec fn is_run(policy: Policy, parts: [Shift]) -> Bool {
+  parts.size > 0 and every i in 1..parts.size { continues(policy, parts[i - 1], parts[i]) }
+}
+
+spec fn continues(policy: Policy, earlier: Shift, later: Shift) -> Bool {
+  earlier.worker == later.worker
+    and earlier.end is some(clock_out)
+    and policy.join_within is some(most)
+    and 0s <= later.start - clock_out <= most * 60s
+}
+
+spec fn is_made_of(stretch: Stretch, policy: Policy, parts: [Shift], now: Moment) -> Bool {
+  parts.size > 0
+    and stretch.id == parts[0].id
+    and stretch.shifts == parts.map(shift => shift.id)
+    and stretch.worker == parts[0].worker
+    and stretch.start == parts[0].start
+    and stretch.end == parts[parts.size - 1].end
+    and is_highest_rate(stretch.hourly_rate, parts)
+    and are_breaks_of(stretch.breaks, parts)
+    and are_one_at_a_time(stretch.breaks)
+    and stretch.timeline.start == stretch.start
+    and are_pauses_of(stretch.timeline.pauses, policy, parts, now)
+}
+
+spec fn is_highest_rate(rate: HourlyRate, parts: [Shift]) -> Bool {
+  (every shift in parts { shift.hourly_rate <= rate })
+    and any shift in parts { shift.hourly_rate == rate }
+}
+
+// They're the recorded breaks, an uninterrupted meal for each gap, and no others.
+spec fn are_breaks_of(breaks: [Break], parts: [Shift]) -> Bool {
+  every taken: Break {
+    breaks.has(taken)
+      == ((any shift in parts { shift.breaks.has(taken) })
+        or (taken.kind is :meal
+          and not taken.was_interrupted
+          and is_gap(taken.start, taken.end, parts)))
+  }
+}
+
+// So none is listed twice, unless it has no length and can satisfy nothing.
+spec fn are_one_at_a_time(breaks: [Break]) -> Bool {
+  every i, a in breaks {
+    every j, b in breaks { i == j or not overlap(a.start, a.end, b.start, b.end) }
+  }
+}
+
+spec fn is_over_by(taken: Break, clock_out: Moment?) -> Bool {
+  if clock_out is some(limit) { taken.end is some(end) and end <= limit } else { true }
+}
+
+// All of the time is worked, except for the gaps and any unpaid meals.
+spec fn are_pauses_of(pauses: [Pause], policy: Policy, parts: [Shift], now: Moment) -> Bool {
+  every pause: Pause {
+    pauses.has(pause)
+      == (is_gap(pause.start, pause.end, parts)
+        or any shift in parts { is_unpaid_meal(pause, policy, shift, now) })
+  }
+}
+
+spec fn is_gap(start: Moment, end: Moment?, parts: [Shift]) -> Bool {
+  any i in 1..parts.size {
+    parts[i - 1].end == start and end == parts[i].start and start < parts[i].start
+  }
+}
+
+spec fn is_unpaid_meal(pause: Pause, policy: Policy, shift: Shift, now: Moment) -> Bool {
+  policy.unpaid_meals and any taken in shift.breaks {
+    taken.kind is :meal
+      and not taken.was_interrupted
+      and pause.start == taken.start
+      and pause.end == (taken.end else now)
+  }
 }
