@@ -60,7 +60,7 @@ pub fn time_order(shifts: [Shift]) -> List<Int> {
   order
 }
 
-spec fn may_precede(first: Shift, second: Shift) -> Bool {
+pub spec fn may_precede(first: Shift, second: Shift) -> Bool {
   first.start < second.start
     or (first.start == second.start and (not first.has_length() or second.has_length()))
 }
