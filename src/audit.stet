@@ -8,7 +8,7 @@ import ./premiums { Charge, Workday, is_paid_fairly, is_within_cap, pay_for }
 import ./records { Break, Shift, Waiver }
 import ./requirements { Requirement, owed }
 import ./shortfalls { can_satisfy_all, is_best, is_true_of }
-import ./stretches { Stretch }
+import ./stretches { Stretch, are_stretches_of }
 
 pub data Findings {
   charges: List<Charge>,         // In order of worker, day, clock-in and deadline.
@@ -49,6 +49,11 @@ pub fn review(policy: Policy, shifts: [Shift], waivers: [Waiver], now: Moment) -
 
   claim if succeeds {
     every charge in result.charges { is_paid_fairly(policy.daily_cap, result.charges, charge) }
+  }
+
+  // The claims below are about these stretches.
+  claim if succeeds {
+    are_stretches_of(stretches.find(policy, shifts, now), policy, shifts, now)
   }
 
   // Nothing is charged to a stretch if some valid pairing satisfies all of its requirements.
