@@ -32,6 +32,17 @@ awk 'BEGIN {
 grep -q '^Total  *4200000.00$' report
 test "$(grep -c 'short by 5m' report)" = 168000
 
+# The same year, cut into touching rows at noon, costs the same once the rows are joined.
+sed 's/"rules"/"join_within": 720, "unpaid_meals": true, "rules"/' policy.json > joining.json
+awk -F, -v OFS=, 'NR == 1 { print; next } {
+  noon = substr($3, 1, 11) "12:00"
+  print $1 "b", $2, noon, $4, $5
+  print $1, $2, $3, noon, $5
+}' shifts.csv > halves.csv
+"$PROGRAM" joining.json halves.csv breaks.csv waivers.csv > report
+grep -q '^Total  *4200000.00$' report
+test "$(grep -c '[0-9]+[0-9]*b .*short by 5m' report)" = 168000
+
 # A report that couldn't be written isn't a success.
 code=0
 "$PROGRAM" policy.json shifts.csv breaks.csv waivers.csv >&- 2> errors || code=$?
