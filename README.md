@@ -16,9 +16,11 @@ In the JSON and the library, each person still working has `breaks_due`, a list 
 |-|-|
 | `time_zone` | The zone of the records' times, and of the days. |
 | `day_begins` | The local time at which a day begins, as HH:MM from `"00:00"` (if left out) to `"23:59"`. A shift that starts earlier belongs to the date before. |
-| `rules` | One for each break. A shift over `shifts_over`, and no longer than any `shifts_up_to`, earns a `meal` or `rest` that `lasts` at least so long. It must begin from `begin_from` (0 if left out) to `begin_by` after clock-in. |
+| `rules` | One for each break. A shift over `shifts_over`, and no longer than any `shifts_up_to`, earns a `meal` or `rest` that `lasts` at least so long. It must begin when from `begin_from` (0 if left out) to `begin_by` has been worked. Shifts' lengths, here and in waivers, are time worked too. |
 | `premium_minutes` | The minutes of pay that one `meal` or `rest` shortfall costs. |
 | `daily_cap` | For each worker and day, any of: the most `meal_premiums`, the most `rest_premiums`, and the largest total `amount` of money. |
+| `join_within` | Optional, in whole minutes from 0 to 720. A shift that begins no more than this long after the same worker's previous one ends continues it. |
+| `unpaid_meals` | `true` or `false` (if left out). If true, a recorded meal isn't time worked, whatever its length, unless it was interrupted. Rests always are. |
 
 | CSV file | Columns | |
 |-|-|-|
@@ -27,6 +29,26 @@ In the JSON and the library, each person still working has `breaks_due`, a list 
 | Waivers | `worker,rule,shifts_over,shifts_up_to,signed` | `rule` is a rule's `name`, and `signed` is a date. |
 
 A name identifies a worker. "Jose" and "José" are two people, each with their own cap and waivers, and two people with one name count as one. Where names could be confused, put staff numbers in the `worker` column.
+
+## Clock-outs and unpaid meals
+`join_within` is for a timeclock that starts a new row at each lunch or job change, and `unpaid_meals` keeps lunch from counting as work. Each works without the other.
+
+Shifts that continue one another are a *stretch*, and so is a shift that joins none. A stretch is judged as one shift, with all of their breaks, on the day of its first clock-in and at the highest of their rates. Each gap counts as an uninterrupted meal, which may be short or late, and is never time worked. A recorded break must still lie inside the shift that it names.
+
+Say that the sample's policy also has `"join_within": 60, "unpaid_meals": true`, and that Ana rested at 10:00 and 15:00 on these shifts:
+
+    shift,worker,start,end,hourly_rate
+    1,Ana,2027-01-04 08:00,2027-01-04 12:30,20.00
+    2,Ana,2027-01-04 12:45,2027-01-04 17:30,20.00
+
+She worked nine and a quarter hours, and her meal was the 15 minutes between them:
+
+    Worker  Day         Shift  Break       Shortfall     Premium
+    Ana     2027-01-04  1+2    first meal  short by 15m    20.00
+
+Reports give clock times, so that meal's deadline is 13:15, when she had worked 300 minutes. The charge is provisional up to 18:30, since she might come back, though she isn't listed as still working. If she had one shift from 08:00 to 18:30, with a meal recorded from 12:00 to 12:30, she'd have worked just ten hours, and earned no second meal or third rest.
+
+In the JSON and the library, each shortfall and each person still working has `shifts`, a list of the stretch's ids, even if there's only one. `shift` is the first of them.
 
 ## The library
 In your own project, run `stet add THIS_FOLDER restaurants/break_premiums`, import that name and call `review`. It uses no files and no clock, and fails with `BadRecords` if the records can't be true. [break_premiums.stet](break_premiums.stet) lists its types, and [test/library.sh](test/library.sh) has a whole program.
@@ -38,20 +60,23 @@ for charge in findings.charges {
 }
 ```
 
-A `Policy` has the same fields as the file. Its `time_zone` is a `Zone`, such as `tzdata.load("America/Los_Angeles")` gives, and its optional `day_begins` is a `time.TimeOfDay`. `review` works out each shift's day from the policy.
+A `Policy` has the same fields as the file. Its `time_zone` is a `Zone`, such as `tzdata.load("America/Los_Angeles")` gives, and its optional `day_begins` is a `time.TimeOfDay`. `review` works out the stretches and their days from the policy.
 
 ## What's proved
 `review` refuses exactly those records that can't be true, as [NOTES.md](NOTES.md) lists them. So nothing is priced while a worker is on two breaks at once, as they would be if one was entered twice, or while a worker's name is typed two ways. Which spellings count as one name is only tested. Whenever `review` returns findings:
-- Each shift's breaks are paired to satisfy the most requirements, and no break satisfies two. Where it has to choose, the earlier deadline wins.
-- Each due requirement that this pairing leaves out is charged once, and nothing else is. So nothing is charged to a shift if some valid pairing satisfies all of its requirements.
-- A break that's called late, short or interrupted is one of that shift's, and really was.
-- A charge is provisional just if its shift hasn't ended.
-- A waiver removes only the break that it names, on the shift lengths that it names, for the worker who had signed it by the shift's day.
-- Each charge is on its shift's day, which is the date of the clock-in in the policy's time zone, or the date before (if there is one) when the clock read earlier than `day_begins`. That takes the zone library's word for what the clock read.
+- Each shift is in just one stretch. A stretch's shifts are one worker's, each beginning within `join_within` of the last one's end, and more than that lies between any two of a worker's stretches. Without the setting, each shift is its own stretch.
+- A stretch's breaks are its shifts' breaks and a meal for each gap that has a length, and no two of them overlap. Its time worked is all of its time but the gaps and, with `unpaid_meals`, the meals that weren't interrupted.
+- The breaks that a stretch earns go by its time worked. A break is in its window just if the time worked before it began is in the rule's range.
+- Each stretch's breaks are paired to satisfy the most requirements, and no break satisfies two. Where it has to choose, the earlier deadline wins.
+- Each due requirement that this pairing leaves out is charged once, and nothing else is. So nothing is charged to a stretch if some valid pairing satisfies all of its requirements.
+- A break that's called late, short or interrupted is one of that stretch's, and really was.
+- A charge is provisional just if its stretch hasn't ended, or ended no more than `join_within` ago.
+- A waiver removes only the break that it names, on the lengths that it names, for the worker who had signed it by the stretch's day.
+- Each charge is on its stretch's day, which is the date of the first clock-in in the policy's time zone, or the date before (if there is one) when the clock read earlier than `day_begins`. That takes the zone library's word for what the clock read.
 - A worker's premiums for a day never exceed any limit of the cap.
-- Each premium is the policy's minutes at the shift's rate, to the nearest cent. It's less only if that day's cap was reached.
-- Everyone who is still working is listed once, and nobody else is.
-- They're given every break whose deadline hasn't passed, and that they'd miss by leaving now or at any later time without another break. They can't miss one by leaving at or before its "if working past" time. This counts a break that's still going on as long enough.
+- Each premium is the policy's minutes at the highest rate in its stretch, to the nearest cent. It's less only if that day's cap was reached.
+- Everyone who is still working is listed once, in the order of their open shifts, and nobody else is.
+- They're given every break whose deadline hasn't passed, and that they'd miss by leaving now or at any later time without another break. They can't miss one by leaving at or before its "if working past" time. This counts a break that's still going on as long enough, and supposes unbroken work from now. That the warning holds if they take more unpaid time is only tested.
 - They're given no other: each deadline hasn't passed, and is for a break that they'd miss by leaving just after its "if working past" time, or now if it has none.
 - Each break is given once, in order of deadline and then of which is owed soonest. `next_break` is the first.
 
@@ -63,11 +88,11 @@ The proofs are about calls that return. No index in this project's code can go o
 They're about `review` in src/audit.stet. That the public `review` passes its arguments on to it is only tested.
 
 ## What's only tested
-- Against a model that tries every pairing, on 4,000 random payrolls: which name a shortfall gets, including that it's "missing" only if no leftover break explains it; who wins when two deadlines are the same; which premiums the cap cuts; the order of the charges; and that breaks due which tie are in the policy's order.
-- Against that model, on 600 payrolls around the start of a day and clock changes: the whole command, from its files to the JSON's charges and the printed totals.
-- On 2,000 random payrolls each: that later work never changes a charge that isn't provisional, and that the records' order never changes any.
+- Against a model that tries every pairing, on 8,000 random payrolls, half of them with `join_within`, `unpaid_meals` or both: which name a shortfall gets, including that it's "missing" only if no leftover break explains it; who wins when two deadlines are the same; which premiums the cap cuts; the order of the charges; and that breaks due which tie are in the policy's order.
+- Against that model, on 1,200 payrolls around the start of a day and clock changes: the whole command, from its files to the JSON's charges and the printed totals.
+- On 1,000 or more random payrolls each: that later work, or a return from a clock-out, never changes a charge that isn't provisional; that the records' order never changes any; that neither cutting a shift into touching rows nor recording an unpaid meal as a clock-out changes a premium; and that each break that's charged was warned of in time, whatever unpaid time came after.
 - On random payrolls with one bad record: that the refusal names that record and its flaw. With a repeated id too: that nothing is said about that id's breaks.
-- By examples: reading `day_begins`; refusing files and local times that can't be read; the wording of the other two tables, with the deadlines that they print; the JSON's other fields; reading the clock; the exit codes; and adding the library to another project.
+- By examples: reading `day_begins`, `join_within` and `unpaid_meals`; the order of a stretch's ids where shifts begin together; refusing files and local times that can't be read; the wording of the other two tables, with the deadlines that they print; the JSON's other fields; reading the clock; the exit codes; and adding the library to another project.
 
 ## What's checked at run time
 The rules on a policy, a waiver and a rate, such as their ranges and that no two rules share a name, are checked whenever one is read or built. The proofs rely on them.
