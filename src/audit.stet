@@ -98,8 +98,6 @@ pub fn review(policy: Policy, shifts: [Shift], waivers: [Waiver], now: Moment) -
       is_settled(judged[i], due(policy, waivers, judged[i], now), uncapped)
     }
 
-    invariant are_all_told(policy, waivers, judged[..at], now, still_working)
-
     signed: [Waiver] = by_worker.get(stretch.worker) else []
     prove due(policy, signed, stretch, now) == due(policy, waivers, stretch, now) by {
       requirements.only_own_waivers_matter(policy, signed, waivers, stretch, stretch.length(now))

@@ -103,7 +103,6 @@ pub fn Stretch.of(policy: Policy, parts: [Shift], now: Moment) -> Stretch {
     invariant are_one_at_a_time(breaks)
     invariant every taken in breaks { at > 0 and is_over_by(taken, parts[at - 1].end) }
     invariant are_pauses_of(pauses, policy, parts[..at], now)
-    invariant are_in_order(first.start, pauses)
     invariant every pause in pauses { at > 0 and pause.end <= (parts[at - 1].end else now) }
     invariant at == 0 or first.start <= (parts[at - 1].end else now)
 

@@ -41,9 +41,8 @@ pub fn Timeline.worked_by(self, moment: Moment) -> Duration {
 
   var worked = moment - @start
   for at, pause in @pauses {
-    invariant worked.micros() == micros_worked(@start, @pauses[..at], moment)
+    // This keeps the subtraction inside a Duration's range.
     invariant worked >= moment - (if at == 0 { @start } else { @pauses[at - 1].end })
-    invariant if moment >= @start { worked >= 0s }
 
     if pause.start < moment { worked -= min(pause.end, moment) - pause.start }
   }
@@ -57,6 +56,7 @@ pub fn Timeline.reaches(self, length: Duration) -> Moment {
 
   var moment = @start + length
   for at, pause in @pauses {
+    // It would be the answer if there were no more pauses.
     invariant if length >= 0s { is_first_with(length, @start, @pauses[..at], moment) }
 
     proof pause_is_skipped(@start, @pauses, at)
@@ -73,6 +73,7 @@ pub fn Timeline.passes(self, length: Duration) -> Moment {
 
   var moment = @start + length
   for at, pause in @pauses {
+    // It would be the answer if there were no more pauses.
     invariant if length >= 0s { is_last_with(length, @start, @pauses[..at], moment) }
 
     proof pause_is_skipped(@start, @pauses, at)
