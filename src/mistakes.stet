@@ -64,7 +64,7 @@ spec fn is_inside(taken: Break, shift: Shift, now: Moment) -> Bool {
     and (taken.end is not none or shift.end is none)
 }
 
-pub spec fn clash(a: Shift, b: Shift) -> Bool {
+spec fn clash(a: Shift, b: Shift) -> Bool {
   a.id == b.id or (a.worker == b.worker and overlap(a.start, a.end, b.start, b.end))
 }
 

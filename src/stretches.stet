@@ -26,7 +26,15 @@ pub fn find(policy: Policy, shifts: [Shift], now: Moment) -> List<Stretch> {
   claim result.all_distinct(stretch => stretch.id)
 
   groups = group(policy, shifts, now)
-  groups.map(rows => Stretch.of(policy, rows.map(at => shifts[at]), now))
+  stretches = groups.map(rows => Stretch.of(policy, rows.map(at => shifts[at]), now))
+
+  // These steps only shorten the search, which every project that adds the library repeats.
+  prove every g, rows in groups { stretches[g].id == shifts[rows[0]].id }
+  prove every g in 0..groups.size {
+    every h in 0..g { groups[g][0] != groups[h][0] }
+  }
+
+  stretches
 }
 
 // For each stretch, the positions of its shifts. Only the proof needs `now`.
@@ -60,6 +68,17 @@ fn group(policy: Policy, shifts: [Shift], now: Moment) -> List<List<Size>> {
     }
 
     shift = shifts[at]
+
+    // This shift is new, and the worker's others are over when it begins.
+    prove every rows in groups {
+      every row in rows {
+        row != at
+          and if shifts[row].worker == shift.worker {
+            shifts[row].end is some(end) and shifts[row].start <= end <= shift.start
+          }
+      }
+    }
+
     if latest.get(shift.worker) is some(own)
         and shifts[last_of(groups[own])].end is some(clock_out)
         and policy.joins(clock_out, shift.start) {
@@ -94,6 +113,7 @@ pub fn Stretch.of(policy: Policy, parts: [Shift], now: Moment) -> Stretch {
   require parts.size > 0
   proved require is_run(policy, parts) and every shift in parts { is_possible(shift, now) }
   claim is_made_of(result, policy, parts, now)
+  claim result.id == parts[0].id
 
   first = parts[0]
   var breaks = List<Break>(), pauses = List<Pause>(), hourly_rate = first.hourly_rate
@@ -227,6 +247,8 @@ spec fn continues(policy: Policy, earlier: Shift, later: Shift) -> Bool {
 }
 
 spec fn is_made_of(stretch: Stretch, policy: Policy, parts: [Shift], now: Moment) -> Bool {
+  opaque
+
   parts.size > 0
     and stretch.id == parts[0].id
     and stretch.shifts == parts.map(shift => shift.id)
