@@ -26,7 +26,7 @@ pub fn find(policy: Policy, shifts: [Shift], now: Moment) -> List<Stretch> {
   claim result.all_distinct(stretch => stretch.id)
 
   groups = group(policy, shifts, now)
-  stretches = groups.map(rows => Stretch.of(policy, rows.map(at => shifts[at]), now))
+  stretches = groups.map(rows => stretch_at(rows, policy, shifts, now))
 
   // These steps only shorten the search, which every project that adds the library repeats.
   prove every g, rows in groups { stretches[g].id == shifts[rows[0]].id }
@@ -35,6 +35,15 @@ pub fn find(policy: Policy, shifts: [Shift], now: Moment) -> List<Stretch> {
   }
 
   stretches
+}
+
+fn stretch_at(rows: [Size], policy: Policy, shifts: [Shift], now: Moment) -> Stretch {
+  proved require is_run_at(rows, policy, shifts)
+  proved require every shift in shifts { is_possible(shift, now) }
+  claim is_made_of(result, policy, rows.map(at => shifts[at]), now)
+  claim result.id == shifts[rows[0]].id
+
+  Stretch.of(policy, rows.map(at => shifts[at]), now)
 }
 
 // For each stretch, the positions of its shifts. Only the proof needs `now`.
