@@ -1,9 +1,8 @@
 # Notes
 
 ## Open questions
-SPEC.md leaves these open. Each says what the program does today.
-- **Should a deadline allow for a meal being interrupted later?** It doesn't. With `unpaid_meals`, a meal that's going on isn't time worked, so it puts the deadlines back. If it's then marked as interrupted, all of it was time worked after all. The deadlines come forward by its length, and one may have passed already.
-- **Should a clock-out that nobody has come back from count as a meal?** It doesn't, since only a gap between two shifts does. So a meal that begins or ends a stretch has to be recorded as a break. One that's still going on may get different provisional charges as a clock-out, until the worker is back.
+Each says what the program does today.
+- **With `"keeps": "highest"`, may a charge stay provisional until the worker's day is over?** It does. The ticket for `keeps` doesn't mention it, but a later shift at a higher rate takes the cap from an earlier one, and rule 8 says that later work never changes a final charge. So lunch's premiums aren't final that afternoon. No amount depends on this.
 
 ## Rules that must always hold
 They hold of stretches. With `join_within`, a stretch is the shifts that continue one another. A shift that joins none is a stretch too.
@@ -16,6 +15,7 @@ They hold of stretches. With `join_within`, a stretch is the shifts that continu
 7. Someone who is still working is told of every break's deadline before it passes, whenever they end up leaving and whatever unpaid time they go on to take, and of none that they couldn't miss.
 8. A charge that isn't provisional is never changed by later work, including a return from a clock-out.
 9. With `join_within`, cutting a shift into touching rows at the same rate never changes a premium. With `unpaid_meals` too, neither does recording an uninterrupted meal, no longer than `join_within`, as a clock-out instead.
+10. With `"keeps": "highest"`, no other choice of premiums within the cap would pay a worker more for the day.
 
 ## Other rules
 - A stretch's length is its time worked. Each stretch earns its own breaks, so shifts that don't join share only the day's cap.
@@ -23,8 +23,9 @@ They hold of stretches. With `join_within`, a stretch is the shifts that continu
 - A shift of no length joins like any other. Its rate counts, and it cuts a gap into two meals.
 - A window opens at the first moment when `begin_from` has been worked. A deadline, or an "if working past" time, is the last moment when no more than its minutes have been worked.
 - For a time that the records don't reach, unbroken work is supposed from the last clock-out or, for someone still working, from now, even during a meal. "Late by" is clock time since the deadline.
-- `null` isn't a value of `join_within` or `unpaid_meals`. To go without one, leave it out.
-- The cap is for each worker, and may be an amount, numbers of premiums, or both. It cuts the day's latest stretch first, even if that has a higher rate, and within a stretch the latest deadlines.
+- `null` isn't a value of `join_within`, `unpaid_meals` or `keeps`. To go without one, leave it out.
+- The cap is for each worker, and may be an amount, numbers of premiums, or both. With `"earliest"`, it cuts the day's latest stretch first, even if that has a higher rate, and within a stretch the latest deadlines. With `"highest"`, it cuts the lowest full premium first, and equal ones in that same order.
+- With `"highest"`, a charge is provisional while its worker's day is open, even if it's been cut to nothing, unless the cap has neither an `amount` nor a number for its kind. A day is open while one of the worker's stretches on it may go on, or a clock-in from now on could belong to it or to an earlier day. That allows for clocks that are about to go back.
 - A meal never stands in for a rest, nor a rest for a meal.
 - Any break may be waived. Whether a waiver is lawful is for the clerk to judge.
 - A name identifies a worker, so "Jose" and "José" are two people, and two people with one name are one worker.

@@ -48,6 +48,10 @@ She worked nine and a quarter hours, and her meal was the 15 minutes between the
 
 Reports give clock times, so that meal's deadline is 13:15, when she had worked 300 minutes. The charge is provisional up to 18:30, since she might come back, though she isn't listed as still working. If she had one shift from 08:00 to 18:30, with a meal recorded from 12:00 to 12:30, she'd have worked just ten hours, and earned no second meal or third rest.
 
+There are two limits:
+- A deadline doesn't allow for a meal being marked as interrupted later. An unpaid meal puts the deadlines back while it's going on. If it's then marked as interrupted, they come forward by its length, and one may have passed already.
+- A clock-out counts as a meal only once the worker is back, so their provisional charges may differ until then. A meal that begins or ends a stretch has to be recorded as a break.
+
 In the JSON and the library, each shortfall and each person still working has `shifts`, a list of the stretch's ids, even if there's only one. `shift` is the first of them.
 
 ## The library
