@@ -17,6 +17,7 @@ pub type Rule = policy.Rule
 pub type Kind = policy.Kind
 pub type PremiumMinutes = policy.PremiumMinutes
 pub type Cap = policy.Cap
+pub type Keeps = policy.Keeps
 pub type Minutes = policy.Minutes
 pub type PaidMinutes = policy.PaidMinutes
 pub type GapMinutes = policy.GapMinutes

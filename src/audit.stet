@@ -131,7 +131,7 @@ pub fn review(policy: Policy, shifts: [Shift], waivers: [Waiver], now: Moment) -
   Findings { charges, still_working }
 }
 
-// Sorts the charges, so that each day's cap goes to its earliest stretch, whatever is worked later.
+// Sorts the charges as they're listed, which is also the order that the cap takes as earliest.
 fn cap_in_order(cap: Cap, take charges: List<Charge>) -> List<Charge> {
   claim every day: Workday { is_within_cap(cap, result, day) }
   claim every charge in result { is_paid_fairly(cap, result, charge) }

@@ -31,7 +31,15 @@ pub data Policy {
 pub data PremiumMinutes { meal: PaidMinutes, rest: PaidMinutes }
 
 // The most that one worker is paid for one day. A limit that's none doesn't apply.
-pub data Cap { meal_premiums: Size? = none, rest_premiums: Size? = none, amount: Amount? = none }
+pub data Cap {
+  meal_premiums: Size? = none,
+  rest_premiums: Size? = none,
+  amount: Amount? = none,
+  keeps: Keeps = :earliest,
+}
+
+// Which of a day's premiums the cap goes to first.
+pub type Keeps = earliest | highest
 
 // One break, and the lengths that earn it. All but `lasts` go by time worked.
 pub data Rule {

@@ -1,6 +1,6 @@
 // Prices shortfalls, and keeps each worker's day under the cap.
 import time
-import ./policy { Amount, Cap, Kind, Money, PaidMinutes }
+import ./policy { Amount, Cap, Keeps, Kind, Money, PaidMinutes }
 import ./records { HourlyRate }
 import ./shortfalls { Shortfall }
 
@@ -26,7 +26,7 @@ pub fn pay_for(minutes: PaidMinutes, rate: HourlyRate) -> Amount {
   Money.units((rate.units * minutes + 3000) / 6000)
 }
 
-// Sets each premium to as much of the full one as its day's cap has left, going in the order given.
+// Sets each premium to as much of the full one as its day's cap has left when its turn comes.
 pub fn apply_cap(cap: Cap, charges: [Charge]) -> List<Charge> {
   claim every day: Workday { is_within_cap(cap, result, day) }
   claim every charge in result { is_paid_fairly(cap, result, charge) }
@@ -35,17 +35,25 @@ pub fn apply_cap(cap: Cap, charges: [Charge]) -> List<Charge> {
     result[i] == Charge { ..charges[i], premium: result[i].premium }
   }
 
-  var capped = List<Charge>(), allowances = Map<Workday, Cap>()
-  for charge in charges {
+  var capped = charges.map(charge => Charge { ..charge, premium: 0 })
+  var allowances = Map<Workday, Cap>()
+  for at in turns(cap.keeps, charges) {
     invariant every day: Workday { is_left(allowances.get(day) else cap, cap, capped, day) }
 
+    charge = charges[at]
     var allowance = allowances.get(charge.workday) else cap
-    premium = spend(edit allowance, charge.kind(), charge.full_premium)
+    capped[at].premium = spend(edit allowance, charge.kind(), charge.full_premium)
     allowances[charge.workday] = allowance
-    capped.push(Charge { ..charge, premium })
   }
 
   capped
+}
+
+// The charges' positions, in the order that the cap goes to them. Ties stay in the order given.
+fn turns(keeps: Keeps, charges: [Charge]) -> List<Size> {
+  var order: List<Size> = List.filled_by(charges.size, at => at)
+  if keeps is :highest { order.sort_by_int(at => -charges[at].full_premium.units) }
+  order
 }
 
 // Takes as much of one premium as the allowance has room for.

@@ -46,3 +46,22 @@ test "each worker has a cap for each day" {
   charges = [missed(:meal), missed(:meal, "Ben"), missed(:meal, date: tuesday), missed(:meal)]
   expect paid(Cap { meal_premiums: 1 }, charges) == [20, 20, 20, 0]
 }
+
+fn worth(full_premium: Amount, kind: Kind) -> Charge { Charge { ..missed(kind), full_premium } }
+
+test "the highest premiums get each limit first, and stay where they were listed" {
+  day = [worth(10, :rest), worth(20, :meal), worth(30, :rest), worth(40, :meal)]
+  highest = Cap { keeps: :highest }
+  expect paid(highest, day) == [10, 20, 30, 40]
+  expect paid(Cap { ..highest, meal_premiums: 1 }, day) == [10, 0, 30, 40]
+  expect paid(Cap { ..highest, rest_premiums: 1 }, day) == [0, 20, 30, 40]
+  expect paid(Cap { ..highest, amount: 75 }, day) == [0, 5, 30, 40]
+  expect paid(Cap { ..highest, meal_premiums: 1, amount: 75 }, day) == [5, 0, 30, 40]
+  expect paid(Cap { ..highest, amount: 75 }, []) == []
+}
+
+test "equal premiums are paid in the order given, however many there are" {
+  day = List.filled_by(100, at => worth(if at % 2 == 0 { 10 } else { 20 }, :rest))
+  expect paid(Cap { rest_premiums: 25, keeps: :highest }, day)
+    == List.filled_by(100, at => Money.units(if at % 2 == 1 and at < 50 { 2000 } else { 0 }))
+}

@@ -8,7 +8,7 @@ cd payroll
 stet add "$library" restaurants/break_premiums
 
 cat > src/main.stet <<'END'
-import restaurants/break_premiums { Break, Cap, Policy, PremiumMinutes, Rule, Shift, Waiver }
+import restaurants/break_premiums { Break, Cap, Keeps, Policy, PremiumMinutes, Rule, Shift, Waiver }
 import time
 import tzdata
 
@@ -58,6 +58,17 @@ fn main() {
       Console.print("{charge.shift} of {charge.shifts.join("+")}: by {deadline}, {charge.premium}")
     }
   }
+
+  // Ana serves lunch, and then tends bar at a higher rate.
+  lunch = Shift { ..shifts[0], end: morning + 330m, hourly_rate: 16 }
+  bar = Shift { ..shifts[1], end: morning + 870m, hourly_rate: 30 }
+  rest = Rule { name: "rest", kind: :rest, shifts_over: 210, lasts: 10, begin_by: 240 }
+  for keeps in [Keeps.highest, Keeps.earliest] {
+    daily_cap = Cap { meal_premiums: 1, rest_premiums: 1, keeps }
+    terms = Policy { ..policy, rules: policy.rules + [rest], daily_cap }
+    two_jobs = break_premiums.review(terms, [bar, lunch], [], morning + 54h)
+    Console.print("{keeps}: {two_jobs.charges.map(charge => charge.premium)}, {two_jobs.total()}")
+  }
 }
 END
 
@@ -70,4 +81,6 @@ Ana 2027-01-04: 20.00
 Ben 2027-01-03: 20.00
 Cy: meal
 1 of 1+2: by 13:15, 20.00
+highest: [0.00, 0.00, 30.00, 30.00], 60.00
+earliest: [16.00, 16.00, 0.00, 0.00], 32.00
 END
