@@ -76,6 +76,21 @@ pub fn Policy.day_of(self, clock_in: Moment) -> time.Date {
 // No Date is earlier, so `to_local` also gives this one for any time before it.
 const first_date = time.Date { year: 0, month: 1, day: 1 }
 
+// The earliest day that a clock-in at `now` or later could belong to. It's now's own day, unless
+// the clocks are about to go back.
+pub fn Policy.first_open_day(self, now: Moment) -> time.Date {
+  var earliest = @day_of(now), reached = now
+  while @time_zone.next_change(reached) is some(change) and change - now <= longest_setback {
+    earliest = min(earliest, @day_of(change))
+    reached = change
+  }
+
+  earliest
+}
+
+// No two values of `zone.OffsetSeconds` are this far apart.
+const longest_setback = 15 * 24h
+
 // Whether a shift that began at `clock_in` would continue one that ended at `clock_out`.
 pub fn Policy.joins(self, clock_out: Moment, clock_in: Moment) -> Bool {
   @join_within is some(most) and clock_in - clock_out <= most * 1m
