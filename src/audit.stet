@@ -3,6 +3,7 @@ part proofs/audit
 
 import ./deadlines { NextBreak, is_full_warning }
 import ./mistakes { Mistake, can_be_true }
+import ./open_days { workday_of }
 import ./policy { Cap, Money, Policy }
 import ./premiums { Charge, Workday, is_paid_fairly, is_within_cap, pay_for }
 import ./records { Break, Shift, Waiver }
@@ -81,6 +82,9 @@ pub fn review(policy: Policy, shifts: [Shift], waivers: [Waiver], now: Moment) -
   if not found.is_empty() { fail BadRecords { mistakes: found } }
 
   judged = stretches.find(policy, shifts, now)
+
+  // Unless the cap keeps the highest, more work on a day can't change its earlier charges.
+  open = if policy.daily_cap.keeps is :highest { open_days.find(policy, judged, now) } else { none }
   by_worker = waivers.group_by(waiver => waiver.worker)
   var uncapped = List<Charge>(), still_working = List<Working>()
   for at, stretch in judged {
@@ -103,7 +107,8 @@ pub fn review(policy: Policy, shifts: [Shift], waivers: [Waiver], now: Moment) -
       requirements.only_own_waivers_matter(policy, signed, waivers, stretch, stretch.length(now))
     }
 
-    added = uncapped_charges(policy, signed, stretch, now)
+    is_contested = open is some(days) and days.has(workday_of(policy, stretch))
+    added = uncapped_charges(policy, signed, stretch, now, is_contested)
     prove every i in 0..at {
       is_settled(judged[i], due(policy, waivers, judged[i], now), uncapped + added)
     } by {
@@ -171,11 +176,13 @@ pub fn Findings.total(self) -> Money {
   @charges.sum(charge => charge.premium)
 }
 
+// A day is contested if a higher premium could yet take its cap.
 fn uncapped_charges(
   policy: Policy,
   waivers: [Waiver],
   stretch: Stretch,
   now: Moment,
+  is_contested: Bool,
 ) -> List<Charge> {
   claim every charge in result {
     is_justified(policy, stretch, due(policy, waivers, stretch, now), now, charge)
@@ -191,14 +198,15 @@ fn uncapped_charges(
     full_premium =
       pay_for(policy.premium_minutes.for_kind(shortfall.need.kind), stretch.hourly_rate)
     Charge {
-      workday: Workday { worker: stretch.worker, date: policy.day_of(stretch.start) },
+      workday: workday_of(policy, stretch),
       shift: stretch.id,
       shifts: stretch.shifts,
       clock_in: stretch.start,
       shortfall,
       full_premium,
       premium: full_premium,
-      is_provisional: stretch.may_go_on(policy, now),
+      is_provisional: stretch.may_go_on(policy, now)
+        or (is_contested and policy.daily_cap.applies_to(shortfall.need.kind)),
     }
   })
 

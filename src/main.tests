@@ -661,6 +661,49 @@ test "a higher premium on another day takes nothing from this one" with scenario
   })
 }
 
+test "a premium that a higher one could still displace is provisional until the day ends"
+    with scenarios {
+  afternoon = "policy shifts breaks --now 2027-01-04T14:00"
+  open: List<Text> = ["16.00 provisional", "16.00 provisional", "32.00"]
+  final: List<Text> = ["16.00", "16.00", "32.00"]
+  with_sample(() => {
+    write_records([lunch])
+    write_file("policy", with_cap([each(one_of_each, `"amount": 70.00`), highest]))
+    expect costs(afternoon) == open and deadline_rows(afternoon) == []
+    expect costs("policy shifts breaks --now 2027-01-04T23:59:59") == open
+    expect costs("policy shifts breaks --now 2027-01-05T00:00") == final
+
+    write_file("policy", with_cap([`"meal_premiums": 1`, highest]))
+    expect costs(afternoon) == ["16.00", "16.00 provisional", "32.00"]
+
+    write_file("policy", each(policy_file, with_cap([highest])))
+    expect costs(afternoon) == final
+  })
+}
+
+test "it's provisional after that, while one of the worker's stretches on that day may go on"
+    with scenarios {
+  late = "2,Ana,2027-01-04 23:00,,30.00"
+  night = "policy shifts breaks --now 2027-01-05T01:00"
+  open: List<Text> = ["16.00 provisional", "16.00 provisional", "32.00"]
+  final: List<Text> = ["16.00", "16.00", "32.00"]
+  with_sample(() => {
+    write_file(
+      "policy",
+      with_cap([one_of_each, highest]).replace(`"rules"`, `"join_within": 60, "rules"`),
+    )
+    write_records([lunch, late])
+    expect costs(night) == open
+
+    write_records([lunch, late.replace(",,", ",2027-01-05 00:00,")])
+    expect costs(night) == open
+    expect costs("{night}:01") == final
+
+    write_records([lunch, each(late.replace("Ana", "Ben"), late.replace("04 23:00", "05 00:00"))])
+    expect costs(night) == final
+  })
+}
+
 test "a wrong keeps is a wrong policy, and is named" with scenarios {
   value = each(
     `"lowest"`,

@@ -6,7 +6,7 @@ import time
 import zone { Offset, Zone }
 import ./audit
 import ./mistakes { Flaw, Mistake }
-import ./policy { Cap, Kind, Money, Policy, PremiumMinutes, Rule }
+import ./policy { Cap, Keeps, Kind, Money, Policy, PremiumMinutes, Rule }
 import ./premiums { Charge, Workday }
 import ./records { Break, Rate, Shift, Waiver }
 import ./samples { minute, monday, tuesday }
@@ -75,10 +75,12 @@ fn ModelStretch.times_at(self, minutes: Int) -> (Moment, Moment) {
   (first, last)
 }
 
-fn model_day(policy: Policy, stretch: ModelStretch) -> time.Date {
+fn model_day(policy: Policy, stretch: ModelStretch) -> time.Date { day_at(policy, stretch.start) }
+
+fn day_at(policy: Policy, clock_in: Moment) -> time.Date {
   time.date(
-    stretch.start
-      + policy.time_zone.offset_at(stretch.start).seconds * 1s
+    clock_in
+      + policy.time_zone.offset_at(clock_in).seconds * 1s
       - policy.day_begins.ms_since_midnight() * 1ms
   )
 }
@@ -173,35 +175,74 @@ pub fn model_charges(
       }
     }
 
-    var total: Money = 0, paid = List<Kind>()
-    for (stretch, rule) in misses {
-      (paid_minutes, most) = match rule.kind {
-        :meal => (policy.premium_minutes.meal, policy.daily_cap.meal_premiums)
-        :rest => (policy.premium_minutes.rest, policy.daily_cap.rest_premiums)
-      }
-
-      full_premium = Money.from_ratio(stretch.hourly_rate.units * paid_minutes, 600_000, :half_up)
-        else panic("it's small")
-      var premium = full_premium
-      if paid.count(kind => kind == rule.kind) >= (most else 999) { premium = 0 }
-      if policy.daily_cap.amount is some(cap) and total + premium > cap { premium = cap - total }
-      if premium > 0 { paid.push(rule.kind) }
-      total += premium
+    cap = policy.daily_cap
+    full_premiums = misses.map(((stretch, rule)) => model_premium(policy, stretch, rule.kind))
+    premiums = model_cap(cap, misses.map(miss => miss.1.kind), full_premiums)
+    may_be_outbid = cap.keeps is :highest and may_work_more(policy, workday, now)
+    for at, miss in misses {
+      (stretch, rule) = miss
       charges.push(ModelCharge {
         workday: Workday { worker: stretch.worker, date: model_day(policy, stretch) },
         shifts: stretch.ids,
         rule: rule.name,
         opens: stretch.times_at(rule.begin_from).0,
         deadline: stretch.times_at(rule.begin_by).1,
-        full_premium,
-        premium,
-        is_provisional: stretch.end is none
-          or (now - (stretch.end else now)) / 1m <= (policy.join_within else -1),
+        full_premium: full_premiums[at],
+        premium: premiums[at],
+        is_provisional: may_go_on(policy, stretch, now)
+          or (may_be_outbid and (cap.amount is not none or most_of(cap, rule.kind) is not none)),
       })
     }
   }
 
   charges
+}
+
+fn model_premium(policy: Policy, stretch: ModelStretch, kind: Kind) -> Money {
+  minutes = if kind is :meal { policy.premium_minutes.meal } else { policy.premium_minutes.rest }
+  Money.from_ratio(stretch.hourly_rate.units * minutes, 600_000, :half_up) else panic("it's small")
+}
+
+fn most_of(cap: Cap, kind: Kind) -> Size? {
+  if kind is :meal { cap.meal_premiums } else { cap.rest_premiums }
+}
+
+// What's paid for each of one day's shortfalls.
+fn model_cap(cap: Cap, kinds: [Kind], full_premiums: [Money]) -> List<Money> {
+  var premiums = copy full_premiums, waiting = List.filled_by(kinds.size, at => at)
+  var total: Money = 0, paid = List<Kind>()
+  while waiting.first() is some(earliest) {
+    var next = earliest
+    for other in waiting {
+      if cap.keeps is :highest and full_premiums[other] > full_premiums[next] { next = other }
+    }
+
+    waiting.retain(other => other != next)
+    var premium = full_premiums[next]
+    if paid.count(kind => kind == kinds[next]) >= (most_of(cap, kinds[next]) else 999) {
+      premium = 0
+    }
+
+    if cap.amount is some(most) and total + premium > most { premium = most - total }
+    if premium > 0 { paid.push(kinds[next]) }
+    total += premium
+    premiums[next] = premium
+  }
+
+  premiums
+}
+
+fn may_go_on(policy: Policy, stretch: ModelStretch, now: Moment) -> Bool {
+  stretch.end is none or (now - (stretch.end else now)) / 1m <= (policy.join_within else -1)
+}
+
+// No drawn payroll's clock goes back by more than an hour, so an hour is far enough to look.
+fn may_work_more(policy: Policy, workday: [ModelStretch], now: Moment) -> Bool {
+  for minutes in 0..=60 {
+    if day_at(policy, now + minutes * 1m) <= model_day(policy, workday[0]) { return true }
+  }
+
+  workday.any(stretch => may_go_on(policy, stretch, now))
 }
 
 fn model_breaks_due(
@@ -306,7 +347,7 @@ fn random_kind(edit rng: Rng) -> Kind {
 pub fn offset_of(ahead: Duration) -> Offset { Offset { seconds: ahead / 1s, name: "local" } }
 
 fn random_policy(edit rng: Rng) -> Policy {
-  var rules = List<Rule>(), cap = Cap {}
+  var rules = List<Rule>(), cap = Cap { keeps: each(Keeps.all) }
   for number in 0..=rng.below(6) {
     shifts_over = rng.below(longest - 2)
     begin_from = rng.below(6)
@@ -498,7 +539,8 @@ test "the order of the records makes no difference to the charges" {
     == charges
 }
 
-// The clerk may have paid it already.
+// The clerk may have paid it already. These stretches are over, so only an open day can leave one
+// provisional.
 test "a charge that isn't provisional stays the same, whatever is worked afterward" {
   var rng = random.new(each(0..2000))
   Payroll { terms, shifts, waivers, now } = random_payroll(edit rng)
@@ -506,7 +548,7 @@ test "a charge that isn't provisional stays the same, whatever is worked afterwa
   for earlier in shifts.filter_map(shift => shift.end) {
     ended = shifts.filter(shift => shift.end is some(end) and end <= earlier)
     for charge in audit.review(terms, ended, waivers, earlier).charges {
-      expect charges.has(charge)
+      expect charges.has(charge) or (terms.daily_cap.keeps is :highest and charge.is_provisional)
     }
   }
 }
@@ -528,7 +570,20 @@ fn if_past(end: Moment?, then: Moment) -> Moment? {
 
 test "nor does a return from a clock-out change it" {
   var rng = random.new(each(0..1000))
-  Payroll { terms, shifts, waivers, now } = random_joined_payroll(edit rng)
+  expect_final_charges_to_stand(random_joined_payroll(edit rng))
+}
+
+test "nor does work around the day's end, even if the clocks go back and the day comes again" {
+  var rng = random.new(each(0..1000))
+  var payroll = random_joined_payroll(edit rng)
+  ahead = tuesday.at(payroll.terms.day_begins) - minute(300 - rng.below(2 * longest))
+  setback = (minute(300 - rng.below(2 * longest)), offset_of(ahead - rng.below(longest) * 1m))
+  payroll.terms.time_zone = Zone.from_changes(offset_of(ahead), [setback])
+  expect_final_charges_to_stand(payroll)
+}
+
+fn expect_final_charges_to_stand(payroll: Payroll) {
+  Payroll { terms, shifts, waivers, now } = payroll
   charges = audit.review(terms, shifts, waivers, now).charges
   for ago in 0..4 * longest {
     // A shift that begins at this very moment may not have been recorded yet.

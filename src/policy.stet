@@ -115,6 +115,10 @@ pub fn Cap.premiums(self, kind: Kind) -> Size? {
   }
 }
 
+pub fn Cap.applies_to(self, kind: Kind) -> Bool {
+  @amount is not none or @premiums(kind) is not none
+}
+
 // A waiver finds its rule by name.
 pub fn has_distinct_names(rules: [Rule]) -> Bool {
   claim result == rules.all_distinct(rule => rule.name)

@@ -15,7 +15,7 @@ pub data Charge {
   shortfall: Shortfall,
   full_premium: Amount,  // What it would cost with no cap.
   premium: Amount,
-  is_provisional: Bool = false,  // The stretch may not be over, so this may yet change.
+  is_provisional: Bool = false,  // Later work may yet change this.
 }
 
 // The pay for this many minutes, to the nearest cent. Half a cent goes to the worker.
