@@ -3,7 +3,7 @@ part proofs/audit
 
 import ./deadlines { NextBreak, is_full_warning }
 import ./mistakes { Mistake, can_be_true }
-import ./open_days { workday_of }
+import ./open_days { is_open, is_unfinished, workday_of }
 import ./policy { Cap, Money, Policy }
 import ./premiums { Charge, Workday, is_paid_fairly, is_within_cap, pay_for }
 import ./records { Break, Shift, Waiver }
@@ -61,7 +61,14 @@ pub fn review(policy: Policy, shifts: [Shift], waivers: [Waiver], now: Moment) -
   claim if succeeds {
     every charge in result.charges {
       any stretch in stretches.find(policy, shifts, now) {
-        is_justified(policy, stretch, due(policy, waivers, stretch, now), now, charge)
+        is_justified(policy, stretch, due(policy, waivers, stretch, now), charge)
+          and is_marked_rightly(
+            policy,
+            stretch,
+            now,
+            is_in_contest(policy, stretches.find(policy, shifts, now), now, stretch),
+            charge,
+          )
       }
     }
   }
@@ -90,7 +97,8 @@ pub fn review(policy: Policy, shifts: [Shift], waivers: [Waiver], now: Moment) -
   for at, stretch in judged {
     invariant every charge in uncapped {
       any done in judged {
-        is_justified(policy, done, due(policy, waivers, done, now), now, charge)
+        is_justified(policy, done, due(policy, waivers, done, now), charge)
+          and is_marked_rightly(policy, done, now, is_in_contest(policy, judged, now, done), charge)
       }
     }
 
@@ -185,7 +193,8 @@ fn uncapped_charges(
   is_contested: Bool,
 ) -> List<Charge> {
   claim every charge in result {
-    is_justified(policy, stretch, due(policy, waivers, stretch, now), now, charge)
+    is_justified(policy, stretch, due(policy, waivers, stretch, now), charge)
+      and is_marked_rightly(policy, stretch, now, is_contested, charge)
   }
 
   claim is_settled(stretch, due(policy, waivers, stretch, now), result)
@@ -251,7 +260,6 @@ spec fn is_justified(
   policy: Policy,
   stretch: Stretch,
   needs: [Requirement],
-  now: Moment,
   charge: Charge,
 ) -> Bool {
   minutes = if charge.shortfall.need.kind is :meal {
@@ -266,15 +274,29 @@ spec fn is_justified(
     and charge.workday.worker == stretch.worker
     and charge.workday.date == policy.day_of(stretch.start)
     and charge.full_premium == pay_for(minutes, stretch.hourly_rate)
-    and charge.is_provisional
-      == (if stretch.end is some(clock_out) {
-        policy.join_within is some(most) and now - clock_out <= most * 60s
-      } else {
-        true
-      })
     and needs.has(charge.shortfall.need)
     and is_true_of(charge.shortfall.fault, charge.shortfall.need, stretch.breaks)
     and not can_satisfy_all(needs, stretch.breaks)
+}
+
+// It's provisional just if its stretch may go on, or a limit that it's under is still contested.
+spec fn is_marked_rightly(
+  policy: Policy,
+  stretch: Stretch,
+  now: Moment,
+  is_contested: Bool,
+  charge: Charge,
+) -> Bool {
+  cap = policy.daily_cap
+  limit = if charge.shortfall.need.kind is :meal { cap.meal_premiums } else { cap.rest_premiums }
+  charge.is_provisional
+    == (is_unfinished(policy, stretch, now)
+      or (is_contested and (cap.amount is not none or limit is not none)))
+}
+
+spec fn is_in_contest(policy: Policy, judged: [Stretch], now: Moment, stretch: Stretch) -> Bool {
+  day = Workday { worker: stretch.worker, date: policy.day_of(stretch.start) }
+  policy.daily_cap.keeps is :highest and is_open(policy, judged, now, day)
 }
 
 // There's one charge for each requirement that the best pairing leaves out, and none for the rest.

@@ -10,6 +10,8 @@ pub data OpenDays {
 }
 
 pub fn find(policy: Policy, judged: [Stretch], now: Moment) -> OpenDays {
+  claim every day: Workday { result.has(day) == is_open(policy, judged, now, day) }
+
   going_on = judged
     .filter(stretch => stretch.may_go_on(policy, now))
     .map(stretch => workday_of(policy, stretch))
@@ -20,4 +22,18 @@ pub fn OpenDays.has(self, day: Workday) -> Bool { day.date >= @first or @going_o
 
 pub fn workday_of(policy: Policy, stretch: Stretch) -> Workday {
   Workday { worker: stretch.worker, date: policy.day_of(stretch.start) }
+}
+
+pub spec fn is_open(policy: Policy, judged: [Stretch], now: Moment, day: Workday) -> Bool {
+  day.date >= policy.first_open_day(now) or any stretch in judged {
+    stretch.worker == day.worker
+      and policy.day_of(stretch.start) == day.date
+      and is_unfinished(policy, stretch, now)
+  }
+}
+
+// It hasn't ended, or the worker may come back to it.
+pub spec fn is_unfinished(policy: Policy, stretch: Stretch, now: Moment) -> Bool {
+  clock_out = stretch.end else return true
+  policy.join_within is some(most) and now - clock_out <= most * 60s
 }

@@ -37,7 +37,15 @@ pub fn apply_cap(cap: Cap, charges: [Charge]) -> List<Charge> {
 
   var capped = charges.map(charge => Charge { ..charge, premium: 0 })
   var allowances = Map<Workday, Cap>()
-  for at in turns(cap.keeps, charges) {
+  order = turns(cap.keeps, charges)
+  for done, at in order {
+    invariant capped.size == charges.size
+    invariant every i in 0..charges.size {
+      capped[i] == Charge { ..charges[i], premium: capped[i].premium }
+    }
+
+    invariant every t in done..order.size { capped[order[t]].premium == 0 }
+    invariant every t in 0..done { is_paid_fairly(cap, capped, capped[order[t]]) }
     invariant every day: Workday { is_left(allowances.get(day) else cap, cap, capped, day) }
 
     charge = charges[at]
@@ -51,6 +59,10 @@ pub fn apply_cap(cap: Cap, charges: [Charge]) -> List<Charge> {
 
 // The charges' positions, in the order that the cap goes to them. Ties stay in the order given.
 fn turns(keeps: Keeps, charges: [Charge]) -> List<Size> {
+  claim result.size == charges.size and result.all_distinct(at => at)
+  claim every at in result { at < charges.size }
+  claim every at in 0..charges.size { result.has(at) }
+
   var order: List<Size> = List.filled_by(charges.size, at => at)
   if keeps is :highest { order.sort_by_int(at => -charges[at].full_premium.units) }
   order
