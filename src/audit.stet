@@ -5,7 +5,9 @@ import ./deadlines { NextBreak, is_full_warning }
 import ./mistakes { Mistake, can_be_true }
 import ./open_days { is_open, is_unfinished, workday_of }
 import ./policy { Cap, Money, Policy }
-import ./premiums { Charge, Workday, is_paid_fairly, is_within_cap, pay_for }
+import ./premiums {
+  Charge, Workday, is_paid_fairly, is_within_cap, keeps_highest, pay_for, pays_most,
+}
 import ./records { Break, Shift, Waiver }
 import ./requirements { Requirement, owed }
 import ./shortfalls { can_satisfy_all, is_best, is_true_of }
@@ -50,6 +52,15 @@ pub fn review(policy: Policy, shifts: [Shift], waivers: [Waiver], now: Moment) -
 
   claim if succeeds {
     every charge in result.charges { is_paid_fairly(policy.daily_cap, result.charges, charge) }
+  }
+
+  // With `:highest`, no other choice of premiums within the cap would pay a worker more for a day.
+  claim if succeeds and policy.daily_cap.keeps is :highest {
+    every day: Workday { pays_most(policy.daily_cap, result.charges, day) }
+  }
+
+  claim if succeeds and policy.daily_cap.keeps is :highest {
+    keeps_highest(policy.daily_cap, result.charges)
   }
 
   // The claims below are about these stretches.
@@ -148,6 +159,10 @@ pub fn review(policy: Policy, shifts: [Shift], waivers: [Waiver], now: Moment) -
 fn cap_in_order(cap: Cap, take charges: List<Charge>) -> List<Charge> {
   claim every day: Workday { is_within_cap(cap, result, day) }
   claim every charge in result { is_paid_fairly(cap, result, charge) }
+  claim if cap.keeps is :highest {
+    keeps_highest(cap, result) and every day: Workday { pays_most(cap, result, day) }
+  }
+
   claim every capped in result {
     any charge in old charges { capped == Charge { ..charge, premium: capped.premium } }
   }

@@ -1,4 +1,6 @@
 // Prices shortfalls, and keeps each worker's day under the cap.
+part proofs/premiums
+
 import time
 import ./policy { Amount, Cap, Keeps, Kind, Money, PaidMinutes }
 import ./records { HourlyRate }
@@ -35,6 +37,13 @@ pub fn apply_cap(cap: Cap, charges: [Charge]) -> List<Charge> {
     result[i] == Charge { ..charges[i], premium: result[i].premium }
   }
 
+  claim if cap.keeps is :highest { keeps_highest(cap, result) }
+  claim if cap.keeps is :highest {
+    every day: Workday { pays_most(cap, result, day) }
+  } by {
+    highest_pays_most(cap, result)
+  }
+
   var capped = charges.map(charge => Charge { ..charge, premium: 0 })
   var allowances = Map<Workday, Cap>()
   order = turns(cap.keeps, charges)
@@ -46,6 +55,13 @@ pub fn apply_cap(cap: Cap, charges: [Charge]) -> List<Charge> {
 
     invariant every t in done..order.size { capped[order[t]].premium == 0 }
     invariant every t in 0..done { is_paid_fairly(cap, capped, capped[order[t]]) }
+    invariant every t in 0..done { is_whole_or_last(cap, capped, capped[order[t]]) }
+    invariant every t in 0..done {
+      every s in 0..t {
+        is_served_first(cap, capped, capped[order[s]], capped[order[t]])
+      }
+    }
+
     invariant every day: Workday { is_left(allowances.get(day) else cap, cap, capped, day) }
 
     charge = charges[at]
@@ -62,6 +78,13 @@ fn turns(keeps: Keeps, charges: [Charge]) -> List<Size> {
   claim result.size == charges.size and result.all_distinct(at => at)
   claim every at in result { at < charges.size }
   claim every at in 0..charges.size { result.has(at) }
+  claim if keeps is :highest {
+    every t in 0..result.size {
+      every s in 0..t {
+        charges[result[s]].full_premium >= charges[result[t]].full_premium
+      }
+    }
+  }
 
   var order: List<Size> = List.filled_by(charges.size, at => at)
   if keeps is :highest { order.sort_by_int(at => -charges[at].full_premium.units) }
@@ -97,6 +120,53 @@ pub spec fn is_paid_fairly(cap: Cap, charges: [Charge], charge: Charge) -> Bool 
   kind = charge.shortfall.need.kind
   limit = if kind is :meal { cap.meal_premiums } else { cap.rest_premiums }
   limit is some(most) and premiums_paid(charges, charge.workday, kind) == most
+}
+
+// No other choice of premiums for these shortfalls pays more for the day, and stays within its cap.
+pub spec fn pays_most(cap: Cap, charges: [Charge], day: Workday) -> Bool {
+  every rival: List<Charge> {
+    if is_repricing(rival, charges) and is_within_cap(cap, rival, day) {
+      cents_paid(rival, day) <= cents_paid(charges, day)
+    }
+  }
+}
+
+// The same charges, each at anything up to its full premium.
+spec fn is_repricing(rival: [Charge], charges: [Charge]) -> Bool {
+  rival.size == charges.size and every i, charge in charges {
+    rival[i] == Charge { ..charge, premium: rival[i].premium }
+      and rival[i].premium <= charge.full_premium
+  }
+}
+
+// Each premium is served before any that's lower, and only the amount leaves one paid in part.
+pub spec fn keeps_highest(cap: Cap, charges: [Charge]) -> Bool {
+  every charge in charges {
+    is_whole_or_last(cap, charges, charge) and every other in charges {
+      if charge.full_premium > other.full_premium { is_served_first(cap, charges, charge, other) }
+    }
+  }
+}
+
+// It's paid in full or not at all, unless its day has reached the amount.
+spec fn is_whole_or_last(cap: Cap, charges: [Charge], charge: Charge) -> Bool {
+  if 0 < charge.premium < charge.full_premium {
+    cap.amount is some(most) and cents_paid(charges, charge.workday) == most.units
+  }
+}
+
+// If it's cut and the other is paid, that's only because its own kind's number has run out.
+spec fn is_served_first(cap: Cap, charges: [Charge], charge: Charge, other: Charge) -> Bool {
+  kind = charge.shortfall.need.kind
+  limit = if kind is :meal { cap.meal_premiums } else { cap.rest_premiums }
+  if charge.workday == other.workday
+      and charge.premium < charge.full_premium
+      and other.premium > 0 {
+    other.shortfall.need.kind != kind
+      and charge.premium == 0
+      and limit is some(most)
+      and premiums_paid(charges, charge.workday, kind) == most
+  }
 }
 
 pub spec fn cents_paid(charges: [Charge], day: Workday) -> Int {
