@@ -79,8 +79,23 @@ const first_date = time.Date { year: 0, month: 1, day: 1 }
 // The earliest day that a clock-in at `now` or later could belong to. It's now's own day, unless
 // the clocks are about to go back.
 pub fn Policy.first_open_day(self, now: Moment) -> time.Date {
+  claim any clock_in: Moment { clock_in >= now and @day_of(clock_in) == result }
+  claim every clock_in: Moment {
+    if is_in_calendar(now) and is_in_calendar(clock_in) and clock_in >= now {
+      @day_of(clock_in) >= result
+    }
+  }
+
   var earliest = @day_of(now), reached = now
   while @time_zone.next_change(reached) is some(change) and change - now <= longest_setback {
+    invariant now <= reached and earliest <= @day_of(reached) and earliest <= @day_of(now)
+    invariant any clock_in: Moment { clock_in >= now and @day_of(clock_in) == earliest }
+    invariant every clock_in: Moment {
+      if is_in_calendar(now) and now <= clock_in <= reached and is_in_calendar(clock_in) {
+        @day_of(clock_in) >= earliest
+      }
+    }
+
     earliest = min(earliest, @day_of(change))
     reached = change
   }
@@ -124,4 +139,9 @@ pub fn has_distinct_names(rules: [Rule]) -> Bool {
   claim result == rules.all_distinct(rule => rule.name)
 
   rules.all(rule => rules.count(other => other.name == rule.name) == 1)
+}
+
+// It's well inside the years 0 to 9999, outside which a local time is clamped.
+spec fn is_in_calendar(moment: Moment) -> Bool {
+  time.min_millis + longest_setback.ms() <= moment.ms() <= time.max_millis - longest_setback.ms()
 }
