@@ -43,6 +43,13 @@ awk -F, -v OFS=, 'NR == 1 { print; next } {
 grep -q '^Total  *4200000.00$' report
 test "$(grep -c '[0-9]+[0-9]*b .*short by 5m' report)" = 168000
 
+# With a rest worth 15.00 and the highest kept, it's the rest that's cut and no longer the meal.
+sed 's/"rest": 60/"rest": 45/; s/"amount": 30/"amount": 30, "keeps": "highest"/' policy.json > highest.json
+"$PROGRAM" highest.json shifts.csv breaks.csv waivers.csv > report
+grep -q '^Total  *3780000.00$' report
+test "$(grep -c 'capped from' report)" = 84000
+test "$(grep -c 'short by 5m  *10.00  capped from 15.00$' report)" = 84000
+
 # A report that couldn't be written isn't a success.
 code=0
 "$PROGRAM" policy.json shifts.csv breaks.csv waivers.csv >&- 2> errors || code=$?
