@@ -18,7 +18,7 @@ In the JSON and the library, each person still working has `breaks_due`, a list 
 | `day_begins` | The local time at which a day begins, as HH:MM from `"00:00"` (if left out) to `"23:59"`. A shift that starts earlier belongs to the date before. |
 | `rules` | One for each break. A shift over `shifts_over`, and no longer than any `shifts_up_to`, earns a `meal` or `rest` that `lasts` at least so long. It must begin when from `begin_from` (0 if left out) to `begin_by` has been worked. Shifts' lengths, here and in waivers, are time worked too. |
 | `premium_minutes` | The minutes of pay that one `meal` or `rest` shortfall costs. |
-| `daily_cap` | For each worker and day, any of: the most `meal_premiums`, the most `rest_premiums`, and the largest total `amount` of money. |
+| `daily_cap` | For each worker and day, any of: the most `meal_premiums`, the most `rest_premiums`, and the largest total `amount` of money. Its `keeps` is `"earliest"` (if left out) or `"highest"`, and says which premiums are paid first. |
 | `join_within` | Optional, in whole minutes from 0 to 720. A shift that begins no more than this long after the same worker's previous one ends continues it. |
 | `unpaid_meals` | `true` or `false` (if left out). If true, a recorded meal isn't time worked, whatever its length, unless it was interrupted. Rests always are. |
 
@@ -29,6 +29,23 @@ In the JSON and the library, each person still working has `breaks_due`, a list 
 | Waivers | `worker,rule,shifts_over,shifts_up_to,signed` | `rule` is a rule's `name`, and `signed` is a date. |
 
 A name identifies a worker. "Jose" and "José" are two people, each with their own cap and waivers, and two people with one name count as one. Where names could be confused, put staff numbers in the `worker` column.
+
+## Which premiums the cap keeps
+With `"keeps": "earliest"`, a worker's cap for a day goes to their shortfalls in the order that they're listed. With `"highest"`, it goes first to the highest full premium, then to the next highest, and so on. Between equal ones, the first listed wins. That goes for all three limits, and the premium that reaches the `amount` is paid in part. The shortfalls, their full premiums and their order in the report are the same either way.
+
+Say that Ana serves lunch at 16.00 and tends bar at 30.00, with no breaks in either. The sample's policy pays her 32.00, for lunch's two shortfalls. With
+
+    "daily_cap": {"meal_premiums": 1, "rest_premiums": 1, "keeps": "highest"}
+
+it pays her 60.00:
+
+    Worker  Day         Shift  Break       Shortfall                    Premium
+    Ana     2027-01-04  1      first rest  missing, due 08:00 to 12:00     0.00  capped from 16.00
+    Ana     2027-01-04  1      first meal  missing, due 08:00 to 13:00     0.00  capped from 16.00
+    Ana     2027-01-04  2      first rest  missing, due 17:00 to 21:00    30.00
+    Ana     2027-01-04  2      first meal  missing, due 17:00 to 22:00    30.00
+
+A report run between her two shifts shows lunch's premiums at 16.00, and the bar shift then cuts them. So with `"highest"`, a charge that any limit applies to is marked provisional while its day is *open*. That lasts until no new shift could begin on that day, and none of the worker's stretches on it may go on.
 
 ## Clock-outs and unpaid meals
 `join_within` is for a timeclock that starts a new row at each lunch or job change, and `unpaid_meals` keeps lunch from counting as work. Each works without the other.
@@ -64,7 +81,7 @@ for charge in findings.charges {
 }
 ```
 
-A `Policy` has the same fields as the file. Its `time_zone` is a `Zone`, such as `tzdata.load("America/Los_Angeles")` gives, and its optional `day_begins` is a `time.TimeOfDay`. `review` works out the stretches and their days from the policy.
+A `Policy` has the same fields as the file. Its `time_zone` is a `Zone`, such as `tzdata.load("America/Los_Angeles")` gives, and its optional `day_begins` is a `time.TimeOfDay`. A `Cap`'s `keeps` is `:earliest` or `:highest`. `review` works out the stretches and their days from the policy.
 
 ## What's proved
 `review` refuses exactly those records that can't be true, as [NOTES.md](NOTES.md) lists them. So nothing is priced while a worker is on two breaks at once, as they would be if one was entered twice, or while a worker's name is typed two ways. Which spellings count as one name is only tested. Whenever `review` returns findings:
@@ -74,11 +91,12 @@ A `Policy` has the same fields as the file. Its `time_zone` is a `Zone`, such as
 - Each stretch's breaks are paired to satisfy the most requirements, and no break satisfies two. Where it has to choose, the earlier deadline wins.
 - Each due requirement that this pairing leaves out is charged once, and nothing else is. So nothing is charged to a stretch if some valid pairing satisfies all of its requirements.
 - A break that's called late, short or interrupted is one of that stretch's, and really was.
-- A charge is provisional just if its stretch hasn't ended, or ended no more than `join_within` ago.
+- A charge is provisional just if its stretch hasn't ended, or ended no more than `join_within` ago, or, with `"highest"`, a limit applies to it and its day is open. No later clock-in can belong to a day that isn't open, even if the clocks go back. That last leaves out times within 15 days of the ends of the years 0 to 9999.
 - A waiver removes only the break that it names, on the lengths that it names, for the worker who had signed it by the stretch's day.
 - Each charge is on its stretch's day, which is the date of the first clock-in in the policy's time zone, or the date before (if there is one) when the clock read earlier than `day_begins`. That takes the zone library's word for what the clock read.
 - A worker's premiums for a day never exceed any limit of the cap.
 - Each premium is the policy's minutes at the highest rate in its stretch, to the nearest cent. It's less only if that day's cap was reached.
+- With `"highest"`, no other choice of premiums within the cap would pay a worker more for the day. A premium is never cut while a lower one of that day is paid, unless they're of different kinds and its own kind's number has run out. Which of two equal premiums is paid is only tested.
 - Everyone who is still working is listed once, in the order of their open shifts, and nobody else is.
 - They're given every break whose deadline hasn't passed, and that they'd miss by leaving now or at any later time without another break. They can't miss one by leaving at or before its "if working past" time. This counts a break that's still going on as long enough, and supposes unbroken work from now. That the warning holds if they take more unpaid time is only tested.
 - They're given no other: each deadline hasn't passed, and is for a break that they'd miss by leaving just after its "if working past" time, or now if it has none.
@@ -92,11 +110,11 @@ The proofs are about calls that return. No index in this project's code can go o
 They're about `review` in src/audit.stet. That the public `review` passes its arguments on to it is only tested.
 
 ## What's only tested
-- Against a model that tries every pairing, on 8,000 random payrolls, half of them with `join_within`, `unpaid_meals` or both: which name a shortfall gets, including that it's "missing" only if no leftover break explains it; who wins when two deadlines are the same; which premiums the cap cuts; the order of the charges; and that breaks due which tie are in the policy's order.
+- Against a model that tries every pairing, on 8,000 random payrolls, half of them with `join_within`, `unpaid_meals` or both, and each with both values of `keeps`: which name a shortfall gets, including that it's "missing" only if no leftover break explains it; who wins when two deadlines are the same; which premiums the cap cuts with `"earliest"`, or among equal ones; the order of the charges; and that breaks due which tie are in the policy's order.
 - Against that model, on 1,200 payrolls around the start of a day and clock changes: the whole command, from its files to the JSON's charges and the printed totals.
-- On 1,000 or more random payrolls each: that later work, or a return from a clock-out, never changes a charge that isn't provisional; that the records' order never changes any; that neither cutting a shift into touching rows nor recording an unpaid meal as a clock-out changes a premium; and that each break that's charged was warned of in time, whatever unpaid time came after.
+- On 1,000 or more random payrolls each, with both values of `keeps`: that later work, or a return from a clock-out, never changes a charge that isn't provisional, even around a day's end; that the records' order never changes any; that neither cutting a shift into touching rows nor recording an unpaid meal as a clock-out changes a premium; and that each break that's charged was warned of in time, whatever unpaid time came after.
 - On random payrolls with one bad record: that the refusal names that record and its flaw. With a repeated id too: that nothing is said about that id's breaks.
-- By examples: reading `day_begins`, `join_within` and `unpaid_meals`; the order of a stretch's ids where shifts begin together; refusing files and local times that can't be read; the wording of the other two tables, with the deadlines that they print; the JSON's other fields; reading the clock; the exit codes; and adding the library to another project.
+- By examples: reading `day_begins`, `join_within`, `unpaid_meals` and `keeps`; the order of a stretch's ids where shifts begin together; refusing files and local times that can't be read; the wording of the other two tables, with the deadlines that they print; the JSON's other fields; reading the clock; the exit codes; and adding the library to another project.
 
 ## What's checked at run time
 The rules on a policy, a waiver and a rate, such as their ranges and that no two rules share a name, are checked whenever one is read or built. The proofs rely on them.
