@@ -84,35 +84,38 @@ for charge in findings.charges {
 A `Policy` has the same fields as the file. Its `time_zone` is a `Zone`, such as `tzdata.load("America/Los_Angeles")` gives, and its optional `day_begins` is a `time.TimeOfDay`. A `Cap`'s `keeps` is `:earliest` or `:highest`. `review` works out the stretches and their days from the policy.
 
 ## What's proved
-`review` refuses exactly those records that can't be true, as [NOTES.md](NOTES.md) lists them. So nothing is priced while a worker is on two breaks at once, as they would be if one was entered twice, or while a worker's name is typed two ways. Which spellings count as one name is only tested. Whenever `review` returns findings:
+`review` refuses exactly those records that can't be true, as [NOTES.md](NOTES.md) lists them. So nothing is priced while a worker is on two breaks at once, as they would be if one was entered twice, or while a worker's name is typed two ways. Which spellings count as one name is only tested, and some get through as two workers, such as "Yılmaz" and "YILMAZ", or "De La Cruz" and "DeLaCruz".
+
+Whenever `review` returns findings:
 - Each shift is in just one stretch. A stretch's shifts are one worker's, each beginning within `join_within` of the last one's end, and more than that lies between any two of a worker's stretches. Without the setting, each shift is its own stretch.
 - A stretch's breaks are its shifts' breaks and a meal for each gap that has a length, and no two of them overlap. Its time worked is all of its time but the gaps and, with `unpaid_meals`, the meals that weren't interrupted.
 - The breaks that a stretch earns go by its time worked. A break is in its window just if the time worked before it began is in the rule's range.
 - Each stretch's breaks are paired to satisfy the most requirements, and no break satisfies two. Where it has to choose, the earlier deadline wins.
-- Each due requirement that this pairing leaves out is charged once, and nothing else is. So nothing is charged to a stretch if some valid pairing satisfies all of its requirements.
+- Each requirement that this pairing leaves out is charged once, and nothing else is. So nothing is charged to a stretch if some valid pairing satisfies all of its requirements. For someone still working, only those whose deadlines have passed count.
 - A break that's called late, short or interrupted is one of that stretch's, and really was.
-- A charge is provisional just if its stretch hasn't ended, or ended no more than `join_within` ago, or, with `"highest"`, a limit applies to it and its day is open. No later clock-in can belong to a day that isn't open, even if the clocks go back. That last leaves out times within 15 days of the ends of the years 0 to 9999.
+- A charge is provisional if its stretch hasn't ended, or ended no more than `join_within` ago. With `"highest"`, it's also provisional while its day is open, if a limit of the cap applies to it. No other charge is. That later work never changes the others is only tested.
+- No later clock-in can belong to a day that isn't open, even if the clocks go back. The proof covers all times but the first 15 days of the year 0 and the last 15 of 9999.
 - A waiver removes only the break that it names, on the lengths that it names, for the worker who had signed it by the stretch's day.
 - Each charge is on its stretch's day, which is the date of the first clock-in in the policy's time zone, or the date before (if there is one) when the clock read earlier than `day_begins`. That takes the zone library's word for what the clock read.
 - A worker's premiums for a day never exceed any limit of the cap.
 - Each premium is the policy's minutes at the highest rate in its stretch, to the nearest cent. It's less only if that day's cap was reached.
 - With `"highest"`, no other choice of premiums within the cap would pay a worker more for the day. A premium is never cut while a lower one of that day is paid, unless they're of different kinds and its own kind's number has run out. Which of two equal premiums is paid is only tested.
 - Everyone who is still working is listed once, in the order of their open shifts, and nobody else is.
-- They're given every break whose deadline hasn't passed, and that they'd miss by leaving now or at any later time without another break. They can't miss one by leaving at or before its "if working past" time. This counts a break that's still going on as long enough, and supposes unbroken work from now. That the warning holds if they take more unpaid time is only tested.
+- They're given every break whose deadline hasn't passed, and that they'd miss if they took no more breaks, whenever they left. They can't miss one by leaving at or before its "if working past" time. This counts a break that's still going on as long enough, and supposes unbroken work from now. That the warning holds if they take more unpaid time is only tested.
 - They're given no other: each deadline hasn't passed, and is for a break that they'd miss by leaving just after its "if working past" time, or now if it has none.
 - Each break is given once, in order of deadline and then of which is owed soonest. `next_break` is the first.
 
 Of the command:
 - The table of totals has one row for each worker who has a charge. That row, the grand total and their provisional parts are exact sums. The JSON's entries have each charge's worker, day and premium, and its total is their sum. Both proofs stop at the rows and entries, before they're laid out and printed.
 
-The proofs are about calls that return. No index in this project's code can go out of range, but they don't rule out every panic: a total could overflow after billions of charges, and the pairing recurses as deep as the policy has rules. Nor do they rule out running out of memory.
+The proofs are about calls that return. They don't rule out every panic, or running out of memory: a total could overflow after billions of charges, the pairing recurses as deep as the policy has rules, and two indexes in the code for the cap are only checked at run time.
 
 They're about `review` in src/audit.stet. That the public `review` passes its arguments on to it is only tested.
 
 ## What's only tested
 - Against a model that tries every pairing, on 8,000 random payrolls, half of them with `join_within`, `unpaid_meals` or both, and each with both values of `keeps`: which name a shortfall gets, including that it's "missing" only if no leftover break explains it; who wins when two deadlines are the same; which premiums the cap cuts with `"earliest"`, or among equal ones; the order of the charges; and that breaks due which tie are in the policy's order.
 - Against that model, on 1,200 payrolls around the start of a day and clock changes: the whole command, from its files to the JSON's charges and the printed totals.
-- On 1,000 or more random payrolls each, with both values of `keeps`: that later work, or a return from a clock-out, never changes a charge that isn't provisional, even around a day's end; that the records' order never changes any; that neither cutting a shift into touching rows nor recording an unpaid meal as a clock-out changes a premium; and that each break that's charged was warned of in time, whatever unpaid time came after.
+- On 1,000 or more random payrolls each, with both values of `keeps`: that later work, or a return from a clock-out, never changes a charge that isn't provisional, even around a day's end; that the records' order never changes any; that neither cutting a shift into touching rows nor recording an unpaid meal as a clock-out changes a premium; and that each break that's charged was warned of in time, whatever unpaid time came after. That leaves out a cut during a break, and a meal that merges with a gap next to it. Either can change a premium, as [REVIEWS.md](REVIEWS.md) shows.
 - On random payrolls with one bad record: that the refusal names that record and its flaw. With a repeated id too: that nothing is said about that id's breaks.
 - By examples: reading `day_begins`, `join_within`, `unpaid_meals` and `keeps`; the order of a stretch's ids where shifts begin together; refusing files and local times that can't be read; the wording of the other two tables, with the deadlines that they print; the JSON's other fields; reading the clock; the exit codes; and adding the library to another project.
 
