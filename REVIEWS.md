@@ -54,3 +54,28 @@ Each of these follows the rules as written, or isn't covered by them, and could 
 - About 100 odd names, rates, times, settings and files, such as other encodings, repeated headers and columns, a link, a full disk, and the years 0 and 9999. None caused a panic.
 - Large inputs: 261,000 shifts with a waiver for each, 100,000 open shifts, 100,000 rows or breaks in one stretch, and 200 rules. Each took under 4 s. The very long stretch above took 10 s.
 - The library from another project, with 50,000 tied premiums on one day and both values of `keeps`.
+
+## 2027-01-07, of ac3544d
+No new bug. The two above are still open. This review looked where that one didn't: at the shortfalls' names, the printed tables, and how reports change through a day.
+
+The cases use the sample's policy, and are Ana's on 2027-01-04 at 20.00, unless they say otherwise.
+
+### For the owner to decide
+Each of these follows the rules as written, or isn't covered by them, and could hurt someone.
+- **A late first meal hides the second.** She has been in since 08:00, and ate from 13:20 to 13:50. At 17:30 the report calls that her first meal, "late by 20m". But it lists no second meal, since the same one could count as the second. If she leaves at 19:00, she has had one meal in 11 hours without being told of another, and the charge is renamed "first meal, missing". The premium is 20.00 either way.
+- **Two slightly late breaks read as one very late one.** She worked 08:00 to 17:00, ate at 11:00, and rested at 12:10 and 16:10, each ten minutes late. The only shortfall is "first rest, late by 250m", since the 12:10 rest counts as her second. Even with no cap, that's one premium.
+- **A deadline doesn't allow for the break before it.** With a 30-minute meal due by 14:00 and a rest due by 14:10, the table at 13:50 gives just those times. If she begins the meal at 14:00 and rests straight after it, the rest is late, for 20.00.
+- **"Not before" goes stale with `unpaid_meals`.** She came in at 08:00, and at 10:30 her second rest is "not before 12:00". She eats from 11:00 to 11:30, rests at 12:15 and leaves at 16:30. That rest is now too early, and is charged as missing. Rule 7 covers deadlines only.
+- **A mistyped year makes a shift a year long, with no warning.** 08:00 to 11:00 costs nothing, but with 2026 for 2027 in its start, it costs 40.00, on 2026-01-04. A two-year shift is priced too, so NOTES.md's "A length may be up to a year" holds only of policies and waivers.
+- **A range of times in one cell is read as an offset from UTC.** A start of "2027-01-04 08:00-13:30" with an empty end is a clock-in at 13:30. At 14:00 there are no shortfalls, where 08:00 to 13:30 costs 40.00. A rest at "10:00-10:10" is taken to begin at 12:10.
+- **Staff numbers "007" and "7" are two workers.** README.md advises staff numbers, and a spreadsheet drops their leading zeros. Then 7's waiver is ignored on 007's shift, and shifts under both get a cap each.
+- **"Groß" and "Gross" can't be on one payroll.** They may be two people, but everything is refused as a name typed two ways.
+- **A punch of no length sets the whole stretch's rate.** With `join_within`, 08:00 to 13:30 with no breaks costs 40.00. A stray punch at 13:30, into a job at 90.00, makes it 180.00.
+- **Two ditto marks swallow a row.** Extra columns are ignored. If two rows of the breaks file have a bare `"` in a `note` column, they're read as one quoted cell, so the second row's meal is charged as missing. A spreadsheet would have escaped them.
+
+### What was tried
+- 600 random payrolls of 25 workers, each run at 11 times as the work went on, with every setting and around clock changes in nine zones. The three tables were compared cell by cell with the JSON, and the shortfalls' windows and "late by" and "short by" with the records. That's 236,000 shortfalls and 110,000 rows of deadlines, and all agreed. Each named break fitted its name and named only one shortfall, and no final charge changed later.
+- About 150 odd headers, cells, times, dates, rates, caps, zones and pairs of names, such as Unicode spaces, week dates, 24:00, leap seconds and fractions of a second. Control characters in a name can't break a table. None caused a panic.
+- Files read from pipes, the program's own output as its input, a closed output, and another zone and locale in the environment.
+- Large inputs: four years of daily shifts and waivers for 300 workers took 9 s. 438,000 refused shifts, 16,000 columns, a million emptied rows, and 400 different waivers for each of 200 open shifts each took under a second.
+- The library from another project, with no shifts, blank names, repeated records, breaks a microsecond late or short, a `day_begins` with milliseconds, and times at both ends of the calendar.
