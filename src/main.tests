@@ -504,6 +504,73 @@ test "someone who's back from a clock-out is given the whole stretch's deadlines
   })
 }
 
+test "a lunch that was punched in pieces satisfies only one meal" with scenarios {
+  first_rest = "1 rest 10:00 10:10"
+  missing = "second meal missing, due 08:00 to 19:00 20.00"
+  with_sample(() => {
+    write_settings(joined_and_unpaid)
+    write_monday(
+      ["08:00 12:30", "13:00 20:00"],
+      [first_rest, "1 meal 12:00 12:30", "2 rest 15:00 15:10", "2 rest 18:00 18:10"],
+    )
+    expect shortfall_rows(on_wednesday) == ["Ana 2027-01-04 1+2 {missing}"]
+
+    write_monday(
+      ["08:00 12:00", "12:30 12:30", "13:00 20:00"],
+      [first_rest, "3 rest 15:00 15:10", "3 rest 18:00 18:10"],
+    )
+    expect shortfall_rows(on_wednesday) == ["Ana 2027-01-04 1+2+3 {missing}"]
+  })
+}
+
+test "a full break that was punched in pieces isn't short, unless one was interrupted"
+    with scenarios {
+  rests = ["1 rest 10:00 10:10", "2 rest 15:00 15:10"]
+  with_sample(() => {
+    write_settings(joined_and_unpaid)
+    write_monday(["08:00 12:15", "12:30 17:00"], rests + ["1 meal 12:00 12:15"])
+    expect run_command(on_wednesday).stdout == "No shortfalls.\n"
+
+    write_monday(["08:00 12:00", "12:15 12:15", "12:30 17:00"], [rests[0], "3 rest 15:00 15:10"])
+    expect run_command(on_wednesday).stdout == "No shortfalls.\n"
+
+    write_monday(["08:00 10:00", "10:00 12:30"], ["1 rest 09:55 10:00", "2 rest 10:00 10:05"])
+    expect run_command(on_wednesday).stdout == "No shortfalls.\n"
+
+    write_monday(["08:00 12:15", "12:30 17:00"], rests + ["1 meal 12:00 12:15 yes"])
+    expect shortfall_rows(on_wednesday)
+      == ["Ana 2027-01-04 1+2 first meal interrupted, began 12:00 20.00"]
+  })
+}
+
+test "two rests are one only if they touch, and only with join_within" with scenarios {
+  breaks = ["1 meal 12:30 13:00", "1 rest 11:50 12:00"]
+  with_sample(() => {
+    write_monday(["08:00 16:00"], breaks + ["1 rest 12:00 12:10"])
+    write_settings(unpaid)
+    expect run_command(on_wednesday).stdout == "No shortfalls.\n"
+
+    write_settings(joined_and_unpaid)
+    expect shortfall_rows(on_wednesday)
+      == ["Ana 2027-01-04 1 second rest missing, due 12:00 to 16:30 20.00"]
+
+    write_monday(["08:00 16:00"], breaks + ["1 rest 12:00:01 12:10:01"])
+    expect run_command(on_wednesday).stdout == "No shortfalls.\n"
+  })
+}
+
+test "someone whose lunch runs on after a clock-out is still told of a second meal" with scenarios {
+  with_sample(() => {
+    write_settings(joined_and_unpaid)
+    write_monday(["08:00 12:00", "12:30"], ["1 rest 10:00 10:10", "2 meal 12:30"])
+    expect deadline_rows("policy shifts breaks --now 2027-01-04T12:40") == [
+      "Ana 1+2 2027-01-04 08:00 second rest 12:00 16:40 if working past 14:40",
+      "Ana 1+2 2027-01-04 08:00 second meal 08:00 18:40 if working past 18:40",
+      "Ana 1+2 2027-01-04 08:00 third rest 16:40 20:40 if working past 18:40",
+    ]
+  })
+}
+
 test "a break must still lie inside the shift that it names" with scenarios {
   with_sample(() => {
     write_settings(joined_and_unpaid)
