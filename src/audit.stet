@@ -8,7 +8,7 @@ import ./policy { Cap, Money, Policy }
 import ./premiums {
   Charge, Workday, is_paid_fairly, is_within_cap, keeps_highest, pay_for, pays_most,
 }
-import ./records { Break, Shift, Waiver }
+import ./records { Shift, Waiver, is_during }
 import ./requirements { Requirement, owed }
 import ./shortfalls { can_satisfy_all, is_best, is_true_of }
 import ./stretches { Stretch, are_stretches_of }
@@ -255,10 +255,6 @@ spec fn is_nobody_on_two_breaks(shifts: [Shift], moment: Moment) -> Bool {
       }
     }
   }
-}
-
-spec fn is_during(taken: Break, moment: Moment) -> Bool {
-  taken.start <= moment and (if taken.end is some(end) { moment < end })
 }
 
 // All that a finished stretch earned. Of one that's going on, only those whose deadlines have

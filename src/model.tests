@@ -58,7 +58,27 @@ fn model_stretches(policy: Policy, shifts: [Shift], now: Moment) -> List<ModelSt
     }
   }
 
+  if policy.join_within is not none {
+    for edit stretch in stretches { stretch.breaks = model_breaks(stretch.breaks) }
+  }
+
   stretches
+}
+
+// Makes any two uninterrupted breaks of one kind into one if they touch, until no two do.
+fn model_breaks(breaks: [Break]) -> List<Break> {
+  for i, first in breaks {
+    for j, second in breaks {
+      if i == j or first.was_interrupted or second.was_interrupted { continue }
+      if first.kind != second.kind or first.end != second.start { continue }
+      var fewer = copy breaks
+      fewer[i].end = second.end
+      fewer.remove(j)
+      return model_breaks(fewer)
+    }
+  }
+
+  copy breaks
 }
 
 fn ModelStretch.minutes_by(self, moment: Moment) -> Int {
@@ -614,17 +634,17 @@ test "each break that's charged was warned of in time, whatever unpaid time came
   }
 }
 
-// Has the worker clock out of the shift, and in again. No break may run into the time between.
+// Has the worker clock out of the shift, and in again. Each row gets its own part of a break.
 fn cut(shift: Shift, clock_out: Moment, clock_in: Moment) -> List<Shift> {
-  before = shift.breaks.filter(taken => taken.end is some(end) and end <= clock_out)
+  before = shift.breaks
+    .filter(taken => taken.start < clock_out or taken.end == clock_out)
+    .map(taken => Break { ..taken, end: if_past(taken.end, clock_out) else clock_out })
+  after = shift.breaks
+    .filter(taken => taken.start > clock_out or if_past(taken.end, clock_in) is none)
+    .map(taken => Break { ..taken, start: max(taken.start, clock_in) })
   [
     Shift { ..shift, id: "{shift.id} a", end: clock_out, breaks: before },
-    Shift {
-      ..shift,
-      id: "{shift.id} b",
-      start: clock_in,
-      breaks: shift.breaks.filter(taken => not before.has(taken)),
-    },
+    Shift { ..shift, id: "{shift.id} b", start: clock_in, breaks: after },
   ]
 }
 
@@ -634,7 +654,7 @@ fn premiums_of(payroll: Payroll, shifts: [Shift]) -> List<(Workday, Text, Money,
   )
 }
 
-test "cutting a shift into touching rows never changes a premium" {
+test "cutting a shift into touching rows never changes a premium, even during a break" {
   var rng = random.new(each(0..500))
   payroll = either_payroll(edit rng)
   joining = Payroll {
@@ -646,10 +666,6 @@ test "cutting a shift into touching rows never changes a premium" {
   for at, shift in payroll.shifts {
     for halves in 0..=((shift.end else payroll.now) - shift.start) / 30s {
       moment = shift.start + halves * 30s
-      if shift.breaks.any(taken => taken.start < moment and if_past(taken.end, moment) is none) {
-        continue
-      }
-
       others = payroll.shifts[..at] + payroll.shifts[at + 1..]
       expect premiums_of(joining, cut(shift, moment, moment) + others) == premiums
     }
@@ -671,6 +687,39 @@ test "nor does recording an unpaid meal as a clock-out" {
       expect premiums_of(payroll, cut(without, taken.start, end) + others) == premiums
     }
   }
+}
+
+test "nor does recording any part of one, even where that widens a gap" {
+  var rng = random.new(each(0..500))
+  var payroll = either_payroll(edit rng)
+  payroll.terms.join_within = payroll.terms.join_within else 2
+  payroll.terms.unpaid_meals = true
+  premiums = premiums_of(payroll, payroll.shifts)
+  for at, shift in payroll.shifts {
+    others = payroll.shifts[..at] + payroll.shifts[at + 1..]
+    for meal in shift.breaks.filter(taken => taken.kind is :meal and not taken.was_interrupted) {
+      halves = ((meal.end else payroll.now) - meal.start) / 30s
+      for first in 0..halves {
+        for last in first + 1..=halves {
+          (clock_out, clock_in) = (meal.start + first * 30s, meal.start + last * 30s)
+          if not payroll.terms.joins(clock_out, clock_in) { continue }
+          rows = cut(shift, clock_out, clock_in)
+          expect premiums_of(payroll, rows + others) == premiums
+
+          // A row of no length is left out, if the rest still join and keep the same rate.
+          lasting = rows.filter(row => row.end != row.start) + others
+          if outline(payroll, lasting) == outline(payroll, payroll.shifts) {
+            expect premiums_of(payroll, lasting) == premiums
+          }
+        }
+      }
+    }
+  }
+}
+
+fn outline(payroll: Payroll, shifts: [Shift]) -> List<(Text, Moment, Moment?, Rate)> {
+  model_stretches(payroll.terms, shifts, payroll.now)
+    .map(stretch => (stretch.worker, stretch.start, stretch.end, stretch.hourly_rate))
 }
 
 // Gives the shift this flaw and no other, which may take a second shift. Returns none if the shift

@@ -25,6 +25,10 @@ pub data Break {
   was_interrupted: Bool = false,
 }
 
+pub spec fn is_during(taken: Break, moment: Moment) -> Bool {
+  taken.start <= moment and (if taken.end is some(end) { moment < end })
+}
+
 // A worker's agreement to go without one rule's break, on shifts of the lengths that it names.
 pub data Waiver {
   worker: Text,

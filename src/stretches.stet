@@ -4,7 +4,7 @@ must only panic explicitly
 
 import ./mistakes { can_all_be_worked, is_possible, overlap }
 import ./policy { Policy }
-import ./records { Break, HourlyRate, Shift, may_precede }
+import ./records { Break, HourlyRate, Shift, is_during, may_precede }
 import ./timelines { Pause, Timeline, are_in_order }
 
 // Shifts that are judged as one.
@@ -265,8 +265,15 @@ spec fn is_made_of(stretch: Stretch, policy: Policy, parts: [Shift], now: Moment
     and stretch.start == parts[0].start
     and stretch.end == parts[parts.size - 1].end
     and is_highest_rate(stretch.hourly_rate, parts)
-    and are_breaks_of(stretch.breaks, parts)
-    and are_one_at_a_time(stretch.breaks)
+    and (any pieces: List<Break> {
+      are_breaks_of(pieces, parts)
+        and are_one_at_a_time(pieces)
+        and if policy.join_within is none {
+          stretch.breaks == pieces
+        } else {
+          are_merged_from(stretch.breaks, pieces)
+        }
+    })
     and stretch.timeline.start == stretch.start
     and are_pauses_of(stretch.timeline.pauses, policy, parts, now)
 }
@@ -292,6 +299,43 @@ spec fn are_one_at_a_time(breaks: [Break]) -> Bool {
   every i, a in breaks {
     every j, b in breaks { i == j or not overlap(a.start, a.end, b.start, b.end) }
   }
+}
+
+// No piece is lost, no time is added, and no break is counted as two.
+spec fn are_merged_from(breaks: [Break], pieces: [Break]) -> Bool {
+  (every piece in pieces {
+    any whole in breaks { is_part_of(piece, whole) }
+  })
+    and (every whole in breaks { is_filled_by(whole, pieces) })
+    and every i, a in breaks {
+      every j, b in breaks { i == j or are_separate(a, b) }
+    }
+}
+
+spec fn is_part_of(piece: Break, whole: Break) -> Bool {
+  piece == whole
+    or (are_alike(piece, whole) and whole.start <= piece.start and is_over_by(piece, whole.end))
+}
+
+spec fn is_filled_by(whole: Break, pieces: [Break]) -> Bool {
+  (any piece in pieces { is_part_of(piece, whole) }) and every moment: Moment {
+    if is_during(whole, moment) {
+      any piece in pieces { is_part_of(piece, whole) and is_during(piece, moment) }
+    }
+  }
+}
+
+// They share no time, and if they could be one break, some time lies between them.
+spec fn are_separate(a: Break, b: Break) -> Bool {
+  if are_alike(a, b) {
+    (a.end is some(end) and end < b.start) or (b.end is some(end) and end < a.start)
+  } else {
+    a.end == a.start or b.end == b.start or not overlap(a.start, a.end, b.start, b.end)
+  }
+}
+
+spec fn are_alike(a: Break, b: Break) -> Bool {
+  a.kind == b.kind and not a.was_interrupted and not b.was_interrupted
 }
 
 spec fn is_over_by(taken: Break, clock_out: Moment?) -> Bool {
