@@ -3,10 +3,11 @@
 ## Open questions
 Each says what the program does today.
 - **With `"keeps": "highest"`, may a charge stay provisional until the worker's day is over?** It does. The ticket for `keeps` doesn't mention it, but a later shift at a higher rate takes the cap from an earlier one, and rule 8 says that later work never changes a final charge. So lunch's premiums aren't final that afternoon. No amount depends on this.
+- **At the very moment when a break ends, should the deadlines allow for its going on?** They don't, until the next piece is recorded. It only matters with `join_within`, where two rules of one kind ask for different lengths. A break that runs on can then satisfy the longer one and leave the shorter one due. The reports during the break and after it give that deadline, which is taken to meet rule 7.
 
 ## Rules that must always hold
 They hold of stretches. With `join_within`, a stretch is the shifts that continue one another. A shift that joins none is a stretch too.
-1. One recorded break never satisfies two requirements.
+1. One break never satisfies two requirements. With `join_within`, uninterrupted breaks of one kind in a stretch, recorded or gaps, are one break wherever one ends just as the next begins.
 2. Breaks are paired in the way that satisfies the most, so no premium is charged when some valid pairing satisfies every requirement.
 3. A break that was late, short, interrupted or missing is never overlooked.
 4. A waiver applies only to the lengths it names, in time worked, and only to the worker who signed it.
@@ -14,13 +15,14 @@ They hold of stretches. With `join_within`, a stretch is the shifts that continu
 6. Nobody is paid less than the full premium unless that day's cap has been reached.
 7. Someone who is still working is told of every break's deadline before it passes, whenever they end up leaving and whatever unpaid time they go on to take, and of none that they couldn't miss.
 8. A charge that isn't provisional is never changed by later work, including a return from a clock-out.
-9. With `join_within`, cutting a shift into touching rows at the same rate never changes a premium. With `unpaid_meals` too, neither does recording an uninterrupted meal, no longer than `join_within`, as a clock-out instead.
+9. With `join_within`, cutting a shift into touching rows at the same rate never changes a premium, even during an uninterrupted break. With `unpaid_meals` too, neither does recording all or part of an uninterrupted meal as a clock-out, so long as the shifts on both sides still join.
 10. With `"keeps": "highest"`, no other choice of premiums within the cap would pay a worker more for the day.
 
 ## Other rules
 - A stretch's length is its time worked. Each stretch earns its own breaks, so shifts that don't join share only the day's cap.
 - A stretch's shifts are in order of clock-in. Of those that begin together, one of no length goes first, and then ids are compared as text, so "10" is before "9".
-- A shift of no length joins like any other. Its rate counts, and it cuts a gap into two meals.
+- A shift of no length joins like any other. Its rate counts, but the gaps on either side of it are one meal.
+- Two breaks that touch are one even if a break of no length, interrupted or of the other kind, lies between them. If the last piece is still going on, so is the whole break.
 - A window opens at the first moment when `begin_from` has been worked. A deadline, or an "if working past" time, is the last moment when no more than its minutes have been worked.
 - For a time that the records don't reach, unbroken work is supposed from the last clock-out or, for someone still working, from now, even during a meal. "Late by" is clock time since the deadline.
 - `null` isn't a value of `join_within`, `unpaid_meals` or `keeps`. To go without one, leave it out.
@@ -38,7 +40,7 @@ They hold of stretches. With `join_within`, a stretch is the shifts that continu
 - A worker's name is typed two ways if a shift, and another shift or a waiver, have names that differ only in capitals, spacing, invisible characters or how an accent is stored.
 - If only one of two requirements can be satisfied, it's the one with the earlier deadline, and then the one that the policy lists first.
 - A shortfall is named after a leftover break of its kind: interrupted or else short if one began in its window, and otherwise late if one began after it. With neither, it's missing, even if a break was taken too early. One leftover names only one shortfall. Of two that begin together, one that has a length is used first, and then an interrupted one. The name never changes the premium.
-- Two short breaks don't add up to a full one.
+- Two short breaks don't add up to a full one, unless `join_within` makes them one break.
 - A stretch that has ended owes all that it earned, even a break whose deadline is after clock-out. So does one that the worker may yet come back to, though provisionally.
 - A stretch that hasn't ended is judged by its length so far, and only on deadlines that have passed. Its premiums count in the totals, marked as provisional. A break that's still going on counts as long enough, so nobody is told to finish one.
 - Someone still working is given every break whose deadline hasn't passed, and that they'd miss by leaving now or later without another break. Each is given once, with its earliest "if working past" time, unless it's owed already.

@@ -52,6 +52,8 @@ A report run between her two shifts shows lunch's premiums at 16.00, and the bar
 
 Shifts that continue one another are a *stretch*, and so is a shift that joins none. A stretch is judged as one shift, with all of their breaks, on the day of its first clock-in and at the highest of their rates. Each gap counts as an uninterrupted meal, which may be short or late, and is never time worked. A recorded break must still lie inside the shift that it names.
 
+With `join_within`, uninterrupted breaks of one kind in a stretch are one break wherever one ends just as the next begins, whether they're recorded or gaps. It lasts from the first's start to the last's end, and satisfies one requirement at most. So a meal punched from 12:00 to 12:15, and a clock-out from 12:15 to 12:30, are one meal of 30 minutes. If a new row starts during a break, record each row's part of it.
+
 Say that the sample's policy also has `"join_within": 60, "unpaid_meals": true`, and that Ana rested at 10:00 and 15:00 on these shifts:
 
     shift,worker,start,end,hourly_rate
@@ -88,7 +90,8 @@ A `Policy` has the same fields as the file. Its `time_zone` is a `Zone`, such as
 
 Whenever `review` returns findings:
 - Each shift is in just one stretch. A stretch's shifts are one worker's, each beginning within `join_within` of the last one's end, and more than that lies between any two of a worker's stretches. Without the setting, each shift is its own stretch.
-- A stretch's breaks are its shifts' breaks and a meal for each gap that has a length, and no two of them overlap. Its time worked is all of its time but the gaps and, with `unpaid_meals`, the meals that weren't interrupted.
+- A stretch's breaks are its shifts' breaks and a meal for each gap that has a length, and no two of them share any time. With `join_within`, uninterrupted ones of a kind that touch are one break, which covers just their time, so some time lies between any two such breaks.
+- A stretch's time worked is all of its time but the gaps and, with `unpaid_meals`, the meals that weren't interrupted.
 - The breaks that a stretch earns go by its time worked. A break is in its window just if the time worked before it began is in the rule's range.
 - Each stretch's breaks are paired to satisfy the most requirements, and no break satisfies two. Where it has to choose, the earlier deadline wins.
 - Each requirement that this pairing leaves out is charged once, and nothing else is. So nothing is charged to a stretch if some valid pairing satisfies all of its requirements. For someone still working, only those whose deadlines have passed count.
@@ -115,7 +118,7 @@ They're about `review` in src/audit.stet. That the public `review` passes its ar
 ## What's only tested
 - Against a model that tries every pairing, on 8,000 random payrolls, half of them with `join_within`, `unpaid_meals` or both, and each with both values of `keeps`: which name a shortfall gets, including that it's "missing" only if no leftover break explains it; who wins when two deadlines are the same; which premiums the cap cuts with `"earliest"`, or among equal ones; the order of the charges; and that breaks due which tie are in the policy's order.
 - Against that model, on 1,200 payrolls around the start of a day and clock changes: the whole command, from its files to the JSON's charges and the printed totals.
-- On 1,000 or more random payrolls each, with both values of `keeps`: that later work, or a return from a clock-out, never changes a charge that isn't provisional, even around a day's end; that the records' order never changes any; that neither cutting a shift into touching rows nor recording an unpaid meal as a clock-out changes a premium; and that each break that's charged was warned of in time, whatever unpaid time came after. That leaves out a cut during a break, and a meal that merges with a gap next to it. Either can change a premium, as [REVIEWS.md](REVIEWS.md) shows.
+- On 1,000 or more random payrolls each, with both values of `keeps`: that later work, or a return from a clock-out, never changes a charge that isn't provisional, even around a day's end; that the records' order never changes any; that neither cutting a shift into touching rows, even during a break, nor recording all or part of an unpaid meal as a clock-out changes a premium; and that each break that's charged was warned of in time, whatever unpaid time came after. That leaves out a report at the very moment between two pieces of a break, if the second isn't recorded yet ([NOTES.md](NOTES.md) has the question).
 - On random payrolls with one bad record: that the refusal names that record and its flaw. With a repeated id too: that nothing is said about that id's breaks.
 - By examples: reading `day_begins`, `join_within`, `unpaid_meals` and `keeps`; the order of a stretch's ids where shifts begin together; refusing files and local times that can't be read; the wording of the other two tables, with the deadlines that they print; the JSON's other fields; reading the clock; the exit codes; and adding the library to another project.
 

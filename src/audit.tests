@@ -1,4 +1,5 @@
 import ./policy { Rule }
+import ./records { Break }
 import ./samples { meal, meal_waiver, minute, one_of_each, rest, shift_of }
 
 fn charged(shifts: [Shift], waivers: [Waiver] = [], now: Int = 2000) -> List<Text> {
@@ -61,6 +62,23 @@ test "while someone works, a deadline turns into a provisional charge as it pass
   after = review(one_of_each, [shift_of(none)], [], minute(241))
   expect after.total() == 10 and after.charges[0].is_provisional
   expect after.still_working[0].next_break?.need.rule == "first meal"
+}
+
+fn rules_due(terms: Policy, breaks: [Break], now: Int) -> List<Text> {
+  working = review(terms, [shift_of(none, breaks)], [], minute(now)).still_working[0]
+  working.breaks_due.map(next => next.need.rule)
+}
+
+test "a rest that runs on may satisfy another rule, and the worker is told of the one it leaves" {
+  rules = [
+    Rule { name: "long", kind: :rest, shifts_over: 60, lasts: 20, begin_by: 200 },
+    Rule { name: "brief", kind: :rest, shifts_over: 60, lasts: 10, begin_by: 200 },
+  ]
+  terms = Policy { ..one_of_each, rules, join_within: 0 }
+  expect rules_due(terms, [rest(100, none)], 109) == ["brief"]
+  expect rules_due(terms, [rest(100)], 110) == ["long"]
+  expect rules_due(terms, [rest(100), rest(110, none)], 110) == ["brief"]
+  expect rules_due(terms, [rest(100), rest(110)], 120) == ["brief"]
 }
 
 test "a break that's entered twice is refused, and doesn't satisfy two requirements" {

@@ -8,9 +8,10 @@ import ./audit
 import ./mistakes { Flaw, Mistake }
 import ./policy { Cap, Keeps, Kind, Money, Policy, PremiumMinutes, Rule }
 import ./premiums { Charge, Workday }
-import ./records { Break, Rate, Shift, Waiver }
+import ./records { Break, HourlyRate, Rate, Shift, Waiver }
 import ./samples { minute, monday, tuesday }
 import ./shortfalls { Fault }
+import ./stretches { find }
 
 const longest = 12
 
@@ -59,7 +60,11 @@ fn model_stretches(policy: Policy, shifts: [Shift], now: Moment) -> List<ModelSt
   }
 
   if policy.join_within is not none {
-    for edit stretch in stretches { stretch.breaks = model_breaks(stretch.breaks) }
+    for edit stretch in stretches {
+      // A break of no length has to be taken in before those on either side of it meet.
+      stretch.breaks.sort_by(taken => (taken.start, taken.end != taken.start))
+      stretch.breaks = model_breaks(stretch.breaks)
+    }
   }
 
   stretches
@@ -615,14 +620,27 @@ fn expect_final_charges_to_stand(payroll: Payroll) {
   }
 }
 
+// If one piece of a break ends at `then` and the next begins, the worker is still on that break.
+fn with_next_piece(shift: Shift, stretches: [ModelStretch], then: Moment) -> Shift {
+  if shift.end is not none or shift.breaks.any(taken => taken.end is none) { return shift }
+  pieces = stretches
+    .filter(stretch => stretch.ids.has(shift.id))
+    .flat_map(stretch => stretch.breaks)
+    .filter(whole => whole.start < then and if_past(whole.end, then) is none)
+    .map(whole => Break { ..whole, start: then, end: none })
+  Shift { ..shift, breaks: shift.breaks + pieces }
+}
+
 // No drawn rule asks for over two minutes, so a break that's going on does prove long enough.
 test "each break that's charged was warned of in time, whatever unpaid time came after" {
   var rng = random.new(each(0..1000))
   Payroll { terms, shifts, waivers, now } = random_joined_payroll(edit rng)
   charges = audit.review(terms, shifts, waivers, now).charges
+  stretches = model_stretches(terms, shifts, now)
   for ago in 0..4 * longest {
     then = now - ago * 1m
-    for working in audit.review(terms, as_of(shifts, then), waivers, then).still_working {
+    known = as_of(shifts, then).map(shift => with_next_piece(shift, stretches, then))
+    for working in audit.review(terms, known, waivers, then).still_working {
       for charge in charges {
         need = charge.shortfall.need
         if charge.shift != working.shift or need.deadline < then { continue }
@@ -717,9 +735,10 @@ test "nor does recording any part of one, even where that widens a gap" {
   }
 }
 
-fn outline(payroll: Payroll, shifts: [Shift]) -> List<(Text, Moment, Moment?, Rate)> {
-  model_stretches(payroll.terms, shifts, payroll.now)
+fn outline(payroll: Payroll, shifts: [Shift]) -> List<(Text, Moment, Moment?, HourlyRate)> {
+  find(payroll.terms, shifts, payroll.now)
     .map(stretch => (stretch.worker, stretch.start, stretch.end, stretch.hourly_rate))
+    .sorted_by(each => (each.0, each.1))
 }
 
 // Gives the shift this flaw and no other, which may take a second shift. Returns none if the shift

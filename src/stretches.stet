@@ -15,7 +15,7 @@ pub data Stretch {
   start: Moment,
   end: Moment?,             // This is none while the worker is still working.
   hourly_rate: HourlyRate,  // The highest of the shifts' rates.
-  breaks: List<Break>,      // Those that were recorded, and a meal for each gap.
+  breaks: List<Break>,      // Those that were recorded and a meal for each gap, once merged.
   timeline: Timeline,       // It supposes unbroken work after the records end.
 }
 
@@ -152,9 +152,49 @@ pub fn Stretch.of(policy: Policy, parts: [Shift], now: Moment) -> Stretch {
     start: first.start,
     end: parts[parts.size - 1].end,
     hourly_rate,
-    breaks,
+    breaks: if policy.join_within is none { breaks } else { merge(breaks) },
     timeline: Timeline(first.start, pauses),
   }
+}
+
+// Uninterrupted breaks of one kind are one break wherever one ends just as the next begins.
+fn merge(pieces: [Break]) -> List<Break> {
+  proved require are_one_at_a_time(pieces)
+  proved require every piece in pieces { piece.start <= (piece.end else piece.start) }
+  claim are_merged_from(result, pieces)
+
+  // In order of time alone, another kind's break of no length could come between two that touch.
+  sorted = pieces.sorted_by(
+    piece => (piece.was_interrupted, piece.kind is :rest, piece.start, piece.end != piece.start)
+  )
+  var merged = List<Break>()
+  for at, piece in sorted {
+    invariant are_merged_from(merged, sorted[..at])
+    invariant (at == 0) == merged.is_empty()
+    invariant if merged.last() is some(last) {
+      is_part_of(sorted[at - 1], last) and last.end == sorted[at - 1].end
+    }
+
+    invariant every w, whole in merged {
+      every i in at..sorted.size {
+        are_separate(whole, sorted[i]) or (w == merged.size - 1 and runs_into(whole, sorted[i]))
+      }
+    }
+
+    if edit merged.last() is some(last) and runs_into(last, piece) {
+      last.end = piece.end
+    } else {
+      merged.push(piece)
+    }
+  }
+
+  merged
+}
+
+fn runs_into(earlier: Break, later: Break) -> Bool {
+  earlier.kind == later.kind
+    and earlier.end == later.start
+    and not (earlier.was_interrupted or later.was_interrupted)
 }
 
 // A meal that's still going on is unpaid only as far as `now`.

@@ -1,4 +1,4 @@
-import ./samples { meal, minute, one_of_each, shift_of }
+import ./samples { interrupted, meal, minute, one_of_each, rest, shift_of }
 
 const joining = Policy { ..one_of_each, join_within: 60 }
 
@@ -25,9 +25,15 @@ test "of shifts that begin together, those of no length go first, by id" {
   expect names(shifts) == ["10+9+1"]
 }
 
-test "a shift of no length cuts a gap in two, and its rate counts" {
+test "a shift of no length leaves a gap as one meal, but its rate counts" {
   punch = Shift { ..span("b", 115, 115), hourly_rate: 30 }
   stretch = find(joining, [span("a", 0, 100), punch, span("c", 130, 200)], minute(600))[0]
-  expect stretch.breaks == [meal(100, 15), meal(115, 15)]
+  expect stretch.breaks == [meal(100, 30)]
   expect stretch.hourly_rate == 30 and stretch.length(minute(600)) == 170m
+}
+
+test "two meals that touch are one, even with another break of no length between them" {
+  between = each(rest(115, 0), interrupted(meal(115, 0)))
+  shift = shift_of(200, [meal(115, 15), between, meal(115, 0), meal(100, 15)])
+  expect find(joining, [shift], minute(600))[0].breaks == [meal(100, 30), between]
 }
