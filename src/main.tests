@@ -814,15 +814,54 @@ test "a repeated shift id is reported, and doesn't blame a good break" with scen
   })
 }
 
+const hint = "so check its capitals, spaces and accents"
+
 test "a name that's typed two ways is refused, with a shift to compare it to" with scenarios {
   with_sample(() => {
     write_file("shifts", shifts_file.replace("105,Ana", "105,Ana\u{a0}"))
     write_file("waivers", waivers_file.replace("Ben", "ben"))
-    hint = "so check its capitals, spaces and accents"
     expect run_command(arguments) == refusal(1, [
       "shift 105: the name is typed differently in shift 101, {hint}",
       "ben's waiver: the name is typed differently in shift 102, {hint}",
     ])
+  })
+}
+
+fn write_workers(first: Str, second: Str) {
+  write_records([lunch.replace("Ana", first), bar.replace("Ana", second).replace("30.00", "16.00")])
+}
+
+test "so is one that differs in its i, its spaces, its apostrophe or its leading zeros"
+    with scenarios {
+  (first, second) = each(
+    ("Yılmaz", "YILMAZ"),
+    ("İpek", "ipek"),
+    ("De La Cruz", "DeLaCruz"),
+    ("山田 太郎", "山田太郎"),
+    ("O'Brien", "o’brien"),
+    ("007", "7"),
+  )
+  complaint = "the name is typed differently in shift 1, {hint}"
+  with_sample(() => {
+    write_workers(first, second)
+    expect run_command(on_wednesday) == refusal(1, ["shift 2: {complaint}"])
+
+    write_workers(second, second)
+    write_file("waivers", waivers_file.replace("Ben", first))
+    expect run_command(arguments) == refusal(1, ["{first}'s waiver: {complaint}"])
+  })
+}
+
+test "any other accent or zero makes another person, and a name is printed as it's typed"
+    with scenarios {
+  (first, second) = each(("Jose", "José"), ("Νίκος", "ΝΙΚΟΣ"), ("70", "7"), ("A07", "A7"))
+  with_sample(() => {
+    write_workers(first, second)
+    expect total_of(on_wednesday) == "64.00"
+
+    write_workers("007", "007")
+    expect table_lines(run_command(on_wednesday).stdout, "Worker Premiums")
+      == ["007 32.00", "Total 32.00"]
   })
 }
 
