@@ -4,6 +4,7 @@
 Each says what the program does today.
 - **With `"keeps": "highest"`, may a charge stay provisional until the worker's day is over?** It does. The ticket for `keeps` doesn't mention it, but a later shift at a higher rate takes the cap from an earlier one, and rule 8 says that later work never changes a final charge. So lunch's premiums aren't final that afternoon. No amount depends on this.
 - **At the very moment when a break ends, should the deadlines allow for its going on?** They don't, until the next piece is recorded. It only matters with `join_within`, where two rules of one kind ask for different lengths. A break that runs on can then satisfy the longer one and leave the shorter one due. The reports during the break and after it give that deadline, which is taken to meet rule 7.
+- **Should two waivers that type a name two ways be refused, if that worker has no shift?** They aren't. Both are ignored, as any waiver without a shift is, and no amount depends on them.
 
 ## Rules that must always hold
 They hold of stretches. With `join_within`, a stretch is the shifts that continue one another. A shift that joins none is a stretch too.
@@ -17,6 +18,7 @@ They hold of stretches. With `join_within`, a stretch is the shifts that continu
 8. A charge that isn't provisional is never changed by later work, including a return from a clock-out.
 9. With `join_within`, cutting a shift into touching rows at the same rate never changes a premium, even during an uninterrupted break. With `unpaid_meals` too, neither does recording all or part of an uninterrupted meal as a clock-out, so long as the shifts on both sides still join.
 10. With `"keeps": "highest"`, no other choice of premiums within the cap would pay a worker more for the day.
+11. Nothing is priced while a worker's name is typed two ways.
 
 ## Other rules
 - A stretch's length is its time worked. Each stretch earns its own breaks, so shifts that don't join share only the day's cap.
@@ -37,7 +39,7 @@ They hold of stretches. With `join_within`, a stretch is the shifts that continu
 - Times aren't rounded, so a second late is late, though the tables print a time without any fraction of a second. Half a cent is rounded up.
 - A waiver counts from the day it's signed. To revoke one, leave it out.
 - Workers, shifts and rules are matched by their exact spelling, apart from spaces around a CSV cell. A waiver whose worker has no shift is ignored.
-- A worker's name is typed two ways if a shift, and another shift or a waiver, have names that differ only in capitals, spacing, invisible characters or how an accent is stored.
+- A worker's name is typed two ways if a shift, and another shift or a waiver, have names that differ only in the ways that README.md lists. An i with a separate dot above is an İ, and "000" is "0".
 - If only one of two requirements can be satisfied, it's the one with the earlier deadline, and then the one that the policy lists first.
 - A shortfall is named after a leftover break of its kind: interrupted or else short if one began in its window, and otherwise late if one began after it. With neither, it's missing, even if a break was taken too early. One leftover names only one shortfall. Of two that begin together, one that has a length is used first, and then an interrupted one. The name never changes the premium.
 - Two short breaks don't add up to a full one, unless `join_within` makes them one break.

@@ -28,7 +28,14 @@ In the JSON and the library, each person still working has `breaks_due`, a list 
 | Breaks | `shift,kind,start,end,interrupted` | `interrupted` is `yes`, `no` or empty. Leave `end` empty during the break. |
 | Waivers | `worker,rule,shifts_over,shifts_up_to,signed` | `rule` is a rule's `name`, and `signed` is a date. |
 
-A name identifies a worker. "Jose" and "José" are two people, each with their own cap and waivers, and two people with one name count as one. Where names could be confused, put staff numbers in the `worker` column.
+A name identifies a worker, so two people with one name count as one. Nothing is priced while a name in one shift is typed another way in a shift or a waiver. Two names are one name typed two ways if they differ only in any mix of:
+- capitals, and which of i, ı, I and İ is used;
+- spaces, including a missing one, and invisible characters;
+- how an accent is stored;
+- which of the apostrophes ' ‘ ’ ʼ is used;
+- leading zeros, where the name is all digits from 0 to 9, as in "007" and "7".
+
+Any other accent makes another person, with their own cap and waivers. So "Jose" and "José" are two people, and so are "Νίκος" and "ΝΙΚΟΣ", though Greek capitals drop the accent. Where names could be confused, put staff numbers in the `worker` column.
 
 ## Which premiums the cap keeps
 With `"keeps": "earliest"`, a worker's cap for a day goes to their shortfalls in the order that they're listed. With `"highest"`, it goes first to the highest full premium, then to the next highest, and so on. Between equal ones, the first listed wins. That goes for all three limits, and the premium that reaches the `amount` is paid in part. The shortfalls, their full premiums and their order in the report are the same either way.
@@ -86,7 +93,7 @@ for charge in findings.charges {
 A `Policy` has the same fields as the file. Its `time_zone` is a `Zone`, such as `tzdata.load("America/Los_Angeles")` gives, and its optional `day_begins` is a `time.TimeOfDay`. A `Cap`'s `keeps` is `:earliest` or `:highest`. `review` works out the stretches and their days from the policy.
 
 ## What's proved
-`review` refuses exactly those records that can't be true, as [NOTES.md](NOTES.md) lists them. So nothing is priced while a worker is on two breaks at once, as they would be if one was entered twice, or while a worker's name is typed two ways. Which spellings count as one name is only tested, and some get through as two workers, such as "Yılmaz" and "YILMAZ", or "De La Cruz" and "DeLaCruz".
+`review` refuses exactly those records that can't be true, as [NOTES.md](NOTES.md) lists them. So nothing is priced while a worker is on two breaks at once, as they would be if one was entered twice, or while a worker's name is typed two ways. Which spellings count as one name is only tested.
 
 Whenever `review` returns findings:
 - Each shift is in just one stretch. A stretch's shifts are one worker's, each beginning within `join_within` of the last one's end, and more than that lies between any two of a worker's stretches. Without the setting, each shift is its own stretch.
@@ -120,6 +127,7 @@ They're about `review` in src/audit.stet. That the public `review` passes its ar
 - Against that model, on 1,200 payrolls around the start of a day and clock changes: the whole command, from its files to the JSON's charges and the printed totals.
 - On 1,000 or more random payrolls each, with both values of `keeps`: that later work, or a return from a clock-out, never changes a charge that isn't provisional, even around a day's end; that the records' order never changes any; that neither cutting a shift into touching rows, even during a break, nor recording all or part of an unpaid meal as a clock-out changes a premium; and that each break that's charged was warned of in time, whatever unpaid time came after. That leaves out a report at the very moment between two pieces of a break, if the second isn't recorded yet ([NOTES.md](NOTES.md) has the question).
 - On random payrolls with one bad record: that the refusal names that record and its flaw. With a repeated id too: that nothing is said about that id's breaks.
+- On 12,000 random pairs of names: that a pair is refused just if it's one name typed two ways.
 - By examples: reading `day_begins`, `join_within`, `unpaid_meals` and `keeps`; the order of a stretch's ids where shifts begin together; refusing files and local times that can't be read; the wording of the other two tables, with the deadlines that they print; the JSON's other fields; reading the clock; the exit codes; and adding the library to another project.
 
 ## What's checked at run time

@@ -42,7 +42,7 @@ fn load<T: Owned>(file: cli.File, parse: fn(Str) -> T fails Invalid) -> T fails 
 }
 
 // Two spellings may look the same.
-const spelling_hint = "check its capitals, spaces and accents"
+const spelling_hint = "check its capitals, spaces and accents, and any apostrophes or leading zeros"
 
 fn describe(mistake: Mistake) -> Text {
   match mistake {

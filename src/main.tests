@@ -814,7 +814,7 @@ test "a repeated shift id is reported, and doesn't blame a good break" with scen
   })
 }
 
-const hint = "so check its capitals, spaces and accents"
+const hint = "so check its capitals, spaces and accents, and any apostrophes or leading zeros"
 
 test "a name that's typed two ways is refused, with a shift to compare it to" with scenarios {
   with_sample(() => {

@@ -38,11 +38,34 @@ pub data Waiver {
   signed: time.Date,
 } where shifts_over < shifts_up_to, "shifts_up_to must be above shifts_over"
 
-// Names have the same key if they differ only in capitals, spacing, invisible characters or the way
-// that an accent is stored.
+const dot_above = '\u{307}'
+
+// Names have the same key if they differ only in capitals, spaces, invisible characters, the way
+// that an accent is stored, which i or apostrophe is used, or the leading zeros of a number.
 pub fn name_key(name: Str) -> Text {
-  visible = Text.from_chars(name.char_list().filter(c => not unicode.is_default_ignorable(c)))
-  unicode.name_key(unicode.words(visible).join(" "))
+  visible = name.char_list().filter(c => not c.is_space() and not unicode.is_default_ignorable(c))
+  var key = "", is_on_i = false
+
+  // In lower case and with its accents apart, İ is an i and a dot above.
+  for c in unicode.nfd(unicode.name_key(Text.from_chars(visible))).chars {
+    if is_on_i and c == dot_above { continue }
+    is_on_i = c is 'i' | 'ı' or (is_on_i and is_stored_before_dot(c))
+    key.push_char(match c {
+      'ı' => 'i'
+      '‘' | '’' | 'ʼ' => '\''
+      else => c
+    })
+  }
+
+  if not key.bytes.all(byte => byte.is_digit()) { return key }
+  digits = key.trim_start_chars("0")
+  if digits.is_empty() { key.first_bytes(1) } else { digits }
+}
+
+// Unicode puts some accents, such as those below a letter, between the letter and its dot.
+fn is_stored_before_dot(c: Char) -> Bool {
+  typed = "{dot_above}{c}"
+  unicode.nfd(typed) != typed
 }
 
 internal fn Shift.has_length(self) -> Bool {

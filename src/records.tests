@@ -7,6 +7,7 @@ test "names that are easily taken for each other have one key" {
     "JOSÉ RUIZ",
     "Jose\u{301} Ruiz",
     "José  Ruiz",
+    "JoséRuiz",
     "José\u{a0}Ruiz",
     " José Ruiz\u{a0}",
     "\u{feff}José Ru\u{200b}iz",
@@ -15,7 +16,7 @@ test "names that are easily taken for each other have one key" {
 }
 
 test "other names don't" {
-  expect name_key(each("Jose Ruiz", "JoséRuiz", "José Ruiz 2", "José")) != name_key("José Ruiz")
+  expect name_key(each("Jose Ruiz", "José Ruiz 2", "José")) != name_key("José Ruiz")
 }
 
 // Each row has the ways to type one character. The first two are digits.
