@@ -802,6 +802,40 @@ test "every impossible record is listed, and nothing is priced" with scenarios {
   })
 }
 
+test "a shift that ends over 24 hours after it starts is refused, by the time that really passed"
+    with scenarios {
+  too_long = "shift 1: it ends more than 24 hours after it starts"
+  times = each(
+    "2026-01-04 08:00,2027-01-04 11:00",
+    "2027-01-04 08:00,2027-01-05 08:00:01",
+    "2026-10-31 08:00,2026-11-01 08:00",
+  )
+  with_sample(() => {
+    write_records(["1,Ana,{times},20"])
+    expect run_command(on_wednesday) == refusal(1, [too_long])
+
+    write_records(["1,Ana,2027-01-04 08:00,2028-01-04 11:00,20"])
+    expect run_command(on_wednesday)
+      == refusal(1, [too_long, "shift 1: it has a time that's still in the future"])
+  })
+}
+
+test "a shift of just 24 hours is priced, as is a longer stretch or open shift" with scenarios {
+  whole_day = "1,Ana,2027-01-04 08:00,2027-01-05 08:00,20"
+  with_sample(() => {
+    write_records([each(whole_day, "1,Ana,2026-03-07 08:00,2026-03-08 09:00,20")])
+    expect total_of(on_wednesday) == "40.00"
+
+    write_records(["1,Ana,2026-12-20 08:00,,20"])
+    expect table_lines(run_command(on_wednesday).stdout, "Worker Premiums").last()
+      == "Total 40.00 of which 40.00 is provisional"
+
+    write_settings(joined_and_unpaid)
+    write_records([whole_day, "2,Ana,2027-01-05 08:00,2027-01-06 08:00,20"])
+    expect total_of(on_wednesday) == "40.00"
+  })
+}
+
 test "a repeated shift id is reported, and doesn't blame a good break" with scenarios {
   var shifts = [
     "1,Ana,2027-01-04 09:00,2027-01-04 13:00,20",
