@@ -40,6 +40,13 @@ pub fn review(policy: Policy, shifts: [Shift], waivers: [Waiver], now: Moment) -
     every moment: Moment { is_nobody_on_two_breaks(shifts, moment) }
   }
 
+  // A mistyped date is never priced as days of work.
+  claim if succeeds {
+    every shift in shifts {
+      if shift.end is some(end) { end.micros() - shift.start.micros() <= 86_400_000_000 }
+    }
+  }
+
   // The days are the policy's own, so no caller can split one in two.
   claim if succeeds {
     every charge in result.charges { charge.workday.date == policy.day_of(charge.clock_in) }
