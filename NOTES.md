@@ -18,7 +18,7 @@ They hold of stretches. With `join_within`, a stretch is the shifts that continu
 8. A charge that isn't provisional is never changed by later work, including a return from a clock-out.
 9. With `join_within`, cutting a shift into touching rows at the same rate never changes a premium, even during an uninterrupted break. With `unpaid_meals` too, neither does recording all or part of an uninterrupted meal as a clock-out, so long as the shifts on both sides still join.
 10. With `"keeps": "highest"`, no other choice of premiums within the cap would pay a worker more for the day.
-11. Nothing is priced while a worker's name is typed two ways.
+11. Nothing is priced while a worker's name is typed two ways, or an ended shift is over 24 hours long.
 
 ## Other rules
 - A stretch's length is its time worked. Each stretch earns its own breaks, so shifts that don't join share only the day's cap.
@@ -48,7 +48,7 @@ They hold of stretches. With `join_within`, a stretch is the shifts that continu
 - Someone still working is given every break whose deadline hasn't passed, and that they'd miss by leaving now or later without another break. Each is given once, with its earliest "if working past" time, unless it's owed already.
 - Those breaks are in order of deadline, then of which is owed soonest, then as the policy lists them. The table has a row for each, or one that says "none". People are listed in the order that their open shifts were given.
 - A shortfall past the cap is still listed. The premium that reaches the cap's amount is paid in part.
-- Nothing is priced if any record can't be true: a time after now, an end before its start, a repeated shift id, one worker's overlapping shifts or breaks, a break outside its shift or left open in one that has ended, a worker's name typed two ways, or a waiver of an unknown rule.
+- Nothing is priced if any record can't be true: a time after now, an end before its start, a shift that ends over 24 hours after it starts, a repeated shift id, one worker's overlapping shifts or breaks, a break outside its shift or left open in one that has ended, a worker's name typed two ways, or a waiver of an unknown rule.
 - Where shifts share an id, that's reported, with any flaw in their own times, and nothing is said about that id's breaks. A row that can't be read at all is refused before any records are compared.
 - A local time that a clock change skipped or repeated is refused, unless it has an offset. The tables print a repeated one with its offset.
-- A length may be up to a year, a premium up to 1,440 minutes of pay, and an hourly rate above 0 and up to 1,000,000, with up to four decimal places.
+- A length in a policy or a waiver may be up to a year, a premium up to 1,440 minutes of pay, and an hourly rate above 0 and up to 1,000,000, with up to four decimal places.

@@ -28,6 +28,8 @@ In the JSON and the library, each person still working has `breaks_due`, a list 
 | Breaks | `shift,kind,start,end,interrupted` | `interrupted` is `yes`, `no` or empty. Leave `end` empty during the break. |
 | Waivers | `worker,rule,shifts_over,shifts_up_to,signed` | `rule` is a rule's `name`, and `signed` is a date. |
 
+A shift that ends more than 24 hours after it starts, by the time that really passed, is refused as a mistyped date. A stretch of several shifts may be longer, and so may a shift that hasn't ended.
+
 A name identifies a worker, so two people with one name count as one. Nothing is priced while a name in one shift is typed another way in a shift or a waiver. Two names are one name typed two ways if they differ only in any mix of:
 - capitals, and which of i, ı, I and İ is used;
 - spaces, including a missing one, and invisible characters;
@@ -93,7 +95,7 @@ for charge in findings.charges {
 A `Policy` has the same fields as the file. Its `time_zone` is a `Zone`, such as `tzdata.load("America/Los_Angeles")` gives, and its optional `day_begins` is a `time.TimeOfDay`. A `Cap`'s `keeps` is `:earliest` or `:highest`. `review` works out the stretches and their days from the policy.
 
 ## What's proved
-`review` refuses exactly those records that can't be true, as [NOTES.md](NOTES.md) lists them. So nothing is priced while a worker is on two breaks at once, as they would be if one was entered twice, or while a worker's name is typed two ways. Which spellings count as one name is only tested.
+`review` refuses exactly those records that can't be true, as [NOTES.md](NOTES.md) lists them. So nothing is priced while a worker is on two breaks at once, as they would be if one was entered twice, while an ended shift is over 24 hours long, or while a worker's name is typed two ways. Which spellings count as one name is only tested.
 
 Whenever `review` returns findings:
 - Each shift is in just one stretch. A stretch's shifts are one worker's, each beginning within `join_within` of the last one's end, and more than that lies between any two of a worker's stretches. Without the setting, each shift is its own stretch.

@@ -15,6 +15,7 @@ pub type Mistake =
 pub table Flaw       | message: Str {
   repeated_id        | "another shift has the same id"
   backward           | "it ends before it starts"
+  too_long           | "it ends more than 24 hours after it starts"
   in_future          | "it has a time that's still in the future"
   overlapping        | "it starts before the same worker's earlier shift has ended"
   backward_break     | "a break ends before it starts"
@@ -50,13 +51,19 @@ spec fn is_spelled_as_in(shifts: [Shift], worker: Str) -> Bool {
   }
 }
 
-// It lies in the past, and its breaks lie inside it, one at a time.
+// It lies in the past, isn't too long, and its breaks lie inside it, one at a time.
 pub spec fn is_possible(shift: Shift, now: Moment) -> Bool {
   shift.start <= (shift.end else now) <= now
+    and is_within_a_day(shift)
     and (every taken in shift.breaks { is_inside(taken, shift, now) })
     and every i, a in shift.breaks {
       every j, b in shift.breaks { i == j or not overlap(a.start, a.end, b.start, b.end) }
     }
+}
+
+// One that hasn't ended may be any length, so that a forgotten clock-out hides nobody's deadlines.
+spec fn is_within_a_day(shift: Shift) -> Bool {
+  if shift.end is some(end) { end - shift.start <= 24h } else { true }
 }
 
 spec fn is_inside(taken: Break, shift: Shift, now: Moment) -> Bool {
@@ -194,16 +201,19 @@ fn own_flaws(shift: Shift, now: Moment) -> List<Flaw> {
   claim result.is_empty() == is_possible(shift, now)
 
   if shift.end is some(end) and end < shift.start { return [:backward] }
-  if (shift.end else shift.start) > now { return [:in_future] }
 
   var flaws = List<Flaw>()
+  if shift.end is some(end) and end - shift.start > 24h { flaws.push(:too_long) }
+  if (shift.end else shift.start) > now { return flaws + [:in_future] }
+
   breaks = shift.breaks.sorted_by(taken => (taken.start, runs_past(taken.end, taken.start)))
   for at, taken in breaks {
-    invariant flaws.is_empty() == every i in 0..at {
-      is_inside(breaks[i], shift, now) and every j in 0..i {
-        not overlap(breaks[i].start, breaks[i].end, breaks[j].start, breaks[j].end)
-      }
-    }
+    invariant flaws.is_empty()
+      == (is_within_a_day(shift) and every i in 0..at {
+        is_inside(breaks[i], shift, now) and every j in 0..i {
+          not overlap(breaks[i].start, breaks[i].end, breaks[j].start, breaks[j].end)
+        }
+      })
 
     last_punch = taken.end else taken.start
     if last_punch < taken.start { flaws.push_unique(:backward_break) }

@@ -748,6 +748,8 @@ fn spoiled(edit rng: Rng, shift: Shift, flaw: Flaw, now: Moment) -> List<Shift>?
   stray = match flaw {
     :repeated_id => return [shift, Shift { ..shift, worker: "Cy" }]
     :backward => return [Shift { ..shift, end: shift.start - 1us }]
+    :too_long =>
+      return [Shift { ..shift, worker: "Cy", start: end - 24h - 1us, end: try shift.end }]
     :in_future => return [Shift { ..shift, worker: "Cy", end: now + 1us }]
     :overlapping => {
       if end - shift.start < 1m { return none }
