@@ -908,6 +908,45 @@ test "a file or a time that can't be read is named" with scenarios {
   })
 }
 
+fn as_range(text: Str) -> Text {
+  "\"{text}\" looks like a range of times. Give one time, with seconds if it has an offset"
+}
+
+test "a range of times isn't read as a time with an offset" with scenarios {
+  afternoon = "policy shifts breaks --now 2027-01-04T14:00"
+  range = each("2027-01-04 08:00-13:30", "2027-01-04 10:00-10:10", "2027-01-04 11:00-05:00")
+  with_sample(() => {
+    write_records([each("1,Ana,{range},,20", "1,Ana,2027-01-04 08:00,{range},20")])
+    expect run_command(afternoon) == refusal(1, ["shifts: line 2: {as_range(range)}"])
+
+    write_records(["1,Ana,2027-01-04 08:00,,20"], ["1,rest,{range},,"])
+    expect run_command(afternoon) == refusal(1, ["breaks: line 2: {as_range(range)}"])
+
+    now = range.replace(" ", "T")
+    expect run_command("policy shifts breaks --now {now}") == refusal(2, ["--now: {as_range(now)}"])
+  })
+}
+
+test "the zone's own offset is still read, and so is one with seconds or no minus sign"
+    with scenarios {
+  start = each(
+    "2027-01-04 08:00-08:00",
+    "2027-01-04T11:00:00-05:00",
+    "2027-01-04 16:00Z",
+    "2027-01-04 17:00+01:00",
+  )
+  with_sample(() => {
+    write_records(["1,Ana,{start},2027-01-04 13:30,20"])
+    expect shortfall_rows(on_wednesday) == [
+      "Ana 2027-01-04 1 first rest missing, due 08:00 to 12:00 20.00",
+      "Ana 2027-01-04 1 first meal missing, due 08:00 to 13:00 20.00",
+    ]
+
+    write_records(["1,Ana,2026-11-01 01:30-07:00,2026-11-01 01:30-08:00,20"])
+    expect run_command(on_wednesday) == CommandResult { stdout: "No shortfalls.\n" }
+  })
+}
+
 // The start of a local day. The offsets are written out, so that no time zone data is shared.
 data Midnight { zone: Text, date: Date, offset: Duration, clock_change: Duration = 0s }
 
