@@ -126,3 +126,57 @@ test "a time that would take a guess is refused" {
   expect complaint(() => parse_time(each("2027-01-04", "09:30", ""), local))
     .contains("isn't a time")
 }
+
+fn read_time(text: Str, local: Zone) -> Moment? {
+  parse_time(text, local) catch _ { return none }
+}
+
+test "a range is never read as any time but its start, even as the clocks change" {
+  local = tzdata.load(each("America/Los_Angeles", "America/St_Johns", "UTC", "Asia/Kolkata"))
+    else panic("it's a zone")
+  date = each("2027-01-04", "2026-11-01", "2027-03-14")
+  clocks = List.filled_by(48, half => "{(half / 2).zero_pad(2)}:{(half % 2 * 30).zero_pad(2)}")
+  for start in clocks {
+    shown = clocks
+      .filter_map(end => read_time("{date} {start}-{end}", local))
+      .map(moment => local.format("%Y-%m-%d %H:%M", moment))
+    expect shown.all(text => text == "{date} {start}")
+
+    // A time that the clocks showed can still be given with their offset, if that's behind UTC.
+    if local.name() != "Asia/Kolkata" and read_time("{date} {start}", local) is not none {
+      expect shown.size == 1
+    }
+  }
+}
+
+test "however a time is written, only another zone's minus offset needs seconds" {
+  (clock, has_seconds) = each(
+    ("2027-01-04 08:00", false),
+    ("2027-01-04 08:00 ", false),
+    ("2027-01-04t08:00", false),
+    ("2027-01-04T08", false),
+    ("2027-W01-1 08:00", false),
+    ("2027-004T08:00", false),
+    ("20270104T0800", false),
+    ("2027-01-04 08:00:00", true),
+    ("2027-01-04t08:00:00,000 ", true),
+    ("20270104T080000", true),
+  )
+  (offset, ahead) = each(
+    ("-08:00", -8h),
+    ("-0800", -8h),
+    ("-07:00", -7h),
+    ("-13:30", -810m),
+    ("-1330", -810m),
+    ("-13", -13h),
+    ("-00:00", 0h),
+    ("+13:30", 810m),
+    ("Z", 0h),
+  )
+  text = clock + offset + each("", "[GMT-08:00]")
+
+  // Without a colon, it has never been taken for a time.
+  is_read = text.has(':') and (has_seconds or not offset.starts_with("-") or ahead == -8h)
+  expect read_time(text, pacific())
+    == if is_read { some(monday.start_of_day() + 8h - ahead) } else { none }
+}
