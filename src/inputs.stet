@@ -129,7 +129,16 @@ pub fn parse_time(text: Str, local: Zone) -> Moment fails Invalid {
   // ISO 8601 would take a date alone to mean midnight.
   if text.has(':') and zone.parse_iso8601(text) is some(parsed) {
     match parsed.moment_in(local) {
-      :unique(moment) => return moment
+      :unique(moment) => {
+        if could_be_range(text) and parsed.offset != local.offset_at(moment).seconds {
+          fail Invalid {
+            message: "\"{text}\" looks like a range of times. "
+              + "Give one time, with seconds if it has an offset",
+          }
+        }
+
+        return moment
+      }
       :ambiguous(first, second) => {
         offsets = "{local.format("%:z", first)} or {local.format("%:z", second)}"
         fail Invalid { message: "the clocks showed {text} twice, so add {offsets} to it" }
@@ -139,6 +148,14 @@ pub fn parse_time(text: Str, local: Zone) -> Moment fails Invalid {
   }
 
   fail Invalid { message: "\"{text}\" isn't a time, such as 2027-01-04 09:30" }
+}
+
+// The time has no seconds, and its offset has a minus sign, as in "2027-01-04 08:00-13:30".
+fn could_be_range(text: Str) -> Bool {
+  untagged = text.cut('[').0.bytes  // A tag, such as [GMT-08:00], isn't the offset.
+  after_date = untagged.find_in(ascii_set("Tt ")) else return false
+  (clock, offset) = untagged[after_date..].cut('-')
+  offset is not none and clock.count(byte => byte.is_digit()) < "HHMMSS".size
 }
 
 fn parse_end(text: Text?, local: Zone) -> Moment? { parse_time(try text, local) }

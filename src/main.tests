@@ -1015,7 +1015,7 @@ fn Midnight.cell(self, edit rng: Rng, moment: Moment?) -> Text {
   (offset, suffix) = match rng.below(4) {
     0 => (0h, "Z")
     1 => (14h, "+14:00")
-    else => if known < @moment() + 1h { (@offset, "") } else { (-11h, "-11:00") }
+    else => if known < @moment() + 1h { (@offset, "") } else { (-11h, ":00-11:00") }
   }
 
   time.format(known + offset).first_bytes(16) + suffix
