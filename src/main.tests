@@ -947,6 +947,36 @@ test "the zone's own offset is still read, and so is one with seconds or no minu
   })
 }
 
+test "a time before 1900 or after 2999 is refused" with scenarios {
+  out_of_range = "isn't in the years 1900 to 2999"
+  date = each("0000-01-01", "1899-12-31", "3000-01-01")
+  with_sample(() => {
+    write_records(["1,Ana,9999-12-31 20:00,,20"])
+    expect run_command("policy shifts breaks --now 9999-12-31T23:59")
+      == refusal(2, ["--now: \"9999-12-31T23:59\" {out_of_range}"])
+
+    write_records(["1,Ana,{date} 00:00,{date} 06:00,20"])
+    expect run_command(on_wednesday)
+      == refusal(1, ["shifts: line 2: \"{date} 00:00\" {out_of_range}"])
+
+    write_records([lunch], ["1,rest,2027-01-04 10:00,{date} 10:10,"])
+    expect run_command(on_wednesday)
+      == refusal(1, ["breaks: line 2: \"{date} 10:10\" {out_of_range}"])
+  })
+}
+
+test "the first and the last day of those years are printed rightly" with scenarios {
+  with_sample(() => {
+    write_records(["1,Ana,1900-01-01 00:00,1900-01-01 06:00,20"])
+    expect shortfall_rows(on_wednesday) == [
+      "Ana 1900-01-01 1 first rest missing, due 00:00 to 04:00 20.00",
+      "Ana 1900-01-01 1 first meal missing, due 00:00 to 05:00 20.00",
+    ]
+    expect deadlines_since("2999-12-31 20:00", "2999-12-31T23:59")[0]
+      == "Ana 1 2999-12-31 20:00 first rest 20:00 3000-01-01 00:00"
+  })
+}
+
 // The start of a local day. The offsets are written out, so that no time zone data is shared.
 data Midnight { zone: Text, date: Date, offset: Duration, clock_change: Duration = 0s }
 
