@@ -180,3 +180,21 @@ test "however a time is written, only another zone's minus offset needs seconds"
   expect read_time(text, pacific())
     == if is_read { some(monday.start_of_day() + 8h - ahead) } else { none }
 }
+
+test "each time that's read is shown as it was written, and only the years 1900 to 2999 are read" {
+  local = tzdata.load(each("America/Los_Angeles", "Asia/Tokyo", "UTC")) else panic("it's a zone")
+  rest = each("01-01 00:00", "12-31 23:59")
+  for year in reverse 0..=9999 {
+    text = "{year.zero_pad(4)}-{rest}"
+    shown = read_time(text, local).map(moment => local.format("%Y-%m-%d %H:%M", moment))
+    expect (shown else text) == text
+    expect (shown is not none) == (1900 <= year <= 2999)
+  }
+}
+
+test "it's the year as written that counts, even if the time falls in another" {
+  inside = each("2999-12-31 24:00", "2999-12-31 23:59:60-12:00", "19000101T0000+14:00")
+  outside =
+    each("1899-12-31 24:00", "1899-12-31 23:00-08:00", "3000-W01-1 08:00", "3000-001 00:00Z")
+  expect read_time(inside, pacific()) is not none and read_time(outside, pacific()) is none
+}
