@@ -51,4 +51,5 @@ They hold of stretches. With `join_within`, a stretch is the shifts that continu
 - Nothing is priced if any record can't be true: a time after now, an end before its start, a shift that ends over 24 hours after it starts, a repeated shift id, one worker's overlapping shifts or breaks, a break outside its shift or left open in one that has ended, a worker's name typed two ways, or a waiver of an unknown rule.
 - Where shifts share an id, that's reported, with any flaw in their own times, and nothing is said about that id's breaks. A row that can't be read at all is refused before any records are compared.
 - A local time that a clock change skipped or repeated is refused, unless it has an offset. The tables print a repeated one with its offset.
+- The years 1900 to 2999 limit the times that the command reads. They don't limit a waiver's `signed`, which is a date, or a deadline.
 - A length in a policy or a waiver may be up to a year, a premium up to 1,440 minutes of pay, and an hourly rate above 0 and up to 1,000,000, with up to four decimal places.

@@ -10,9 +10,9 @@ That prints [sample/report.txt](sample/report.txt). The waivers are optional, `-
 In the JSON and the library, each person still working has `breaks_due`, a list of every break that they could still miss, which is there even when it's empty. `next_break` is the first of them.
 
 ## The files
-[sample/](sample) has one of each. Lengths are in minutes. Times are local, as in `2027-01-04 09:30`, and may have seconds or an offset from UTC.
+[sample/](sample) has one of each. Lengths are in minutes. Times are local, as in `2027-01-04 09:30`, and may have seconds or an offset from UTC. A time's year, as written, must be from 1900 to 2999.
 
-A time with no seconds and an offset with a minus sign is refused, unless that's the policy's zone's own offset at that moment. Otherwise a range such as `2027-01-04 08:00-13:30` would be read as another time. To give another zone's time, add its seconds, as in `2027-01-04 11:00:00-05:00`.
+A time with no seconds and an offset with a minus sign is refused, unless that's the policy's zone's own offset at that moment. Otherwise a range such as `2027-01-04 08:00-13:30` would be read as another time. To give another zone's time, add its seconds, as in `2027-01-04 11:00:00-05:00`. Both of those rules hold of `--now` too.
 
 | In the policy | Meaning |
 |-|-|
@@ -96,6 +96,8 @@ for charge in findings.charges {
 
 A `Policy` has the same fields as the file. Its `time_zone` is a `Zone`, such as `tzdata.load("America/Los_Angeles")` gives, and its optional `day_begins` is a `time.TimeOfDay`. A `Cap`'s `keeps` is `:earliest` or `:highest`. `review` works out the stretches and their days from the policy.
 
+The library takes any `Moment`, which reaches about 18,000 years each side of 1970. But it only gives the right day for a time in the years 0 to 9999, both in UTC and on the local clock. Any other is given a day at that end of the calendar, and shares that day's cap.
+
 ## What's proved
 `review` refuses exactly those records that can't be true, as [NOTES.md](NOTES.md) lists them. So nothing is priced while a worker is on two breaks at once, as they would be if one was entered twice, while an ended shift is over 24 hours long, or while a worker's name is typed two ways. Which spellings count as one name is only tested.
 
@@ -132,7 +134,7 @@ They're about `review` in src/audit.stet. That the public `review` passes its ar
 - On 1,000 or more random payrolls each, with both values of `keeps`: that later work, or a return from a clock-out, never changes a charge that isn't provisional, even around a day's end; that the records' order never changes any; that neither cutting a shift into touching rows, even during a break, nor recording all or part of an unpaid meal as a clock-out changes a premium; and that each break that's charged was warned of in time, whatever unpaid time came after. That leaves out a report at the very moment between two pieces of a break, if the second isn't recorded yet ([NOTES.md](NOTES.md) has the question).
 - On random payrolls with one bad record: that the refusal names that record and its flaw. With a repeated id too: that nothing is said about that id's breaks.
 - On 12,000 random pairs of names: that a pair is refused just if it's one name typed two ways.
-- On every range between two half hours, in four zones: that it's refused or read as its start.
+- On every range between two half hours, in four zones: that it's refused or read as its start. On both ends of every year from 0 to 9999: that only 1900 to 2999 are read, and that they're shown as written.
 - By examples: reading `day_begins`, `join_within`, `unpaid_meals` and `keeps`; the order of a stretch's ids where shifts begin together; refusing files and local times that can't be read; the wording of the other two tables, with the deadlines that they print; the JSON's other fields; reading the clock; the exit codes; and adding the library to another project.
 
 ## What's checked at run time

@@ -1,3 +1,4 @@
+import time
 import ./policy { Rule }
 import ./records { Break }
 import ./samples { meal, meal_waiver, minute, one_of_each, rest, shift_of }
@@ -85,4 +86,12 @@ test "a break that's entered twice is refused, and doesn't satisfy two requireme
   expect charged([shift_of(660, [meal(200), meal(200)])]) fails BadRecords {
     mistakes: [:in_shift("s1", :overlapping_breaks)],
   }
+}
+
+test "the library takes years that the command doesn't" {
+  date = time.Date { year: each(0, 1899, 3000, 9999), month: 6, day: 1 }
+  start = date.start_of_day()
+  shift = Shift { ..shift_of(none), start, end: start + 4h }
+  expect review(one_of_each, [shift], [], start + 24h).charges.map(charge => charge.workday.date)
+    == [date]
 }

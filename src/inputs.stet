@@ -128,6 +128,11 @@ pub fn parse_waivers(text: Str) -> List<Waiver> fails Invalid {
 pub fn parse_time(text: Str, local: Zone) -> Moment fails Invalid {
   // ISO 8601 would take a date alone to mean midnight.
   if text.has(':') and zone.parse_iso8601(text) is some(parsed) {
+    // This goes by the text, since parsing moves 24:00 on December 31 into the next year.
+    if text.first_bytes("YYYY".size).to_int() is not some(1900..=2999) {
+      fail Invalid { message: "\"{text}\" isn't in the years 1900 to 2999" }
+    }
+
     match parsed.moment_in(local) {
       :unique(moment) => {
         if could_be_range(text) and parsed.offset != local.offset_at(moment).seconds {
