@@ -69,6 +69,15 @@ fn main() {
     two_jobs = break_premiums.review(terms, [bar, lunch], [], morning + 54h)
     Console.print("{keeps}: {two_jobs.charges.map(charge => charge.premium)}, {two_jobs.total()}")
   }
+
+  // One name is typed two ways, and the second shift is a second too long.
+  mistyped = [Shift { ..lunch, worker: "Yılmaz" }, Shift { ..bar, worker: "YILMAZ", end: bar.start + 24h + 1s }]
+  _ = break_premiums.review(policy, mistyped, [], morning + 54h) catch e {
+    for mistake in e.mistakes {
+      if mistake is :in_shift(id, flaw) { Console.print("{id}: {flaw.message}") }
+      if mistake is :respelled_shift(id, other) { Console.print("{id}: respells {other}") }
+    }
+  }
 }
 END
 
@@ -83,4 +92,6 @@ Cy: meal
 1 of 1+2: by 13:15, 20.00
 highest: [0.00, 0.00, 30.00, 30.00], 60.00
 earliest: [16.00, 16.00, 0.00, 0.00], 32.00
+1: it ends more than 24 hours after it starts
+1: respells 0
 END

@@ -43,6 +43,11 @@ awk -F, -v OFS=, 'NR == 1 { print; next } {
 grep -q '^Total  *4200000.00$' report
 test "$(grep -c '[0-9]+[0-9]*b .*short by 5m' report)" = 168000
 
+# If each rest runs on for five minutes more, in a row of its own, only the meals are charged.
+awk '{ print } NR > 1 { sub(/11:05/, "11:10"); sub(/11:00/, "11:05"); print }' breaks.csv > pieces.csv
+"$PROGRAM" joining.json halves.csv pieces.csv waivers.csv > report
+grep -q '^Total  *1680000.00$' report
+
 # With a rest worth 15.00 and the highest kept, it's the rest that's cut and no longer the meal.
 sed 's/"rest": 60/"rest": 45/; s/"amount": 30/"amount": 30, "keeps": "highest"/' policy.json > highest.json
 "$PROGRAM" highest.json shifts.csv breaks.csv waivers.csv > report
