@@ -158,7 +158,15 @@ pub fn review(policy: Policy, shifts: [Shift], waivers: [Waiver], now: Moment) -
     }
   }
 
+  spec before = uncapped
   charges = cap_in_order(policy.daily_cap, uncapped)
+  prove every stretch in judged {
+    is_settled(stretch, due(policy, waivers, stretch, now), charges)
+  } by {
+    // The cap changes amounts and order, but not how often a requirement is charged.
+    same_counts_leave_it_settled(stretch, due(policy, waivers, stretch, now), before, charges)
+  }
+
   Findings { charges, still_working }
 }
 
