@@ -135,7 +135,9 @@ pub fn parse_time(text: Str, local: Zone) -> Moment fails Invalid {
 
     match parsed.moment_in(local) {
       :unique(moment) => {
-        if could_be_range(text) and parsed.offset != local.offset_at(moment).seconds {
+        if parsed.offset is some(offset)
+            and could_be_range(text)
+            and offset != local.offset_at(moment).seconds {
           fail Invalid {
             message: "\"{text}\" looks like a range of times. "
               + "Give one time, with seconds if it has an offset",

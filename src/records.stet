@@ -64,6 +64,7 @@ pub fn name_key(name: Str) -> Text {
 
 // Unicode puts some accents, such as those below a letter, between the letter and its dot.
 fn is_stored_before_dot(c: Char) -> Bool {
+  if Int(c) < 128 { return false }  // This only saves time.
   typed = "{dot_above}{c}"
   unicode.nfd(typed) != typed
 }
