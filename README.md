@@ -10,9 +10,9 @@ That prints [sample/report.txt](sample/report.txt). The waivers are optional, `-
 In the JSON and the library, each person still working has `breaks_due`, a list of every break that they could still miss, which is there even when it's empty. `next_break` is the first of them.
 
 ## The files
-[sample/](sample) has one of each. Lengths are in minutes. Times are local, as in `2027-01-04 09:30`, and may have seconds or an offset from UTC. A time's year, as written, must be from 1900 to 2999.
+[sample/](sample) has one of each. Lengths are in minutes. Times are local, as in `2027-01-04 09:30`, and may have seconds or an offset from UTC. A time's year, as written, must be from 1900 to 2999. `--now` is read in the same way.
 
-A time with no seconds and an offset with a minus sign is refused, unless that's the policy's zone's own offset at that moment. Otherwise a range such as `2027-01-04 08:00-13:30` would be read as another time. To give another zone's time, add its seconds, as in `2027-01-04 11:00:00-05:00`. Both of those rules hold of `--now` too.
+A time with no seconds and an offset with a minus sign is refused, unless that's the policy's zone's own offset at that moment. Otherwise a range such as `2027-01-04 08:00-13:30` would be read as another time. To give another zone's time, add its seconds, as in `2027-01-04 11:00:00-05:00`.
 
 | In the policy | Meaning |
 |-|-|

@@ -129,7 +129,7 @@ pub fn Stretch.of(policy: Policy, parts: [Shift], now: Moment) -> Stretch {
   for at, shift in parts {
     invariant is_highest_rate(hourly_rate, parts[..max(at, 1)])
     invariant are_breaks_of(breaks, parts[..at])
-    invariant are_one_at_a_time(breaks)
+    invariant are_one_at_a_time(breaks)  // `merge` relies on this.
     invariant every taken in breaks { at > 0 and is_over_by(taken, parts[at - 1].end) }
     invariant are_pauses_of(pauses, policy, parts[..at], now)
     invariant every pause in pauses { at > 0 and pause.end <= (parts[at - 1].end else now) }
@@ -175,6 +175,7 @@ fn merge(pieces: [Break]) -> List<Break> {
       is_part_of(sorted[at - 1], last) and last.end == sorted[at - 1].end
     }
 
+    // Only the last can still grow.
     invariant every w, whole in merged {
       every i in at..sorted.size {
         are_separate(whole, sorted[i]) or (w == merged.size - 1 and runs_into(whole, sorted[i]))
