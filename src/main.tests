@@ -4,20 +4,17 @@ import random { Rng }
 import time { Date }
 import zone { Zone }
 import server/scenarios { CommandResult, run_command, write_file }
+import ./command/files { breaks_file, policy_file, shifts_file, waivers_file }
 import ./model { ModelCharge, Payroll }
 import ./policy { Cap, Policy, PremiumMinutes, Rule }
 import ./records { Break, Shift }
 import ./samples { minute, monday }
 
-const policy_file: Str = embed "../sample/policy.json"
-const shifts_file: Str = embed "../sample/shifts.csv"
-const breaks_file: Str = embed "../sample/breaks.csv"
-const waivers_file: Str = embed "../sample/waivers.csv"
 const sample_report: Str = embed "../sample/report.txt"
 
 const arguments = "policy shifts breaks waivers --now 2027-01-05T14:00"
 
-fn with_sample(scene: fn()) {
+pub fn with_sample(scene: fn()) {
   scenarios.run(
     main,
     autostart: false,
@@ -127,136 +124,6 @@ fn write_records(shifts: [Str], breaks: [Str] = []) {
 fn deadlines_since(start: Str, now: Str) -> List<Text> {
   write_records(["1,Ana,{start},,20"])
   deadline_rows("policy shifts breaks --now {now}")
-}
-
-test "a deadline in the hour that the clocks repeat says which of the two it is" with scenarios {
-  with_sample(() => {
-    expect deadlines_since("2026-10-31 21:30", "2026-11-01T01:10-07:00")[0]
-      == "Ana 1 2026-10-31 21:30 first rest 21:30 2026-11-01 01:30-07:00"
-    expect deadlines_since("2026-10-31 21:30", "2026-11-01T01:40-07:00")[0]
-      == "Ana 1 2026-10-31 21:30 first meal 21:30 2026-11-01 01:30-08:00"
-        + " if working past 2026-11-01 01:30-08:00"
-  })
-}
-
-test "a deadline is printed to the second, or as none once they've all passed" with scenarios {
-  with_sample(() => {
-    expect deadlines_since("2027-01-05 09:00:30", "2027-01-05T13:00:30")[0]
-      == "Ana 1 2027-01-05 09:00:30 first rest 09:00:30 13:00:30"
-    expect deadlines_since("2027-01-05 09:00", "2027-01-05T21:00:01")
-      == ["Ana 1 2027-01-05 09:00 none"]
-  })
-}
-
-test "each break has a row until it's taken, with its own time to work past" with scenarios {
-  later: List<Text> = [
-    "Ana 1 2027-01-05 09:00 second rest 13:00 17:00 if working past 15:00",
-    "Ana 1 2027-01-05 09:00 second meal 09:00 19:00 if working past 19:00",
-    "Ana 1 2027-01-05 09:00 third rest 17:00 21:00 if working past 19:00",
-  ]
-  with_sample(() => {
-    expect deadlines_since("2027-01-05 09:00", "2027-01-05T10:00")
-      == [
-        "Ana 1 2027-01-05 09:00 first rest 09:00 13:00 if working past 12:30",
-        "Ana 1 2027-01-05 09:00 first meal 09:00 14:00 if working past 14:00",
-      ] + later
-
-    write_records(["1,Ana,2027-01-05 09:00,,20"], ["1,rest,2027-01-05 11:00,2027-01-05 11:10,"])
-    write_file("waivers", waivers_file.replace("Ben", "Ana"))
-    expect deadline_rows("policy shifts breaks waivers --now 2027-01-05T13:00")
-      == ["Ana 1 2027-01-05 09:00 first meal 09:00 14:00 if working past 15:00"] + later
-  })
-}
-
-fn write_meal_and_rest(rest_begins_by: Int) {
-  write_file(
-    "policy",
-    `{"time_zone": "America/Los_Angeles", "premium_minutes": {"meal": 60, "rest": 60}, `
-      + `"daily_cap": {"meal_premiums": 1, "rest_premiums": 1}, "rules": [`
-      + `{"name": "meal", "kind": "meal", "shifts_over": 360, "lasts": 30, "begin_by": 300}, `
-      + `{"name": "rest", "kind": "rest", "shifts_over": 210, "lasts": 10, "begin_by": `
-      + "{rest_begins_by}}]}",
-  )
-}
-
-test "a meal that may never be owed doesn't hide a rest that's owed already" with scenarios {
-  with_sample(() => {
-    write_meal_and_rest(310)
-    write_records(["1,Ana,2027-01-05 09:00,,20"])
-    command = "policy shifts breaks --now 2027-01-05T13:50"
-    expect run_command(command).stdout.starts_with("No shortfalls.\n")
-    expect deadline_rows(command) == [
-      "Ana 1 2027-01-05 09:00 meal 09:00 14:00 if working past 15:00",
-      "Ana 1 2027-01-05 09:00 rest 09:00 14:10",
-    ]
-
-    report = json.parse(run_command("{command} --json").stdout)
-    working = report.at("still_working").item(0)
-    meal = `{"rule":"meal","kind":"meal","begin_from":"2027-01-05T17:00:00.000Z",`
-      + `"begin_by":"2027-01-05T22:00:00.000Z","owed_after":"2027-01-05T23:00:00.000Z"}`
-    rest = `{"rule":"rest","kind":"rest","begin_from":"2027-01-05T17:00:00.000Z",`
-      + `"begin_by":"2027-01-05T22:10:00.000Z"}`
-    expect working.at("next_break").json() == meal
-    expect working.at("breaks_due").json() == "[{meal},{rest}]"
-  })
-}
-
-test "two breaks with one deadline are listed until it passes, the one that's owed first"
-    with scenarios {
-  with_sample(() => {
-    write_meal_and_rest(300)
-    expect deadlines_since("2027-01-05 09:00", each("2027-01-05T13:50", "2027-01-05T14:00")) == [
-      "Ana 1 2027-01-05 09:00 rest 09:00 14:00",
-      "Ana 1 2027-01-05 09:00 meal 09:00 14:00 if working past 15:00",
-    ]
-
-    command = "policy shifts breaks --now 2027-01-05T14:00:01"
-    expect shortfall_rows(command)
-      == ["Ana 2027-01-05 1 rest missing, due 09:00 to 14:00 20.00 provisional"]
-    expect deadline_rows(command) == ["Ana 1 2027-01-05 09:00 none"]
-    expect json.parse(run_command("{command} --json").stdout).at("still_working").json()
-      == `[{"worker":"Ana","shift":"1","shifts":["1"],`
-        + `"since":"2027-01-05T17:00:00.000Z","breaks_due":[]}]`
-  })
-}
-
-// Ana has had her first rest and her meal. Her next break has four times that are all different.
-test "both reports keep apart when a break may begin, must begin and becomes owed" with scenarios {
-  with_sample(() => {
-    write_file("shifts", "{shifts_file.lines()[0]}\n1,Ana,2027-01-05 09:00,,20\n")
-    write_file(
-      "breaks",
-      """
-        {breaks_file.lines()[0]}
-        1,rest,2027-01-05 10:00,2027-01-05 10:10,
-        1,meal,2027-01-05 12:00,2027-01-05 12:30,
-        """,
-    )
-    expect deadline_rows(arguments)[0]
-      == "Ana 1 2027-01-05 09:00 second rest 13:00 17:00 if working past 15:00"
-    expect json.parse(run_command("{arguments} --json").stdout).at("still_working").json()
-      == `[{"worker":"Ana","shift":"1","shifts":["1"],`
-        + `"since":"2027-01-05T17:00:00.000Z","next_break":`
-        + `{"rule":"second rest","kind":"rest","begin_from":"2027-01-05T21:00:00.000Z",`
-        + `"begin_by":"2027-01-06T01:00:00.000Z","owed_after":"2027-01-05T23:00:00.000Z"},`
-        + `"breaks_due":[`
-        + `{"rule":"second rest","kind":"rest","begin_from":"2027-01-05T21:00:00.000Z",`
-        + `"begin_by":"2027-01-06T01:00:00.000Z","owed_after":"2027-01-05T23:00:00.000Z"},`
-        + `{"rule":"second meal","kind":"meal","begin_from":"2027-01-05T17:00:00.000Z",`
-        + `"begin_by":"2027-01-06T03:00:00.000Z","owed_after":"2027-01-06T03:00:00.000Z"},`
-        + `{"rule":"third rest","kind":"rest","begin_from":"2027-01-06T01:00:00.000Z",`
-        + `"begin_by":"2027-01-06T05:00:00.000Z","owed_after":"2027-01-06T03:00:00.000Z"}]}]`
-  })
-}
-
-test "without --now, it goes by the clock" with scenarios {
-  (worked, next) = each((239m, "first rest"), (241m, "first meal"))
-  with_sample(() => {
-    write_file("shifts", "{shifts_file.lines()[0]}\n1,Ana,{Clock.now() - worked},,20\n")
-    write_file("breaks", "{breaks_file.lines()[0]}\n")
-    report = json.parse(run_command("policy shifts breaks --json").stdout)
-    expect report.at("still_working").item(0).at("next_break").at("rule").text() == next
-  })
 }
 
 // Adds these to the sample's policy.

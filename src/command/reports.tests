@@ -1,0 +1,43 @@
+// Runs the command on the files as they are, and reads back what it printed.
+import json
+import server/scenarios { CommandResult, run_command }
+
+// By then, no charge for Monday or Tuesday is provisional unless its shift hasn't ended.
+const wednesday = "2027-01-06T14:00"
+
+pub fn run_at(now: Str = wednesday) -> CommandResult { run_command(command_at(now)) }
+
+pub fn json_report(now: Str = wednesday) -> json.Doc {
+  json.parse(run_command("{command_at(now)} --json").stdout)
+}
+
+fn command_at(now: Str) -> Text { "policy shifts breaks waivers --now {now}" }
+
+pub fn total(now: Str = wednesday) -> Text { json_report(now).at("total").json() }
+
+// Each row has single spaces between its cells.
+pub fn shortfall_rows(now: Str = wednesday) -> List<Text> {
+  table_cells(now, shortfall_heading).map(cells => cells.join(" "))
+}
+
+pub fn deadline_rows(now: Str) -> List<Text> {
+  table_cells(now, "Still working Shift Since Next break Not before Begin by")
+    .map(cells => cells.join(" "))
+}
+
+const shortfall_heading = "Worker Day Shift Break Shortfall Premium"
+
+// The rows below this heading, or none if the report has no such table.
+fn table_cells(now: Str, heading: Str) -> List<List<Text>> {
+  for section in run_at(now).stdout.split_text("\n\n") {
+    rows = section.lines().map(cells_of)
+    if rows.first()?.join(" ") == heading { return copy rows[1..] }
+  }
+
+  []
+}
+
+// At least two spaces lie between a table's columns.
+fn cells_of(line: Str) -> List<Text> {
+  line.split_text("  ").map(cell => Text(cell.trim())).filter(cell => not cell.is_empty())
+}
