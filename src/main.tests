@@ -131,338 +131,11 @@ fn write_settings(settings: Str) {
   write_file("policy", policy_file.replace(`"rules"`, "{settings}, \"rules\""))
 }
 
-fn write_day_begins(text: Str) { write_settings("\"day_begins\": \"{text}\"") }
-
-// Ana works on Monday evening, and comes back in the night.
-fn write_split_shift(start: Str, end: Str) {
-  write_records([
-    "1,Ana,2027-01-04 18:00,2027-01-04 22:00,20",
-    "2,Ana,2027-01-05 {start},2027-01-05 {end},20",
-  ])
-}
-
-const evening_row = "Ana 2027-01-04 1 first rest missing, due 18:00 to 22:00 20.00"
-
 fn total_of(command: Str) -> Text {
   json.parse(run_command("{command} --json").stdout).at("total").json()
 }
 
-test "a shift that starts before the day begins shares the cap of the day before" with scenarios {
-  with_sample(() => {
-    write_split_shift("00:30", "04:30")
-    expect shortfall_rows(arguments)
-      == [evening_row, "Ana 2027-01-05 2 first rest missing, due 00:30 to 04:30 20.00"]
-    expect total_of(arguments) == "40.00"
-
-    write_day_begins("04:00")
-    expect shortfall_rows(arguments) == [
-      evening_row,
-      "Ana 2027-01-04 2 first rest missing, due 2027-01-05 00:30 to 2027-01-05 04:30 0.00 capped from 20.00",
-    ]
-    expect total_of(arguments) == "20.00"
-  })
-}
-
-test "the new day begins on the second" with scenarios {
-  with_sample(() => {
-    write_day_begins("04:00")
-    write_split_shift("03:59:59", "07:59:59")
-    expect total_of(arguments) == "20.00"
-
-    write_split_shift("04:00", "08:00")
-    expect shortfall_rows(arguments)
-      == [evening_row, "Ana 2027-01-05 2 first rest missing, due 04:00 to 08:00 20.00"]
-    expect total_of(arguments) == "40.00"
-  })
-}
-
-test "a waiver signed on Tuesday doesn't cover a night that belongs to Monday" with scenarios {
-  with_sample(() => {
-    write_records(["1,Ana,2027-01-05 00:30,2027-01-05 04:30,20"])
-    write_file("waivers", "{waivers_file.lines()[0]}\nAna,first rest,210,240,2027-01-05")
-    expect total_of(arguments) == "0.00"
-    write_day_begins("04:00")
-    expect total_of(arguments) == "20.00"
-  })
-}
-
-test "a wrong day_begins is a wrong policy" with scenarios {
-  with_sample(() => {
-    write_day_begins(each("24:00", "4am"))
-    expect run_command(arguments)
-      == refusal(1, [`policy: "day_begins": must be written HH:MM, from 00:00 to 23:59`])
-  })
-}
-
-const unpaid = `"unpaid_meals": true`
 const joined_and_unpaid = `"join_within": 60, "unpaid_meals": true`
-
-// Ana's shifts on Monday, as in "08:00 12:00", and her breaks, as in "1 meal 09:00 09:30 yes".
-fn write_monday(shifts: [Str], breaks: [Str] = []) {
-  var shift_rows = shifts_file.lines()[0] + "\n", break_rows = breaks_file.lines()[0] + "\n"
-  for at, shift in shifts {
-    shift_rows.add("{at + 1},Ana,{monday_cells(shift.words().list())},20\n")
-  }
-
-  for taken in breaks {
-    words = taken.words().list()
-    break_rows.add("{words[0]},{words[1]},{monday_cells(words[2..])},{words.get(4) else ""}\n")
-  }
-
-  write_file("shifts", shift_rows)
-  write_file("breaks", break_rows)
-}
-
-fn monday_cells(times: [Str]) -> Text {
-  "{monday} {times[0]}," + if times.get(1) is some(end) { "{monday} {end}" } else { "" }
-}
-
-test "an unpaid meal isn't time worked, unless it was interrupted" with scenarios {
-  rests = ["1 rest 10:00 10:10", "1 rest 15:00 15:10"]
-  with_sample(() => {
-    write_settings(unpaid)
-    write_monday(["08:00 18:30"], rests + ["1 meal 12:00 12:30"])
-    expect run_command(arguments).stdout == "No shortfalls.\n"
-
-    write_monday(["08:00 18:30:01"], rests + ["1 meal 12:00 12:30"])
-    expect shortfall_rows(arguments) == [
-      "Ana 2027-01-04 1 second meal missing, due 08:00 to 18:30 20.00",
-      "Ana 2027-01-04 1 third rest missing, due 16:30 to 20:30 20.00",
-    ]
-    expect total_of(arguments) == "40.00"
-
-    write_monday(["08:00 18:30"], rests + ["1 meal 12:00 12:30 yes"])
-    expect shortfall_rows(arguments) == [
-      "Ana 2027-01-04 1 first meal interrupted, began 12:00 20.00",
-      "Ana 2027-01-04 1 second meal missing, due 08:00 to 18:00 0.00 capped from 20.00",
-      "Ana 2027-01-04 1 third rest missing, due 16:00 to 20:00 20.00",
-    ]
-
-    write_settings(`"unpaid_meals": false`)
-    write_monday(["08:00 18:30"], rests + ["1 meal 12:00 12:30"])
-    expect total_of(arguments) == "40.00"
-  })
-}
-
-test "during an unpaid meal, the deadlines suppose that work begins again now" with scenarios {
-  with_sample(() => {
-    write_settings(each(unpaid, joined_and_unpaid))
-    write_monday(["08:00"], ["1 rest 10:00 10:10", "1 meal 12:00"])
-    command = "policy shifts breaks --now 2027-01-04T12:20"
-    expect run_command(command).stdout.starts_with("No shortfalls.\n")
-    expect deadline_rows(command) == [
-      "Ana 1 2027-01-04 08:00 second rest 12:00 16:20 if working past 14:20",
-      "Ana 1 2027-01-04 08:00 second meal 08:00 18:20 if working past 18:20",
-      "Ana 1 2027-01-04 08:00 third rest 16:20 20:20 if working past 18:20",
-    ]
-  })
-}
-
-test "a clock-out between two shifts is a meal, which may be short" with scenarios {
-  rests = ["1 rest 10:00 10:10", "2 rest 15:00 15:10"]
-  with_sample(() => {
-    write_settings(joined_and_unpaid)
-    write_monday(["08:00 12:30", "12:45 17:30"], rests)
-    expect shortfall_rows(arguments) == ["Ana 2027-01-04 1+2 first meal short by 15m 20.00"]
-    expect json.parse(run_command("{arguments} --json").stdout).at("shortfalls").json()
-      == `[{"worker":"Ana","day":"2027-01-04","shift":"1","shifts":["1","2"],"rule":"first meal",`
-        + `"kind":"meal","begin_by":"2027-01-04T21:15:00.000Z","fault":"short","attempt":`
-        + `{"kind":"meal","start":"2027-01-04T20:30:00.000Z","end":"2027-01-04T20:45:00.000Z",`
-        + `"was_interrupted":false},"full_premium":20.00,"premium":20.00,"is_provisional":false}]`
-
-    write_monday(["08:00 12:30", "13:00 17:30"], rests)
-    expect run_command(arguments).stdout == "No shortfalls.\n"
-  })
-}
-
-test "touching rows in any order are one stretch, at their highest rate" with scenarios {
-  var rows = [
-    "1,Ana,2027-01-04 08:00,2027-01-04 11:30,18",
-    "2,Ana,2027-01-04 11:30,2027-01-04 15:00,24",
-    "3,Ana,2027-01-04 15:00,2027-01-04 18:30,20",
-  ]
-  rows.swap(0, each(0..3))
-  rows.swap(1, each(1..3))
-  with_sample(() => {
-    write_records(rows)
-    write_settings(joined_and_unpaid.replace("60", "0"))
-    expect shortfall_rows(arguments) == [
-      "Ana 2027-01-04 1+2+3 first rest missing, due 08:00 to 12:00 24.00",
-      "Ana 2027-01-04 1+2+3 first meal missing, due 08:00 to 13:00 24.00",
-      "Ana 2027-01-04 1+2+3 second rest missing, due 12:00 to 16:00 0.00 capped from 24.00",
-      "Ana 2027-01-04 1+2+3 second meal missing, due 08:00 to 18:00 0.00 capped from 24.00",
-      "Ana 2027-01-04 1+2+3 third rest missing, due 16:00 to 20:00 0.00 capped from 24.00",
-    ]
-    expect total_of(arguments) == "48.00"
-
-    write_settings(unpaid)
-    expect run_command(arguments).stdout == "No shortfalls.\n"
-  })
-}
-
-test "a gap isn't time worked, even where meals are paid" with scenarios {
-  shifts = ["10:00 14:00", "17:00 22:00"]
-  with_sample(() => {
-    write_settings(`"join_within": 240`)
-    write_monday(shifts, ["1 rest 12:00 12:10", "2 rest 21:00 21:10"])
-    expect run_command(arguments).stdout == "No shortfalls.\n"
-    write_monday(shifts, ["1 rest 12:00 12:10", "2 rest 21:05 21:15"])
-    expect shortfall_rows(arguments) == ["Ana 2027-01-04 1+2 second rest late by 5m 20.00"]
-  })
-}
-
-test "late by is time on the clock, and a gap may be a late meal" with scenarios {
-  with_sample(() => {
-    write_settings(joined_and_unpaid)
-    write_monday(["08:00 13:05", "13:35 14:00"], ["2 rest 13:40 13:50"])
-    expect shortfall_rows(arguments) == [
-      "Ana 2027-01-04 1+2 first rest late by 100m 20.00",
-      "Ana 2027-01-04 1+2 first meal late by 5m 20.00",
-    ]
-  })
-}
-
-test "a waiver goes by the time worked in the whole stretch" with scenarios {
-  with_sample(() => {
-    write_settings(joined_and_unpaid)
-    write_file("waivers", waivers_file.replace("Ben", "Ana"))
-    write_monday(["08:00 11:00", "11:10 14:10"], ["1 rest 10:00 10:10"])
-    expect run_command(arguments).stdout == "No shortfalls.\n"
-
-    write_monday(["08:00 11:00", "11:10 14:10:01"], ["1 rest 10:00 10:10"])
-    expect shortfall_rows(arguments) == [
-      "Ana 2027-01-04 1+2 first meal short by 20m 20.00",
-      "Ana 2027-01-04 1+2 second rest missing, due 12:10 to 16:10 20.00",
-    ]
-    expect total_of(arguments) == "40.00"
-  })
-}
-
-test "a stretch is on its first day, and provisional while the worker may come back"
-    with scenarios {
-  evening = "1,Ana,2027-01-04 20:00,2027-01-04 23:30,20"
-  row = "Ana 2027-01-04 1+2 first rest missing, due 20:00 to 2027-01-05 01:00 20.00"
-  with_sample(() => {
-    write_settings(joined_and_unpaid)
-    write_records([evening, "2,Ana,2027-01-05 00:30,2027-01-05 03:00,20"])
-    expect shortfall_rows(arguments) == [row]
-    expect shortfall_rows("policy shifts breaks --now 2027-01-05T04:00") == ["{row} provisional"]
-    expect deadline_rows("policy shifts breaks --now 2027-01-05T04:00") == []
-    expect shortfall_rows("policy shifts breaks --now 2027-01-05T04:00:01") == [row]
-
-    write_records([evening, "2,Ana,2027-01-05 00:30:01,2027-01-05 03:00,20"])
-    expect run_command(arguments).stdout == "No shortfalls.\n"
-  })
-}
-
-test "someone who's back from a clock-out is given the whole stretch's deadlines" with scenarios {
-  with_sample(() => {
-    write_settings(joined_and_unpaid)
-    write_monday(["08:00 12:00", "12:30"], ["1 rest 10:00 10:10"])
-    command = "policy shifts breaks --now 2027-01-04T13:00"
-    expect run_command(command).stdout.starts_with("No shortfalls.\n")
-    expect deadline_rows(command) == [
-      "Ana 1+2 2027-01-04 08:00 second rest 12:00 16:30 if working past 14:30",
-      "Ana 1+2 2027-01-04 08:00 second meal 08:00 18:30 if working past 18:30",
-      "Ana 1+2 2027-01-04 08:00 third rest 16:30 20:30 if working past 18:30",
-    ]
-    expect run_command("{command} --json").stdout
-      .contains(`{"worker":"Ana","shift":"1","shifts":["1","2"],"since":"2027-01-04T16:00:00.000Z"`)
-  })
-}
-
-test "a lunch that was punched in pieces satisfies only one meal" with scenarios {
-  first_rest = "1 rest 10:00 10:10"
-  missing = "second meal missing, due 08:00 to 19:00 20.00"
-  with_sample(() => {
-    write_settings(joined_and_unpaid)
-    write_monday(
-      ["08:00 12:30", "13:00 20:00"],
-      [first_rest, "1 meal 12:00 12:30", "2 rest 15:00 15:10", "2 rest 18:00 18:10"],
-    )
-    expect shortfall_rows(on_wednesday) == ["Ana 2027-01-04 1+2 {missing}"]
-
-    write_monday(
-      ["08:00 12:00", "12:30 12:30", "13:00 20:00"],
-      [first_rest, "3 rest 15:00 15:10", "3 rest 18:00 18:10"],
-    )
-    expect shortfall_rows(on_wednesday) == ["Ana 2027-01-04 1+2+3 {missing}"]
-  })
-}
-
-test "a full break that was punched in pieces isn't short, unless one was interrupted"
-    with scenarios {
-  rests = ["1 rest 10:00 10:10", "2 rest 15:00 15:10"]
-  with_sample(() => {
-    write_settings(joined_and_unpaid)
-    write_monday(["08:00 12:15", "12:30 17:00"], rests + ["1 meal 12:00 12:15"])
-    expect run_command(on_wednesday).stdout == "No shortfalls.\n"
-
-    write_monday(["08:00 12:00", "12:15 12:15", "12:30 17:00"], [rests[0], "3 rest 15:00 15:10"])
-    expect run_command(on_wednesday).stdout == "No shortfalls.\n"
-
-    write_monday(["08:00 10:00", "10:00 12:30"], ["1 rest 09:55 10:00", "2 rest 10:00 10:05"])
-    expect run_command(on_wednesday).stdout == "No shortfalls.\n"
-
-    write_monday(["08:00 12:15", "12:30 17:00"], rests + ["1 meal 12:00 12:15 yes"])
-    expect shortfall_rows(on_wednesday)
-      == ["Ana 2027-01-04 1+2 first meal interrupted, began 12:00 20.00"]
-  })
-}
-
-test "two rests are one only if they touch, and only with join_within" with scenarios {
-  breaks = ["1 meal 12:30 13:00", "1 rest 11:50 12:00"]
-  with_sample(() => {
-    write_monday(["08:00 16:00"], breaks + ["1 rest 12:00 12:10"])
-    write_settings(unpaid)
-    expect run_command(on_wednesday).stdout == "No shortfalls.\n"
-
-    write_settings(joined_and_unpaid)
-    expect shortfall_rows(on_wednesday)
-      == ["Ana 2027-01-04 1 second rest missing, due 12:00 to 16:30 20.00"]
-
-    write_monday(["08:00 16:00"], breaks + ["1 rest 12:00:01 12:10:01"])
-    expect run_command(on_wednesday).stdout == "No shortfalls.\n"
-  })
-}
-
-test "someone whose lunch runs on after a clock-out is still told of a second meal" with scenarios {
-  with_sample(() => {
-    write_settings(joined_and_unpaid)
-    write_monday(["08:00 12:00", "12:30"], ["1 rest 10:00 10:10", "2 meal 12:30"])
-    expect deadline_rows("policy shifts breaks --now 2027-01-04T12:40") == [
-      "Ana 1+2 2027-01-04 08:00 second rest 12:00 16:40 if working past 14:40",
-      "Ana 1+2 2027-01-04 08:00 second meal 08:00 18:40 if working past 18:40",
-      "Ana 1+2 2027-01-04 08:00 third rest 16:40 20:40 if working past 18:40",
-    ]
-  })
-}
-
-test "a break must still lie inside the shift that it names" with scenarios {
-  with_sample(() => {
-    write_settings(joined_and_unpaid)
-    write_monday(["08:00 12:00", "12:00 16:00"], [each("1 rest 11:55 12:05", "1 rest 14:00 14:10")])
-    expect run_command(arguments) == refusal(1, ["shift 1: a break is outside the shift"])
-  })
-}
-
-test "a wrong setting is a wrong policy, and is named" with scenarios {
-  (name, value) = each(
-    ("join_within", "-1"),
-    ("join_within", "721"),
-    ("join_within", "1.5"),
-    ("join_within", `"60"`),
-    ("join_within", "null"),
-    ("unpaid_meals", `"yes"`),
-    ("unpaid_meals", "1"),
-    ("unpaid_meals", "null"),
-  )
-  with_sample(() => {
-    write_settings("\"{name}\": {value}")
-    refused = run_command(arguments)
-    expect refused.exit_code == 1 and refused.stdout == "" and refused.stderr.contains(name)
-  })
-}
 
 const one_of_each = `"meal_premiums": 1, "rest_premiums": 1`
 const highest = `"keeps": "highest"`

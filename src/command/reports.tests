@@ -5,6 +5,12 @@ import server/scenarios { CommandResult, run_command }
 // By then, no charge for Monday or Tuesday is provisional unless its shift hasn't ended.
 const wednesday = "2027-01-06T14:00"
 
+pub const no_shortfalls = CommandResult { stdout: "No shortfalls.\n" }
+
+pub fn refusal(exit_code: u8, messages: [Str]) -> CommandResult {
+  CommandResult { exit_code, stderr: messages.map(message => "premiums: {message}\n").join("") }
+}
+
 pub fn run_at(now: Str = wednesday) -> CommandResult { run_command(command_at(now)) }
 
 pub fn json_report(now: Str = wednesday) -> json.Doc {
