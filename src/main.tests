@@ -137,199 +137,9 @@ fn total_of(command: Str) -> Text {
 
 const joined_and_unpaid = `"join_within": 60, "unpaid_meals": true`
 
-const one_of_each = `"meal_premiums": 1, "rest_premiums": 1`
-const highest = `"keeps": "highest"`
-
-// The sample's policy, with these in place of its cap's settings.
-fn with_cap(settings: [Str]) -> Text { policy_file.replace(one_of_each, settings.join(", ")) }
-
 const lunch = "1,Ana,2027-01-04 08:00,2027-01-04 13:30,16.00"
 const bar = "2,Ana,2027-01-04 17:00,2027-01-04 22:30,30.00"
 const on_wednesday = "policy shifts breaks --now 2027-01-06T14:00"
-
-// What the table says after each missing break's window, and then the total.
-fn costs(command: Str = on_wednesday) -> List<Text> {
-  shortfall_rows(command).map(row => Text(row.split_text(" to ").list()[1]["HH:MM ".size..]))
-    + [total_of(command)]
-}
-
-test "the cap can keep the day's highest premiums, which are listed as before" with scenarios {
-  with_sample(() => {
-    write_records(each([lunch, bar], [bar, lunch]))
-    write_file("policy", with_cap([one_of_each, highest]))
-    expect shortfall_rows(on_wednesday) == [
-      "Ana 2027-01-04 1 first rest missing, due 08:00 to 12:00 0.00 capped from 16.00",
-      "Ana 2027-01-04 1 first meal missing, due 08:00 to 13:00 0.00 capped from 16.00",
-      "Ana 2027-01-04 2 first rest missing, due 17:00 to 21:00 30.00",
-      "Ana 2027-01-04 2 first meal missing, due 17:00 to 22:00 30.00",
-    ]
-    expect total_of(on_wednesday) == "60.00"
-    expect json.parse(run_command("{on_wednesday} --json").stdout)
-        .at("shortfalls")
-        .items()
-        .map(
-          entry => ["shift", "kind", "full_premium", "premium", "is_provisional"]
-            .map(name => entry.at(name).json().replace(`"`, ""))
-            .join(" ")
-        )
-      == [
-        "1 rest 16.00 0.00 false",
-        "1 meal 16.00 0.00 false",
-        "2 rest 30.00 30.00 false",
-        "2 meal 30.00 30.00 false",
-      ]
-
-    write_file("policy", each(policy_file, with_cap([one_of_each, `"keeps": "earliest"`])))
-    expect costs()
-      == ["16.00", "16.00", "0.00 capped from 30.00", "0.00 capped from 30.00", "32.00"]
-  })
-}
-
-test "the earlier shift keeps its premiums if they're higher, or the same" with scenarios {
-  with_sample(() => {
-    write_file("policy", with_cap([one_of_each, highest]))
-    write_records([lunch.replace("16.00", "30.00"), bar.replace("30.00", "16.00")])
-    expect costs()
-      == ["30.00", "30.00", "0.00 capped from 16.00", "0.00 capped from 16.00", "60.00"]
-
-    write_records([bar.replace("30.00", "20.00"), lunch.replace("16.00", "20.00")])
-    expect costs()
-      == ["20.00", "20.00", "0.00 capped from 20.00", "0.00 capped from 20.00", "40.00"]
-  })
-}
-
-test "each kind keeps its own highest premium" with scenarios {
-  with_sample(() => {
-    write_file("policy", with_cap([one_of_each, highest]))
-    write_records([lunch, bar], ["2,rest,2027-01-04 19:00,2027-01-04 19:10,"])
-    expect costs() == ["16.00", "0.00 capped from 16.00", "30.00", "46.00"]
-  })
-}
-
-test "the amount goes to the highest premiums, and the next is paid in part" with scenarios {
-  with_sample(() => {
-    write_file("policy", with_cap([`"amount": 70.00`, highest]))
-    write_records([lunch, bar])
-    expect costs()
-      == ["10.00 capped from 16.00", "0.00 capped from 16.00", "30.00", "30.00", "70.00"]
-  })
-}
-
-test "it's the premium that has to be highest, and not the rate" with scenarios {
-  with_sample(() => {
-    write_records([lunch])
-    policy = with_cap([`"amount": 20.00`, highest]).replace(`"rest": 60`, `"rest": 30`)
-    write_file("policy", policy)
-    expect costs() == ["4.00 capped from 8.00", "16.00", "20.00"]
-
-    write_file("policy", policy.replace("highest", "earliest"))
-    expect costs() == ["8.00", "12.00 capped from 16.00", "20.00"]
-  })
-}
-
-test "a stretch's premiums compete at its highest rate" with scenarios {
-  with_sample(() => {
-    write_file(
-      "policy",
-      with_cap([one_of_each, highest]).replace(`"rules"`, `"join_within": 60, "rules"`),
-    )
-    write_records([
-      lunch.replace("13:30", "11:00"),
-      bar,
-      "3,Ana,2027-01-04 11:00,2027-01-04 13:30,35.00",
-    ])
-    expect shortfall_rows(on_wednesday) == [
-      "Ana 2027-01-04 1+3 first rest missing, due 08:00 to 12:00 35.00",
-      "Ana 2027-01-04 1+3 first meal missing, due 08:00 to 13:00 35.00",
-      "Ana 2027-01-04 2 first rest missing, due 17:00 to 21:00 0.00 capped from 30.00",
-      "Ana 2027-01-04 2 first meal missing, due 17:00 to 22:00 0.00 capped from 30.00",
-    ]
-    expect total_of(on_wednesday) == "70.00"
-  })
-}
-
-test "a higher premium on another day takes nothing from this one" with scenarios {
-  in_full: List<Text> = ["16.00", "16.00", "30.00", "30.00", "92.00"]
-  policy = with_cap([one_of_each, highest])
-  with_sample(() => {
-    write_file("policy", policy)
-    write_records([lunch, bar.replace("01-04", "01-05")])
-    expect costs() == in_full
-
-    write_file("policy", policy.replace(`"rules"`, `"day_begins": "15:00", "rules"`))
-    write_records([lunch, bar])
-    expect shortfall_rows(on_wednesday) == [
-      "Ana 2027-01-03 1 first rest missing, due 2027-01-04 08:00 to 2027-01-04 12:00 16.00",
-      "Ana 2027-01-03 1 first meal missing, due 2027-01-04 08:00 to 2027-01-04 13:00 16.00",
-      "Ana 2027-01-04 2 first rest missing, due 17:00 to 21:00 30.00",
-      "Ana 2027-01-04 2 first meal missing, due 17:00 to 22:00 30.00",
-    ]
-    expect total_of(on_wednesday) == "92.00"
-  })
-}
-
-test "a premium that a higher one could still displace is provisional until the day ends"
-    with scenarios {
-  afternoon = "policy shifts breaks --now 2027-01-04T14:00"
-  open: List<Text> = ["16.00 provisional", "16.00 provisional", "32.00"]
-  final: List<Text> = ["16.00", "16.00", "32.00"]
-  with_sample(() => {
-    write_records([lunch])
-    write_file("policy", with_cap([each(one_of_each, `"amount": 70.00`), highest]))
-    expect costs(afternoon) == open and deadline_rows(afternoon) == []
-    expect costs("policy shifts breaks --now 2027-01-04T23:59:59") == open
-    expect costs("policy shifts breaks --now 2027-01-05T00:00") == final
-
-    write_file("policy", with_cap([`"meal_premiums": 1`, highest]))
-    expect costs(afternoon) == ["16.00", "16.00 provisional", "32.00"]
-
-    write_file("policy", each(policy_file, with_cap([highest])))
-    expect costs(afternoon) == final
-  })
-}
-
-test "it's provisional after that, while one of the worker's stretches on that day may go on"
-    with scenarios {
-  late = "2,Ana,2027-01-04 23:00,,30.00"
-  night = "policy shifts breaks --now 2027-01-05T01:00"
-  open: List<Text> = ["16.00 provisional", "16.00 provisional", "32.00"]
-  final: List<Text> = ["16.00", "16.00", "32.00"]
-  with_sample(() => {
-    write_file(
-      "policy",
-      with_cap([one_of_each, highest]).replace(`"rules"`, `"join_within": 60, "rules"`),
-    )
-    write_records([lunch, late])
-    expect costs(night) == open
-
-    write_records([lunch, late.replace(",,", ",2027-01-05 00:00,")])
-    expect costs(night) == open
-    expect costs("{night}:01") == final
-
-    write_records([lunch, each(late.replace("Ana", "Ben"), late.replace("04 23:00", "05 00:00"))])
-    expect costs(night) == final
-  })
-}
-
-test "a wrong keeps is a wrong policy, and is named" with scenarios {
-  value = each(
-    `"lowest"`,
-    `"Highest"`,
-    "1",
-    "null",
-    `""`,
-    "true",
-    `["highest"]`,
-    `{"highest": []}`,
-    `{"highest": null}`,
-    `{"highest": {}}`,
-  )
-  with_sample(() => {
-    write_file("policy", with_cap([one_of_each, "\"keeps\": {value}"]))
-    refused = run_command(arguments)
-    expect refused.exit_code == 1 and refused.stdout == "" and refused.stderr.contains("keeps")
-  })
-}
 
 test "every impossible record is listed, and nothing is priced" with scenarios {
   with_sample(() => {

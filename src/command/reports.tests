@@ -26,6 +26,12 @@ pub fn shortfall_rows(now: Str = wednesday) -> List<Text> {
   table_cells(now, shortfall_heading).map(cells => cells.join(" "))
 }
 
+// Each shortfall's premium with any remarks, and then the total.
+pub fn costs(now: Str = wednesday) -> List<Text> {
+  premium_column = shortfall_heading.words().count() - 1
+  table_cells(now, shortfall_heading).map(cells => cells[premium_column..].join(" ")) + [total(now)]
+}
+
 pub fn deadline_rows(now: Str) -> List<Text> {
   table_cells(now, "Still working Shift Since Next break Not before Begin by")
     .map(cells => cells.join(" "))
@@ -46,4 +52,11 @@ fn table_cells(now: Str, heading: Str) -> List<List<Text>> {
 // At least two spaces lie between a table's columns.
 fn cells_of(line: Str) -> List<Text> {
   line.split_text("  ").map(cell => Text(cell.trim())).filter(cell => not cell.is_empty())
+}
+
+// For each shortfall in the JSON, the values of these fields, without their quotes.
+pub fn shortfall_fields(report: json.Doc, names: [Str]) -> List<Text> {
+  report.at("shortfalls")
+    .items()
+    .map(entry => names.map(name => entry.at(name).json().replace(`"`, "")).join("|"))
 }
