@@ -28,10 +28,6 @@ pub fn with_sample(scene: fn()) {
   )
 }
 
-fn refusal(exit_code: u8, messages: [Str]) -> CommandResult {
-  CommandResult { exit_code, stderr: messages.map(message => "premiums: {message}\n").join("") }
-}
-
 test "the sample gives its report" with scenarios {
   with_sample(() => {
     expect run_command(arguments) == CommandResult { stdout: sample_report }
@@ -102,229 +98,6 @@ fn table_lines(report: Str, heading: Str) -> List<Text> {
       .first_where(lines => lines.first() == heading)
       .map(lines => copy lines[1..])
     else []
-}
-
-fn shortfall_rows(command: Str) -> List<Text> {
-  table_lines(run_command(command).stdout, "Worker Day Shift Break Shortfall Premium")
-}
-
-fn deadline_rows(command: Str) -> List<Text> {
-  table_lines(
-    run_command(command).stdout,
-    "Still working Shift Since Next break Not before Begin by",
-  )
-}
-
-fn write_records(shifts: [Str], breaks: [Str] = []) {
-  write_file("shifts", "{shifts_file.lines()[0]}\n{shifts.join("\n")}")
-  write_file("breaks", "{breaks_file.lines()[0]}\n{breaks.join("\n")}")
-}
-
-// The deadlines of one shift, which hasn't ended.
-fn deadlines_since(start: Str, now: Str) -> List<Text> {
-  write_records(["1,Ana,{start},,20"])
-  deadline_rows("policy shifts breaks --now {now}")
-}
-
-// Adds these to the sample's policy.
-fn write_settings(settings: Str) {
-  write_file("policy", policy_file.replace(`"rules"`, "{settings}, \"rules\""))
-}
-
-fn total_of(command: Str) -> Text {
-  json.parse(run_command("{command} --json").stdout).at("total").json()
-}
-
-const joined_and_unpaid = `"join_within": 60, "unpaid_meals": true`
-
-const lunch = "1,Ana,2027-01-04 08:00,2027-01-04 13:30,16.00"
-const bar = "2,Ana,2027-01-04 17:00,2027-01-04 22:30,30.00"
-const on_wednesday = "policy shifts breaks --now 2027-01-06T14:00"
-
-test "every impossible record is listed, and nothing is priced" with scenarios {
-  with_sample(() => {
-    write_file("breaks", "{breaks_file}{breaks_file.lines()[1]}")
-    write_file("waivers", waivers_file.replace("first meal", "lunch"))
-    expect run_command(arguments) == refusal(1, [
-      "shift 101: two breaks overlap",
-      `Ben's waiver: the policy has no rule "lunch"`,
-    ])
-  })
-}
-
-test "a shift that ends over 24 hours after it starts is refused, by the time that really passed"
-    with scenarios {
-  too_long = "shift 1: it ends more than 24 hours after it starts"
-  times = each(
-    "2026-01-04 08:00,2027-01-04 11:00",
-    "2027-01-04 08:00,2027-01-05 08:00:01",
-    "2026-10-31 08:00,2026-11-01 08:00",
-  )
-  with_sample(() => {
-    write_records(["1,Ana,{times},20"])
-    expect run_command(on_wednesday) == refusal(1, [too_long])
-
-    write_records(["1,Ana,2027-01-04 08:00,2028-01-04 11:00,20"])
-    expect run_command(on_wednesday)
-      == refusal(1, [too_long, "shift 1: it has a time that's still in the future"])
-  })
-}
-
-test "a shift of just 24 hours is priced, as is a longer stretch or open shift" with scenarios {
-  whole_day = "1,Ana,2027-01-04 08:00,2027-01-05 08:00,20"
-  with_sample(() => {
-    write_records([each(whole_day, "1,Ana,2026-03-07 08:00,2026-03-08 09:00,20")])
-    expect total_of(on_wednesday) == "40.00"
-
-    write_records(["1,Ana,2026-12-20 08:00,,20"])
-    expect table_lines(run_command(on_wednesday).stdout, "Worker Premiums").last()
-      == "Total 40.00 of which 40.00 is provisional"
-
-    write_settings(joined_and_unpaid)
-    write_records([whole_day, "2,Ana,2027-01-05 08:00,2027-01-06 08:00,20"])
-    expect total_of(on_wednesday) == "40.00"
-  })
-}
-
-test "a repeated shift id is reported, and doesn't blame a good break" with scenarios {
-  var shifts = [
-    "1,Ana,2027-01-04 09:00,2027-01-04 13:00,20",
-    "1,Ben,2027-01-04 14:00,2027-01-04 18:00,20",
-  ]
-  if each(false, true) { shifts.reverse() }
-  with_sample(() => {
-    write_records(shifts, ["1,rest,2027-01-04 11:00,2027-01-04 11:10,"])
-    expect run_command(arguments) == refusal(1, ["shift 1: another shift has the same id"])
-  })
-}
-
-const hint = "so check its capitals, spaces and accents, and any apostrophes or leading zeros"
-
-test "a name that's typed two ways is refused, with a shift to compare it to" with scenarios {
-  with_sample(() => {
-    write_file("shifts", shifts_file.replace("105,Ana", "105,Ana\u{a0}"))
-    write_file("waivers", waivers_file.replace("Ben", "ben"))
-    expect run_command(arguments) == refusal(1, [
-      "shift 105: the name is typed differently in shift 101, {hint}",
-      "ben's waiver: the name is typed differently in shift 102, {hint}",
-    ])
-  })
-}
-
-fn write_workers(first: Str, second: Str) {
-  write_records([lunch.replace("Ana", first), bar.replace("Ana", second).replace("30.00", "16.00")])
-}
-
-test "so is one that differs in its i, its spaces, its apostrophe or its leading zeros"
-    with scenarios {
-  (first, second) = each(
-    ("Yılmaz", "YILMAZ"),
-    ("İpek", "ipek"),
-    ("De La Cruz", "DeLaCruz"),
-    ("山田 太郎", "山田太郎"),
-    ("O'Brien", "o’brien"),
-    ("007", "7"),
-  )
-  complaint = "the name is typed differently in shift 1, {hint}"
-  with_sample(() => {
-    write_workers(first, second)
-    expect run_command(on_wednesday) == refusal(1, ["shift 2: {complaint}"])
-
-    write_workers(second, second)
-    write_file("waivers", waivers_file.replace("Ben", first))
-    expect run_command(arguments) == refusal(1, ["{first}'s waiver: {complaint}"])
-  })
-}
-
-test "any other accent or zero makes another person, and a name is printed as it's typed"
-    with scenarios {
-  (first, second) = each(("Jose", "José"), ("Νίκος", "ΝΙΚΟΣ"), ("70", "7"), ("A07", "A7"))
-  with_sample(() => {
-    write_workers(first, second)
-    expect total_of(on_wednesday) == "64.00"
-
-    write_workers("007", "007")
-    expect table_lines(run_command(on_wednesday).stdout, "Worker Premiums")
-      == ["007 32.00", "Total 32.00"]
-  })
-}
-
-test "a file or a time that can't be read is named" with scenarios {
-  with_sample(() => {
-    expect run_command("policy breaks shifts") == refusal(1, [`breaks: there's no column "worker"`])
-    expect run_command("policy shifts gone") == refusal(2, [`"gone": no such file or folder`])
-    expect run_command("policy shifts breaks --now noon")
-      == refusal(2, [`--now: "noon" isn't a time, such as 2027-01-04 09:30`])
-  })
-}
-
-fn as_range(text: Str) -> Text {
-  "\"{text}\" looks like a range of times. Give one time, with seconds if it has an offset"
-}
-
-test "a range of times isn't read as a time with an offset" with scenarios {
-  afternoon = "policy shifts breaks --now 2027-01-04T14:00"
-  range = each("2027-01-04 08:00-13:30", "2027-01-04 10:00-10:10", "2027-01-04 11:00-05:00")
-  with_sample(() => {
-    write_records([each("1,Ana,{range},,20", "1,Ana,2027-01-04 08:00,{range},20")])
-    expect run_command(afternoon) == refusal(1, ["shifts: line 2: {as_range(range)}"])
-
-    write_records(["1,Ana,2027-01-04 08:00,,20"], ["1,rest,{range},,"])
-    expect run_command(afternoon) == refusal(1, ["breaks: line 2: {as_range(range)}"])
-
-    now = range.replace(" ", "T")
-    expect run_command("policy shifts breaks --now {now}") == refusal(2, ["--now: {as_range(now)}"])
-  })
-}
-
-test "the zone's own offset is still read, and so is one with seconds or no minus sign"
-    with scenarios {
-  start = each(
-    "2027-01-04 08:00-08:00",
-    "2027-01-04T11:00:00-05:00",
-    "2027-01-04 16:00Z",
-    "2027-01-04 17:00+01:00",
-  )
-  with_sample(() => {
-    write_records(["1,Ana,{start},2027-01-04 13:30,20"])
-    expect shortfall_rows(on_wednesday) == [
-      "Ana 2027-01-04 1 first rest missing, due 08:00 to 12:00 20.00",
-      "Ana 2027-01-04 1 first meal missing, due 08:00 to 13:00 20.00",
-    ]
-
-    write_records(["1,Ana,2026-11-01 01:30-07:00,2026-11-01 01:30-08:00,20"])
-    expect run_command(on_wednesday) == CommandResult { stdout: "No shortfalls.\n" }
-  })
-}
-
-test "a time before 1900 or after 2999 is refused" with scenarios {
-  out_of_range = "isn't in the years 1900 to 2999"
-  date = each("0000-01-01", "1899-12-31", "3000-01-01")
-  with_sample(() => {
-    write_records(["1,Ana,9999-12-31 20:00,,20"])
-    expect run_command("policy shifts breaks --now 9999-12-31T23:59")
-      == refusal(2, ["--now: \"9999-12-31T23:59\" {out_of_range}"])
-
-    write_records(["1,Ana,{date} 00:00,{date} 06:00,20"])
-    expect run_command(on_wednesday)
-      == refusal(1, ["shifts: line 2: \"{date} 00:00\" {out_of_range}"])
-
-    write_records([lunch], ["1,rest,2027-01-04 10:00,{date} 10:10,"])
-    expect run_command(on_wednesday)
-      == refusal(1, ["breaks: line 2: \"{date} 10:10\" {out_of_range}"])
-  })
-}
-
-test "the first and the last day of those years are printed rightly" with scenarios {
-  with_sample(() => {
-    write_records(["1,Ana,1900-01-01 00:00,1900-01-01 06:00,20"])
-    expect shortfall_rows(on_wednesday) == [
-      "Ana 1900-01-01 1 first rest missing, due 00:00 to 04:00 20.00",
-      "Ana 1900-01-01 1 first meal missing, due 00:00 to 05:00 20.00",
-    ]
-    expect deadlines_since("2999-12-31 20:00", "2999-12-31T23:59")[0]
-      == "Ana 1 2999-12-31 20:00 first rest 20:00 3000-01-01 00:00"
-  })
 }
 
 // The start of a local day. The offsets are written out, so that no time zone data is shared.

@@ -8,6 +8,8 @@ pub const shifts_file: Str = embed "../../sample/shifts.csv"
 pub const breaks_file: Str = embed "../../sample/breaks.csv"
 pub const waivers_file: Str = embed "../../sample/waivers.csv"
 
+pub fn rows_of(file: Str) -> List<Text> { file.lines()[1..].map(row => Text(row)) }
+
 pub const joining = `"join_within": 60`
 pub const unpaid = `"unpaid_meals": true`
 

@@ -32,6 +32,10 @@ pub fn costs(now: Str = wednesday) -> List<Text> {
   table_cells(now, shortfall_heading).map(cells => cells[premium_column..].join(" ")) + [total(now)]
 }
 
+pub fn total_rows(now: Str = wednesday) -> List<Text> {
+  table_cells(now, "Worker Premiums").map(cells => cells.join(" "))
+}
+
 pub fn deadline_rows(now: Str) -> List<Text> {
   table_cells(now, "Still working Shift Since Next break Not before Begin by")
     .map(cells => cells.join(" "))
