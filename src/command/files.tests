@@ -15,12 +15,13 @@ pub const unpaid = `"unpaid_meals": true`
 
 // Writes the sample's policy with these JSON fields, each in place of any that has its name.
 pub fn write_policy(fields: [Str]) {
-  sample = json.parse(policy_file)
-  kept = sample.root()
-    .entries()
-    .map(member => "\"{member.name}\": {member.value.json()}")
+  kept = fields_of(policy_file)
     .filter(field => not fields.any(given => given.cut(':').0 == field.cut(':').0))
   write_file("policy", "\{" + (kept + fields.map(field => Text(field))).join(", ") + "}")
+}
+
+pub fn fields_of(object: Str) -> List<Text> {
+  json.parse(object).root().entries().map(member => "\"{member.name}\": {member.value.json()}")
 }
 
 // Writes all three CSV files, with these rows below their headers. A time with no date is on
