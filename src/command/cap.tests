@@ -157,6 +157,22 @@ test "a premium stays provisional past its day's end, while a stretch of that da
   })
 }
 
+test "a shift that hasn't ended takes the amount from an earlier one, and both are provisional"
+    with scenarios {
+  now = "2027-01-04T21:30"
+  with_sample(() => {
+    write_policy([daily_cap([`"amount": 40`, highest])])
+    write_records([lunch, "2,Ana,17:00,,30.00"])
+    expect shortfall_rows(now) == [
+      "Ana 2027-01-04 1 first rest missing, due 08:00 to 12:00 10.00 capped from 16.00, provisional",
+      "Ana 2027-01-04 1 first meal missing, due 08:00 to 13:00 0.00 capped from 16.00, provisional",
+      "Ana 2027-01-04 2 first rest missing, due 17:00 to 21:00 30.00 provisional",
+    ]
+    expect deadline_rows(now)[0]
+      == "Ana 2 2027-01-04 17:00 first meal 17:00 22:00 if working past 22:00"
+  })
+}
+
 test "a wrong keeps is a wrong policy, and is named" with scenarios {
   value = each(
     `"lowest"`,

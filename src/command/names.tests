@@ -2,9 +2,7 @@
 import server/scenarios
 import ../main { with_sample }
 import ./files { breaks_file, rows_of, shifts_file, write_records }
-import ./reports { refusal, run_at, total, total_rows }
-
-const hint = "so check its capitals, spaces and accents, and any apostrophes or leading zeros"
+import ./reports { hint, refusal, run_at, total, total_rows }
 
 test "a name that's typed two ways is refused, with a shift to compare it to" with scenarios {
   with_sample(() => {
@@ -52,5 +50,14 @@ test "an accent or a zero that counts makes another person, and a name is printe
 
     write_records(shifts_for("007", "007"))
     expect total_rows() == ["007 32.00", "Total 32.00"]
+  })
+}
+
+test "waivers whose worker has no shift are ignored, even if they spell the name two ways"
+    with scenarios {
+  waivers = ["Zed,first meal,300,360,2026-01-01", "ZED,first meal,300,360,2026-01-01"]
+  with_sample(() => {
+    write_records(["1,Ana,08:00,13:30,20"], [], waivers)
+    expect run_at().exit_code == 0 and total() == "40.00"
   })
 }

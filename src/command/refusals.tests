@@ -2,7 +2,7 @@
 import server/scenarios { run_command }
 import ../main { with_sample }
 import ./files { breaks_file, joining, rows_of, shifts_file, unpaid, write_policy, write_records }
-import ./reports { refusal, run_at, total, total_rows }
+import ./reports { hint, refusal, run_at, total, total_rows }
 
 test "a file or a time that can't be read is named" with scenarios {
   with_sample(() => {
@@ -21,6 +21,37 @@ test "every impossible record is listed, and nothing is priced" with scenarios {
       "shift 101: two breaks overlap",
       `Ben's waiver: the policy has no rule "lunch"`,
     ])
+  })
+}
+
+test "shifts' flaws are listed in order of clock-in, then names, then unknown rules"
+    with scenarios {
+  with_sample(() => {
+    write_records(
+      ["1,Ana,08:00,12:00,20", "2,ANA,13:00,14:00,20", "3,Ben,15:00,14:00,20"],
+      ["1,rest,12:00,12:10,", "3,rest,09:00,09:10,"],
+      ["Zed,lunch,300,360,2026-01-01", "ana,first meal,300,360,2026-01-01"],
+    )
+    expect run_at() == refusal(1, [
+      "shift 1: a break is outside the shift",
+      "shift 3: it ends before it starts",
+      "shift 2: the name is typed differently in shift 1, {hint}",
+      "ana's waiver: the name is typed differently in shift 1, {hint}",
+      `Zed's waiver: the policy has no rule "lunch"`,
+    ])
+  })
+}
+
+test "of two overlapping shifts that begin together, the one in the later row is blamed"
+    with scenarios {
+  (a, b) = ("a,Ana,08:00,11:00,20", "b,Ana,08:00,12:00,20")
+  overlapping = "it starts before the same worker's earlier shift has ended"
+  with_sample(() => {
+    write_records([b, a])
+    expect run_at() == refusal(1, ["shift a: {overlapping}"])
+
+    write_records([a, b])
+    expect run_at() == refusal(1, ["shift b: {overlapping}"])
   })
 }
 
@@ -64,5 +95,12 @@ test "a shift of just 24 hours is priced, as is a longer stretch or one that has
     write_policy([joining, unpaid])
     write_records([whole_day, "2,Ana,2027-01-05 08:00,2027-01-06 08:00,20"])
     expect total() == "40.00"
+  })
+}
+
+test "a shift that's too long still has its breaks checked" with scenarios {
+  with_sample(() => {
+    write_records(["1,Ana,08:00,2027-01-05 09:00,20"], ["1,rest,07:00,07:10,"])
+    expect run_at() == refusal(1, [too_long, "shift 1: a break is outside the shift"])
   })
 }

@@ -7,6 +7,9 @@ const wednesday = "2027-01-06T14:00"
 
 pub const no_shortfalls = CommandResult { stdout: "No shortfalls.\n" }
 
+// How the refusal of a name ends.
+pub const hint = "so check its capitals, spaces and accents, and any apostrophes or leading zeros"
+
 pub fn refusal(exit_code: u8, messages: [Str]) -> CommandResult {
   CommandResult { exit_code, stderr: messages.map(message => "premiums: {message}\n").join("") }
 }

@@ -2,7 +2,7 @@
 import server/scenarios
 import ../main { with_sample }
 import ./files { write_records }
-import ./reports { deadline_rows, no_shortfalls, refusal, run_at, shortfall_rows }
+import ./reports { deadline_rows, no_shortfalls, refusal, run_at, shortfall_rows, total }
 
 fn as_range(text: Str) -> Text {
   "\"{text}\" looks like a range of times. Give one time, with seconds if it has an offset"
@@ -68,5 +68,25 @@ test "the first day of 1900 and the last of 2999 are printed rightly" with scena
     write_records(["1,Ana,2999-12-31 20:00,,20"])
     expect deadline_rows("2999-12-31T23:59")[0]
       == "Ana 1 2999-12-31 20:00 first rest 20:00 3000-01-01 00:00"
+  })
+}
+
+test "a range of times in 1899 is refused for its year" with scenarios {
+  with_sample(() => {
+    write_records(["1,Ana,1899-12-31 08:00-13:30,,20"])
+    expect run_at()
+      == refusal(1, [`shifts: line 2: "1899-12-31 08:00-13:30" isn't in the years 1900 to 2999`])
+  })
+}
+
+test "a waiver may be signed before 1900 or after 2999" with scenarios {
+  shifts = ["1,Ana,08:00,13:30,20"]
+  with_sample(() => {
+    write_records(shifts, [], ["Ana,first meal,300,360,1899-12-31"])
+    expect shortfall_rows() == ["Ana 2027-01-04 1 first rest missing, due 08:00 to 12:00 20.00"]
+    expect total() == "20.00"
+
+    write_records(shifts, [], ["Ana,first meal,300,360,3000-01-01"])
+    expect total() == "40.00"
   })
 }
