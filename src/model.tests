@@ -3,17 +3,19 @@
 // and near misses are common.
 import random { Rng }
 import time
-import zone { Offset, Zone }
+import zone { Zone }
 import ./audit
 import ./mistakes { Flaw, Mistake }
-import ./policy { Cap, Keeps, Kind, Money, Policy, PremiumMinutes, Rule }
+import ./payrolls {
+  Payroll, either_payroll, longest, offset_of, random_joined_payroll, random_kind, random_payroll,
+  report_minute,
+}
+import ./policy { Cap, Kind, Money, Policy, Rule }
 import ./premiums { Charge, Workday }
 import ./records { Break, HourlyRate, Rate, Shift, Waiver }
-import ./samples { minute, monday, tuesday }
+import ./samples { minute, tuesday }
 import ./shortfalls { Fault }
 import ./stretches { find }
-
-const longest = 12
 
 data ModelStretch {
   ids: List<Text>,
@@ -365,129 +367,6 @@ fn are_named_rightly(due: [Rule], stretch: ModelStretch, charges: [Charge]) -> B
     .any(leftovers => are_named_after(leftovers, faults, stretch))
 }
 
-fn random_kind(edit rng: Rng) -> Kind {
-  if rng.below(4) == 0 { :meal } else { :rest }
-}
-
-pub fn offset_of(ahead: Duration) -> Offset { Offset { seconds: ahead / 1s, name: "local" } }
-
-fn random_policy(edit rng: Rng) -> Policy {
-  var rules = List<Rule>(), cap = Cap { keeps: each(Keeps.all) }
-  for number in 0..=rng.below(6) {
-    shifts_over = rng.below(longest - 2)
-    begin_from = rng.below(6)
-    rules.push(Rule {
-      name: "rule {number}",
-      kind: random_kind(edit rng),
-      shifts_over,
-      shifts_up_to: if rng.below(3) == 0 { shifts_over + 1 + rng.below(6) } else { none },
-      lasts: 1 + rng.below(2),
-      begin_from,
-      begin_by: begin_from + rng.below(8),
-    })
-  }
-
-  if rng.below(2) == 0 { cap.meal_premiums = rng.below(3) }
-  if rng.below(2) == 0 { cap.rest_premiums = rng.below(4) }
-  if rng.below(2) == 0 { cap.amount = Money.units(rng.below(6000)) }
-
-  // Whatever the clock reads then, Tuesday begins at minute 150.
-  day_begins = time.TimeOfDay.from_ms_since_midnight(rng.below(1440) * 60_000)
-  Policy {
-    time_zone: Zone.from_changes(offset_of(tuesday.at(day_begins) - minute(150)), []),
-    day_begins,
-    rules,
-    premium_minutes: PremiumMinutes { meal: 60, rest: rng.below(61) },
-    daily_cap: cap,
-  }
-}
-
-// An open shift is made as if it were now `end`.
-fn random_shift(edit rng: Rng, worker: Str, end: Int, is_open: Bool, most: Int = longest) -> Shift {
-  start = end - rng.below(most + 1)
-  var breaks = List<Break>(), at = start + rng.below(3)
-  while at <= end {
-    finish = at + rng.below(3)
-    if finish <= end or is_open {
-      breaks.push(Break {
-        kind: random_kind(edit rng),
-        start: minute(at),
-        end: if finish <= end { minute(finish) } else { none },
-        was_interrupted: rng.below(8) == 0,
-      })
-    }
-
-    at = finish + rng.below(3)
-  }
-
-  rng.shuffle(edit breaks)
-  Shift {
-    id: "{rng.below(10)} {worker} {end}",
-    worker,
-    start: minute(start),
-    end: if is_open { none } else { minute(end) },
-    hourly_rate: Rate.units(100_000 + rng.below(200_000)),
-    breaks,
-  }
-}
-
-pub data Payroll { terms: Policy, shifts: List<Shift>, waivers: List<Waiver>, now: Moment }
-
-pub fn random_payroll(edit rng: Rng) -> Payroll {
-  var shifts = List<Shift>(), waivers = List<Waiver>()
-  terms = random_policy(edit rng)
-  for worker in ["Ana", "Ben"] {
-    // Tuesday's shifts follow each other so closely that their deadlines can cross or tie.
-    is_open = rng.below(4) > 0
-    last = Shift {
-      ..random_shift(edit rng, worker, 300, is_open),
-      id: "{rng.below(10)} {worker} last",
-    }
-
-    before_last = (last.start - minute(0)) / 1m - rng.below(3)
-    for end in [100, 200, before_last] { shifts.push(random_shift(edit rng, worker, end, false)) }
-    shifts.push(last)
-    for _ in 0..rng.below(4) {
-      shifts_over = rng.below(longest)
-      waivers.push(Waiver {
-        worker,
-        rule: "rule {rng.below(terms.rules.size)}",
-        shifts_over,
-        shifts_up_to: shifts_over + 1 + rng.below(6),
-        signed: if rng.below(2) == 0 { monday } else { tuesday },
-      })
-    }
-  }
-
-  Payroll { terms, shifts, waivers, now: minute(300) }
-}
-
-// Its policy has `join_within`, `unpaid_meals` or both. Each worker has one run of shifts, which
-// touch or are a few minutes apart.
-pub fn random_joined_payroll(edit rng: Rng) -> Payroll {
-  var payroll = random_payroll(edit rng)
-  if rng.below(5) > 0 { payroll.terms.join_within = rng.below(5) }
-  payroll.terms.unpaid_meals = payroll.terms.join_within is none or rng.below(3) > 0
-  payroll.shifts.clear()
-  for worker in ["Ana", "Ben"] {
-    var is_open = rng.below(2) == 0
-    var end = if is_open { 300 } else { 300 - rng.below(6) }
-    for number in 0..=rng.below(5) {
-      shift = random_shift(edit rng, worker, end, is_open, most: 1 + rng.below(longest))
-      payroll.shifts.push(Shift { ..shift, id: "{shift.id} {number}" })
-      end = (shift.start - minute(0)) / 1m - rng.below(2) * rng.below(6)
-      is_open = false
-    }
-  }
-
-  payroll
-}
-
-// Half of these have neither setting.
-pub fn either_payroll(edit rng: Rng) -> Payroll {
-  if each(false, true) { random_joined_payroll(edit rng) } else { random_payroll(edit rng) }
-}
-
 test "random payrolls get the model's charges and deadlines" {
   var rng = random.new(each(0..4000))
   Payroll { terms, shifts, waivers, now } = either_payroll(edit rng)
@@ -601,8 +480,9 @@ test "nor does a return from a clock-out change it" {
 test "nor does work around the day's end, even if the clocks go back and the day comes again" {
   var rng = random.new(each(0..1000))
   var payroll = random_joined_payroll(edit rng)
-  ahead = tuesday.at(payroll.terms.day_begins) - minute(300 - rng.below(2 * longest))
-  setback = (minute(300 - rng.below(2 * longest)), offset_of(ahead - rng.below(longest) * 1m))
+  ahead = tuesday.at(payroll.terms.day_begins) - minute(report_minute - rng.below(2 * longest))
+  setback =
+    (minute(report_minute - rng.below(2 * longest)), offset_of(ahead - rng.below(longest) * 1m))
   payroll.terms.time_zone = Zone.from_changes(offset_of(ahead), [setback])
   expect_final_charges_to_stand(payroll)
 }

@@ -5,7 +5,8 @@ import time { Date }
 import zone { Zone }
 import server/scenarios
 import ../main { with_sample }
-import ../model { ModelCharge, Payroll }
+import ../model { ModelCharge }
+import ../payrolls { Payroll, either_payroll, monday_clock_out, offset_of, report_minute }
 import ../policy { Cap, Policy, PremiumMinutes, Rule }
 import ../records { Break, Shift, Waiver }
 import ../samples { minute, monday }
@@ -64,10 +65,10 @@ fn Midnight.moved(self, payroll: Payroll, pivot: Moment, begins: Duration) -> Pa
     signed: if waiver.signed == monday { eve } else { @date },
   })
 
-  changes = [(@moment() + 2h, model.offset_of(@offset + @clock_change))]
+  changes = [(@moment() + 2h, offset_of(@offset + @clock_change))]
   terms = Policy {
     ..payroll.terms,
-    time_zone: Zone.from_changes(model.offset_of(@offset), changes),
+    time_zone: Zone.from_changes(offset_of(@offset), changes),
     day_begins: time.TimeOfDay.from_ms_since_midnight(begins.ms()),
   }
 
@@ -143,11 +144,14 @@ test "random payrolls around a day's start are paid what the model says, from fi
     with scenarios {
   midnight = midnights[each(0..midnights.size)]
   var rng = random.new(each(0..40) * 10 + midnight.date.day)
-  pivot = minute(if rng.below(4) == 0 { 90 + rng.below(10) } else { 280 + rng.below(20) })
+
+  // The day will begin during the first shifts, or more often during the last.
+  (end, before) = if rng.below(4) == 0 { (monday_clock_out, 10) } else { (report_minute, 20) }
+  pivot = minute(end - before + rng.below(before))
 
   // The last two are just before and just after the clocks change.
   begins = each(0m, 118m, 122m)
-  payroll = midnight.moved(model.either_payroll(edit rng), pivot, begins)
+  payroll = midnight.moved(either_payroll(edit rng), pivot, begins)
   charges = model.model_charges(payroll.terms, payroll.shifts, payroll.waivers, payroll.now)
   with_sample(() => {
     write_payroll(edit rng, payroll, midnight)
