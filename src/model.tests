@@ -3,21 +3,17 @@
 // and near misses are common.
 import random { Rng }
 import time
-import zone { Zone }
 import ./audit
 import ./mistakes { Flaw, Mistake }
-import ./payrolls {
-  Payroll, either_payroll, longest, offset_of, random_joined_payroll, random_kind, random_payroll,
-  report_minute,
-}
+import ./payrolls { Payroll, either_payroll, if_past, longest, random_kind, random_payroll }
 import ./policy { Cap, Kind, Money, Policy, Rule }
 import ./premiums { Charge, Workday }
 import ./records { Break, HourlyRate, Rate, Shift, Waiver }
-import ./samples { minute, tuesday }
+import ./samples
 import ./shortfalls { Fault }
 import ./stretches { find }
 
-data ModelStretch {
+pub data ModelStretch {
   ids: List<Text>,
   worker: Text,
   start: Moment,
@@ -27,7 +23,7 @@ data ModelStretch {
   is_worked: List<Bool>,  // For each minute that the records reach.
 }
 
-fn model_stretches(policy: Policy, shifts: [Shift], now: Moment) -> List<ModelStretch> {
+pub fn model_stretches(policy: Policy, shifts: [Shift], now: Moment) -> List<ModelStretch> {
   var stretches = List<ModelStretch>()
   for shift in shifts.sorted_by(
     each => (each.worker, each.start, each.end != each.start, each.id)
@@ -405,32 +401,6 @@ test "random payrolls get the model's charges and deadlines" {
       .map(stretch => (stretch.ids, stretch.start, model_breaks_due(terms, stretch, waivers, now)))
 }
 
-// This doesn't use the model. It clocks the worker out at each later minute, and sees what's
-// charged.
-test "someone still working is told of just the breaks that leaving later could be charged for" {
-  var rng = random.new(each(0..1000))
-  Payroll { terms, shifts, waivers, now } = either_payroll(edit rng)
-  for shift in shifts {
-    // Nobody can clock out with a break left open.
-    if shift.end is not none or shift.breaks.any(taken => taken.end is none) { continue }
-
-    earlier = shifts.filter(other => other.worker == shift.worker and other.id != shift.id)
-    var first_charged = Map<Text, Moment?>()
-    for more in 0..=2 * longest {
-      end = now + more * 1m
-      for charge in audit.review(terms, earlier + [Shift { ..shift, end }], waivers, end).charges {
-        if not charge.shifts.has(shift.id) { continue }
-        need = charge.shortfall.need
-        if need.deadline < now or first_charged.has(need.rule) { continue }
-        first_charged[need.rule] = if more == 0 { none } else { some(end - 1m) }
-      }
-    }
-
-    told = audit.review(terms, earlier + [shift], waivers, now).still_working[0].breaks_due
-    expect Map.of(told, next => (next.need.rule, next.owed_after)) == first_charged
-  }
-}
-
 test "the order of the records makes no difference to the charges" {
   var rng = random.new(each(0..2000))
   var payroll = either_payroll(edit rng)
@@ -441,95 +411,6 @@ test "the order of the records makes no difference to the charges" {
   for edit shift in payroll.shifts { rng.shuffle(edit shift.breaks) }
   expect audit.review(payroll.terms, payroll.shifts, payroll.waivers, payroll.now).charges
     == charges
-}
-
-// The clerk may have paid it already. These stretches are over, so only an open day can leave one
-// provisional.
-test "a charge that isn't provisional stays the same, whatever is worked afterward" {
-  var rng = random.new(each(0..2000))
-  Payroll { terms, shifts, waivers, now } = random_payroll(edit rng)
-  charges = audit.review(terms, shifts, waivers, now).charges
-  for earlier in shifts.filter_map(shift => shift.end) {
-    ended = shifts.filter(shift => shift.end is some(end) and end <= earlier)
-    for charge in audit.review(terms, ended, waivers, earlier).charges {
-      expect charges.has(charge) or (terms.daily_cap.keeps is :highest and charge.is_provisional)
-    }
-  }
-}
-
-// The records as they stood at an earlier time.
-fn as_of(shifts: [Shift], then: Moment) -> List<Shift> {
-  shifts.filter(shift => shift.start <= then).map(shift => Shift {
-    ..shift,
-    end: if_past(shift.end, then),
-    breaks: shift.breaks
-      .filter(taken => taken.start < then or taken.end == then)
-      .map(taken => Break { ..taken, end: if_past(taken.end, then) }),
-  })
-}
-
-fn if_past(end: Moment?, then: Moment) -> Moment? {
-  if end is some(known) and known <= then { known } else { none }
-}
-
-test "nor does a return from a clock-out change it" {
-  var rng = random.new(each(0..1000))
-  expect_final_charges_to_stand(random_joined_payroll(edit rng))
-}
-
-test "nor does work around the day's end, even if the clocks go back and the day comes again" {
-  var rng = random.new(each(0..1000))
-  var payroll = random_joined_payroll(edit rng)
-  ahead = tuesday.at(payroll.terms.day_begins) - minute(report_minute - rng.below(2 * longest))
-  setback =
-    (minute(report_minute - rng.below(2 * longest)), offset_of(ahead - rng.below(longest) * 1m))
-  payroll.terms.time_zone = Zone.from_changes(offset_of(ahead), [setback])
-  expect_final_charges_to_stand(payroll)
-}
-
-fn expect_final_charges_to_stand(payroll: Payroll) {
-  Payroll { terms, shifts, waivers, now } = payroll
-  charges = audit.review(terms, shifts, waivers, now).charges
-  for ago in 0..4 * longest {
-    // A shift that begins at this very moment may not have been recorded yet.
-    then = now - ago * 1m
-    known = as_of(shifts.filter(shift => shift.start < then), then)
-    for charge in audit.review(terms, known, waivers, then).charges {
-      expect charge.is_provisional or charges.has(charge)
-    }
-  }
-}
-
-// If one piece of a break ends at `then` and the next begins, the worker is still on that break.
-fn with_next_piece(shift: Shift, stretches: [ModelStretch], then: Moment) -> Shift {
-  if shift.end is not none or shift.breaks.any(taken => taken.end is none) { return shift }
-  pieces = stretches
-    .filter(stretch => stretch.ids.has(shift.id))
-    .flat_map(stretch => stretch.breaks)
-    .filter(whole => whole.start < then and if_past(whole.end, then) is none)
-    .map(whole => Break { ..whole, start: then, end: none })
-  Shift { ..shift, breaks: shift.breaks + pieces }
-}
-
-// No drawn rule asks for over two minutes, so a break that's going on does prove long enough.
-test "each break that's charged was warned of in time, whatever unpaid time came after" {
-  var rng = random.new(each(0..1000))
-  Payroll { terms, shifts, waivers, now } = random_joined_payroll(edit rng)
-  charges = audit.review(terms, shifts, waivers, now).charges
-  stretches = model_stretches(terms, shifts, now)
-  for ago in 0..4 * longest {
-    then = now - ago * 1m
-    known = as_of(shifts, then).map(shift => with_next_piece(shift, stretches, then))
-    for working in audit.review(terms, known, waivers, then).still_working {
-      for charge in charges {
-        need = charge.shortfall.need
-        if charge.shift != working.shift or need.deadline < then { continue }
-        expect working.breaks_due.any(
-          next => next.need.rule == need.rule and then <= next.need.deadline <= need.deadline
-        )
-      }
-    }
-  }
 }
 
 // Has the worker clock out of the shift, and in again. Each row gets its own part of a break.

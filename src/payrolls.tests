@@ -149,3 +149,18 @@ fn random_shift(
     breaks,
   }
 }
+
+// The records as they stood at an earlier time.
+pub fn as_of(shifts: [Shift], then: Moment) -> List<Shift> {
+  shifts.filter(shift => shift.start <= then).map(shift => Shift {
+    ..shift,
+    end: if_past(shift.end, then),
+    breaks: shift.breaks
+      .filter(taken => taken.start < then or taken.end == then)
+      .map(taken => Break { ..taken, end: if_past(taken.end, then) }),
+  })
+}
+
+pub fn if_past(end: Moment?, then: Moment) -> Moment? {
+  if end is some(known) and known <= then { known } else { none }
+}
