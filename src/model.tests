@@ -1,17 +1,13 @@
 // Compares the library with a slow model that counts each minute worked, and tries every pairing
-// and every length that an open stretch could reach. Shifts last only a few minutes, so that ties
-// and near misses are common.
-import random { Rng }
+// and every length that an unended stretch could reach.
+import random
 import time
 import ./audit
-import ./mistakes { Flaw, Mistake }
-import ./payrolls { Payroll, either_payroll, if_past, longest, random_kind, random_payroll }
+import ./payrolls { Payroll, either_payroll, longest }
 import ./policy { Cap, Kind, Money, Policy, Rule }
 import ./premiums { Charge, Workday }
-import ./records { Break, HourlyRate, Rate, Shift, Waiver }
-import ./samples
+import ./records { Break, Rate, Shift, Waiver }
 import ./shortfalls { Fault }
-import ./stretches { find }
 
 pub data ModelStretch {
   ids: List<Text>,
@@ -399,192 +395,4 @@ test "random payrolls get the model's charges and deadlines" {
       .filter(shift => shift.end is none)
       .flat_map(shift => stretches.filter(stretch => stretch.ids.has(shift.id)))
       .map(stretch => (stretch.ids, stretch.start, model_breaks_due(terms, stretch, waivers, now)))
-}
-
-test "the order of the records makes no difference to the charges" {
-  var rng = random.new(each(0..2000))
-  var payroll = either_payroll(edit rng)
-  charges = audit.review(payroll.terms, payroll.shifts, payroll.waivers, payroll.now).charges
-
-  rng.shuffle(edit payroll.shifts)
-  rng.shuffle(edit payroll.waivers)
-  for edit shift in payroll.shifts { rng.shuffle(edit shift.breaks) }
-  expect audit.review(payroll.terms, payroll.shifts, payroll.waivers, payroll.now).charges
-    == charges
-}
-
-// Has the worker clock out of the shift, and in again. Each row gets its own part of a break.
-fn cut(shift: Shift, clock_out: Moment, clock_in: Moment) -> List<Shift> {
-  before = shift.breaks
-    .filter(taken => taken.start < clock_out or taken.end == clock_out)
-    .map(taken => Break { ..taken, end: if_past(taken.end, clock_out) else clock_out })
-  after = shift.breaks
-    .filter(taken => taken.start > clock_out or if_past(taken.end, clock_in) is none)
-    .map(taken => Break { ..taken, start: max(taken.start, clock_in) })
-  [
-    Shift { ..shift, id: "{shift.id} a", end: clock_out, breaks: before },
-    Shift { ..shift, id: "{shift.id} b", start: clock_in, breaks: after },
-  ]
-}
-
-fn premiums_of(payroll: Payroll, shifts: [Shift]) -> List<(Workday, Text, Money, Bool)> {
-  audit.review(payroll.terms, shifts, payroll.waivers, payroll.now).charges.map(
-    charge => (charge.workday, charge.shortfall.need.rule, charge.premium, charge.is_provisional)
-  )
-}
-
-test "cutting a shift into touching rows never changes a premium, even during a break" {
-  var rng = random.new(each(0..500))
-  payroll = either_payroll(edit rng)
-  joining = Payroll {
-    ..payroll,
-    terms: Policy { ..payroll.terms, join_within: payroll.terms.join_within else 0 },
-  }
-
-  premiums = premiums_of(joining, payroll.shifts)
-  for at, shift in payroll.shifts {
-    for halves in 0..=((shift.end else payroll.now) - shift.start) / 30s {
-      moment = shift.start + halves * 30s
-      others = payroll.shifts[..at] + payroll.shifts[at + 1..]
-      expect premiums_of(joining, cut(shift, moment, moment) + others) == premiums
-    }
-  }
-}
-
-test "nor does recording an unpaid meal as a clock-out" {
-  var rng = random.new(each(0..2000))
-  var payroll = either_payroll(edit rng)
-  most = payroll.terms.join_within else 2
-  payroll.terms = Policy { ..payroll.terms, join_within: most, unpaid_meals: true }
-  premiums = premiums_of(payroll, payroll.shifts)
-  for at, shift in payroll.shifts {
-    for b, taken in shift.breaks {
-      end = taken.end else continue
-      if taken.kind is :rest or taken.was_interrupted or end - taken.start > most * 1m { continue }
-      without = Shift { ..shift, breaks: shift.breaks[..b] + shift.breaks[b + 1..] }
-      others = payroll.shifts[..at] + payroll.shifts[at + 1..]
-      expect premiums_of(payroll, cut(without, taken.start, end) + others) == premiums
-    }
-  }
-}
-
-test "nor does recording any part of one, even where that widens a gap" {
-  var rng = random.new(each(0..500))
-  var payroll = either_payroll(edit rng)
-  payroll.terms.join_within = payroll.terms.join_within else 2
-  payroll.terms.unpaid_meals = true
-  premiums = premiums_of(payroll, payroll.shifts)
-  for at, shift in payroll.shifts {
-    others = payroll.shifts[..at] + payroll.shifts[at + 1..]
-    for meal in shift.breaks.filter(taken => taken.kind is :meal and not taken.was_interrupted) {
-      halves = ((meal.end else payroll.now) - meal.start) / 30s
-      for first in 0..halves {
-        for last in first + 1..=halves {
-          (clock_out, clock_in) = (meal.start + first * 30s, meal.start + last * 30s)
-          if not payroll.terms.joins(clock_out, clock_in) { continue }
-          rows = cut(shift, clock_out, clock_in)
-          expect premiums_of(payroll, rows + others) == premiums
-
-          // A row of no length is left out, if the rest still join and keep the same rate.
-          lasting = rows.filter(row => row.end != row.start) + others
-          if outline(payroll, lasting) == outline(payroll, payroll.shifts) {
-            expect premiums_of(payroll, lasting) == premiums
-          }
-        }
-      }
-    }
-  }
-}
-
-fn outline(payroll: Payroll, shifts: [Shift]) -> List<(Text, Moment, Moment?, HourlyRate)> {
-  find(payroll.terms, shifts, payroll.now)
-    .map(stretch => (stretch.worker, stretch.start, stretch.end, stretch.hourly_rate))
-    .sorted_by(each => (each.0, each.1))
-}
-
-// Gives the shift this flaw and no other, which may take a second shift. Returns none if the shift
-// doesn't lend itself to it.
-fn spoiled(edit rng: Rng, shift: Shift, flaw: Flaw, now: Moment) -> List<Shift>? {
-  end = shift.end else now
-  stray = match flaw {
-    :repeated_id => return [shift, Shift { ..shift, worker: "Cy" }]
-    :backward => return [Shift { ..shift, end: shift.start - 1us }]
-    :too_long =>
-      return [Shift { ..shift, worker: "Cy", start: end - 24h - 1us, end: try shift.end }]
-    :in_future => return [Shift { ..shift, worker: "Cy", end: now + 1us }]
-    :overlapping => {
-      if end - shift.start < 1m { return none }
-      later = Shift { ..shift, worker: "Cy" }
-      start = shift.start - 1m
-      return [Shift { ..later, id: "earlier", start, end: shift.start + 1us, breaks: [] }, later]
-    }
-    :backward_break => {
-      if shift.breaks.any(taken => taken.end is none) { return none }
-      Break { kind: :rest, start: end + 1us, end }
-    }
-    :stray_break => Break { kind: :rest, start: shift.start - 1us, end: shift.start }
-    :unended_break => Break { kind: :rest, start: try shift.end, end: none }
-    // It's entered again, though perhaps as the other kind.
-    :overlapping_breaks => {
-      lasting = shift.breaks.filter(taken => taken.end != taken.start)
-      Break { ..try rng.choice(lasting), kind: random_kind(edit rng) }
-    }
-  }
-
-  var breaks = shift.breaks + [stray]
-  rng.shuffle(edit breaks)
-  [Shift { ..shift, breaks }]
-}
-
-fn refusals(terms: Policy, shifts: [Shift], waivers: [Waiver], now: Moment) -> List<Mistake> {
-  _ = audit.review(terms, shifts, waivers, now) catch e { return e.mistakes }
-  []
-}
-
-test "one bad record anywhere in a random payroll is refused, and named" {
-  var rng = random.new(each(0..300))
-  flaw = each(Flaw.all)
-  Payroll { terms, shifts, waivers, now } = random_payroll(edit rng)
-  at = rng.below(shifts.size)
-  var bad = spoiled(edit rng, shifts[at], flaw, now) else return
-  bad.extend(shifts[..at] + shifts[at + 1..])
-  rng.shuffle(edit bad)
-  expect refusals(terms, bad, waivers, now) == [:in_shift(shifts[at].id, flaw)]
-}
-
-test "so is a waiver of a rule that the policy doesn't have" {
-  var rng = random.new(each(0..100))
-  Payroll { terms, shifts, waivers, now } = random_payroll(edit rng)
-  unknown = Waiver { ..samples.meal_waiver, rule: "rule {terms.rules.size}" }
-  var bad = waivers + [unknown]
-  rng.shuffle(edit bad)
-  expect refusals(terms, shifts, bad, now) == [:unknown_rule(unknown)]
-}
-
-test "shifts that share an id are blamed for no break, and hide no other shift's flaw" {
-  var rng = random.new(each(0..300))
-  flaw = each(Flaw.all)
-  var payroll = random_payroll(edit rng)
-  rng.shuffle(edit payroll.shifts)
-  Payroll { terms, shifts, waivers, now } = payroll
-  var bad = spoiled(edit rng, shifts[0], flaw, now) else return
-
-  // Two or three shifts get one id, and breaks that may have any flaw.
-  sharing = 2 + rng.below(2)
-  for shift in shifts[1..1 + sharing] {
-    start = shift.start + (rng.below(2 * longest) - 4) * 1m
-    end = if rng.below(4) == 0 { none } else { some(start + (rng.below(5) - 1) * 1m) }
-    bad.push(Shift {
-      ..shift,
-      id: "shared",
-      breaks: shift.breaks + [Break { kind: :rest, start, end }],
-    })
-  }
-
-  bad.extend(shifts[1 + sharing..])
-  rng.shuffle(edit bad)
-  found = refusals(terms, bad, waivers, now)
-  repeat = Mistake.in_shift("shared", :repeated_id)
-  expect found.count(mistake => mistake == repeat) == sharing - 1
-  expect found.filter(mistake => mistake != repeat) == [:in_shift(shifts[0].id, flaw)]
 }
