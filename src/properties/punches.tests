@@ -57,45 +57,47 @@ test "cutting a shift into touching rows never changes a premium, even during a 
   }
 }
 
-test "recording an unpaid meal as a clock-out never changes a premium" {
-  var rng = random.new(each(0..2000))
-  var payroll = either_payroll(edit rng)
-  most = payroll.terms.join_within else 2
-  payroll.terms = Policy { ..payroll.terms, join_within: most, unpaid_meals: true }
-  premiums = premiums_of(payroll, payroll.shifts)
-  for at, shift in payroll.shifts {
-    for b, taken in shift.breaks {
-      end = taken.end else continue
-      if taken.kind is :rest or taken.was_interrupted or end - taken.start > most * 1m { continue }
-      without = Shift { ..shift, breaks: shift.breaks[..b] + shift.breaks[b + 1..] }
-      others = payroll.shifts[..at] + payroll.shifts[at + 1..]
-      expect premiums_of(payroll, cut(without, taken.start, end) + others) == premiums
+// The start and end of the whole meal, and of each part of it, to the half minute.
+fn parts_of(meal: Break, now: Moment) -> List<(Moment, Moment)> {
+  if meal.end == meal.start { return [(meal.start, meal.start)] }
+
+  halves = ((meal.end else now) - meal.start) / 30s
+  var parts = List<(Moment, Moment)>()
+  for first in 0..halves {
+    for last in first + 1..=halves {
+      parts.push((meal.start + first * 30s, meal.start + last * 30s))
     }
   }
+
+  parts
 }
 
-test "recording part of an unpaid meal as a clock-out never changes a premium" {
-  var rng = random.new(each(0..500))
+test "recording all or part of an unpaid meal as a clock-out never changes a premium" {
+  var rng = random.new(each(0..2000))
   var payroll = either_payroll(edit rng)
   payroll.terms.join_within = payroll.terms.join_within else 2
   payroll.terms.unpaid_meals = true
   premiums = premiums_of(payroll, payroll.shifts)
+  stretches_before = outline(payroll, payroll.shifts)
   for at, shift in payroll.shifts {
     others = payroll.shifts[..at] + payroll.shifts[at + 1..]
-    for meal in shift.breaks.filter(taken => taken.kind is :meal and not taken.was_interrupted) {
-      halves = ((meal.end else payroll.now) - meal.start) / 30s
-      for first in 0..halves {
-        for last in first + 1..=halves {
-          (clock_out, clock_in) = (meal.start + first * 30s, meal.start + last * 30s)
-          if not payroll.terms.joins(clock_out, clock_in) { continue }
-          rows = cut(shift, clock_out, clock_in)
-          expect premiums_of(payroll, rows + others) == premiums
+    for b, meal in shift.breaks {
+      if meal.kind is :rest or meal.was_interrupted { continue }
 
-          // A row of no length is left out, if the rest still join and keep the same rate.
-          lasting = rows.filter(row => row.end != row.start) + others
-          if outline(payroll, lasting) == outline(payroll, payroll.shifts) {
-            expect premiums_of(payroll, lasting) == premiums
-          }
+      // `cut` would keep a meal of no length, which the clock-out is meant to replace.
+      var recorded = copy shift
+      if meal.end == meal.start { recorded.breaks.remove(b) }
+
+      for (clock_out, clock_in) in parts_of(meal, payroll.now) {
+        if not payroll.terms.joins(clock_out, clock_in) { continue }
+        rows = cut(recorded, clock_out, clock_in)
+        expect premiums_of(payroll, rows + others) == premiums
+
+        // Leaving out a row of no length widens a gap. That changes nothing either, if the rest
+        // still join and keep the same rate.
+        lasting = rows.filter(row => row.end != row.start)
+        if lasting != rows and outline(payroll, lasting + others) == stretches_before {
+          expect premiums_of(payroll, lasting + others) == premiums
         }
       }
     }
