@@ -1,15 +1,11 @@
 import ./records { Break }
-import ./samples { meal, meal_waiver, minute, rest, shift_of }
+import ./samples { meal, meal_waiver, minute, rest, shift_of, span }
 
 fn flaws_of(shifts: [Shift]) -> List<(Text, Flaw)> {
   find(samples.rules, shifts, [], minute(600)).map(mistake => {
     :in_shift(id, flaw) = mistake else panic("there are no waivers")
     (id, flaw)
   })
-}
-
-fn span(id: Str, start: Int, end: Int?) -> Shift {
-  Shift { ..shift_of(end), id, start: minute(start) }
 }
 
 test "records may touch, have no length and come in any order" {

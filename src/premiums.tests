@@ -1,24 +1,9 @@
-import ./requirements { Requirement }
-import ./samples { clock_in, monday, tuesday }
+import ./samples { missed, tuesday }
 
 expect pay_for(60, 16.875) == 16.88
 expect pay_for(10, 20) == 3.33
 expect pay_for(0, 20) == 0
 expect pay_for(1440, 1_000_000) == 24_000_000
-
-fn missed(kind: Kind, worker: Str = "Ana", date: time.Date = monday) -> Charge {
-  need = Requirement { ..Requirement.of(samples.rules[0], samples.unbroken), kind }
-  shortfall = Shortfall { need, fault: :missing }
-  Charge {
-    workday: Workday { worker, date },
-    shift: "s1",
-    shifts: ["s1"],
-    clock_in,
-    shortfall,
-    full_premium: 20,
-    premium: 20,
-  }
-}
 
 fn paid(cap: Cap, charges: [Charge]) -> List<Money> {
   apply_cap(cap, charges).map(charge => charge.premium)

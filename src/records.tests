@@ -1,6 +1,5 @@
 import random { Rng }
-import ./audit
-import ./samples { meal_waiver, minute, one_of_each, shift_of }
+import ./samples { meal_waiver, minute, one_of_each, refusals, shift_of }
 
 test "names that are easily taken for each other have one key" {
   typed = each(
@@ -15,7 +14,7 @@ test "names that are easily taken for each other have one key" {
   expect name_key(typed) == name_key("José Ruiz")
 }
 
-test "other names don't" {
+test "names that differ in an accent or a word have different keys" {
   expect name_key(each("Jose Ruiz", "José Ruiz 2", "José")) != name_key("José Ruiz")
 }
 
@@ -69,12 +68,8 @@ test "however two names are typed, one worker is never priced as two, nor two re
   first = Shift { ..shift_of(360), worker: random_spelling(edit rng, name) }
   worker = random_spelling(edit rng, other)
   second = Shift { ..shift_of(840), id: "s2", worker, start: minute(480) }
-  is_respelled = is_one_worker and worker != first.worker
-  expect is_refused([first, second], []) == is_respelled
-  expect is_refused([first], [Waiver { ..meal_waiver, worker }]) == is_respelled
-}
-
-fn is_refused(shifts: [Shift], waivers: [Waiver]) -> Bool {
-  _ = audit.review(one_of_each, shifts, waivers, minute(2000)) catch _ { return true }
-  false
+  waiver = Waiver { ..meal_waiver, worker }
+  is_accepted = not is_one_worker or worker == first.worker
+  expect refusals(one_of_each, [first, second], [], minute(2000)).is_empty() == is_accepted
+  expect refusals(one_of_each, [first], [waiver], minute(2000)).is_empty() == is_accepted
 }

@@ -1,8 +1,13 @@
-// Values that the tests share. Times are in minutes after `clock_in`.
+// Values and helpers that the tests share. Times are in minutes after `clock_in`.
 import time
 import zone { Zone }
+import ./audit
+import ./mistakes { Mistake }
 import ./policy { Cap, Kind, Policy, PremiumMinutes, Rule }
+import ./premiums { Charge, Workday }
 import ./records { Break, Shift, Waiver }
+import ./requirements { Requirement }
+import ./shortfalls { Shortfall }
 import ./stretches { Stretch }
 import ./timelines { Timeline }
 
@@ -47,6 +52,10 @@ pub fn shift_of(minutes: Int?, breaks: List<Break> = []) -> Shift {
   Shift { id: "s1", worker: "Ana", start: clock_in, end, hourly_rate: 20, breaks }
 }
 
+pub fn span(id: Str, start: Int, end: Int?, worker: Str = "Ana") -> Shift {
+  Shift { ..shift_of(end), id, worker, start: minute(start) }
+}
+
 pub fn stretch_of(minutes: Int?, breaks: List<Break> = []) -> Stretch {
   Stretch.of(one_of_each, [shift_of(minutes, breaks)], minute(2000))
 }
@@ -58,3 +67,24 @@ pub fn break_of(kind: Kind, start: Int, minutes: Int?) -> Break {
 pub fn meal(start: Int, minutes: Int? = 30) -> Break { break_of(:meal, start, minutes) }
 pub fn rest(start: Int, minutes: Int? = 10) -> Break { break_of(:rest, start, minutes) }
 pub fn interrupted(taken: Break) -> Break { Break { ..taken, was_interrupted: true } }
+
+// A missing break that costs 20.00.
+pub fn missed(kind: Kind, worker: Str = "Ana", date: time.Date = monday) -> Charge {
+  need = Requirement { ..Requirement.of(rules[0], unbroken), kind }
+  shortfall = Shortfall { need, fault: :missing }
+  Charge {
+    workday: Workday { worker, date },
+    shift: "s1",
+    shifts: ["s1"],
+    clock_in,
+    shortfall,
+    full_premium: 20,
+    premium: 20,
+  }
+}
+
+// What the records are refused for, which is nothing if they're priced.
+pub fn refusals(terms: Policy, shifts: [Shift], waivers: [Waiver], now: Moment) -> List<Mistake> {
+  _ = audit.review(terms, shifts, waivers, now) catch e { return e.mistakes }
+  []
+}

@@ -1,10 +1,6 @@
-import ./samples { interrupted, meal, minute, one_of_each, rest, shift_of }
+import ./samples { interrupted, meal, minute, one_of_each, rest, shift_of, span }
 
 const joining = Policy { ..one_of_each, join_within: 60 }
-
-fn span(id: Str, start: Int, end: Int?, worker: Str = "Ana") -> Shift {
-  Shift { ..shift_of(end), id, worker, start: minute(start) }
-}
 
 fn names(shifts: [Shift]) -> List<Text> {
   find(joining, shifts, minute(600)).map(stretch => stretch.shifts.join("+"))

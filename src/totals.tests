@@ -1,23 +1,8 @@
-import ./requirements { Requirement }
-import ./premiums { Workday }
 import ./policy { Amount }
-import ./samples { clock_in, monday }
-import ./shortfalls { Shortfall }
+import ./samples { missed }
 
 fn paid(worker: Str, premium: Amount, is_provisional: Bool = false) -> Charge {
-  Charge {
-    workday: Workday { worker, date: monday },
-    shift: "s1",
-    shifts: ["s1"],
-    clock_in,
-    shortfall: Shortfall {
-      need: Requirement.of(samples.rules[0], samples.unbroken),
-      fault: :missing,
-    },
-    full_premium: 20,
-    premium,
-    is_provisional,
-  }
+  Charge { ..missed(:meal, worker), premium, is_provisional }
 }
 
 test "a worker has one row, even if their charges aren't together" {

@@ -1,11 +1,9 @@
 // A bad record is refused and named, wherever it is among good ones.
 import random { Rng }
-import ../audit
 import ../mistakes { Flaw, Mistake }
 import ../payrolls { Payroll, longest, random_kind, random_payroll }
-import ../policy { Policy }
 import ../records { Break, Shift, Waiver }
-import ../samples
+import ../samples { meal_waiver, refusals }
 
 // Gives the shift this flaw and no other, which may take a second shift. Returns none if the shift
 // doesn't lend itself to it.
@@ -41,11 +39,6 @@ fn spoiled(edit rng: Rng, shift: Shift, flaw: Flaw, now: Moment) -> List<Shift>?
   [Shift { ..shift, breaks }]
 }
 
-fn refusals(terms: Policy, shifts: [Shift], waivers: [Waiver], now: Moment) -> List<Mistake> {
-  _ = audit.review(terms, shifts, waivers, now) catch e { return e.mistakes }
-  []
-}
-
 test "one bad record anywhere in a random payroll is refused, and named" {
   var rng = random.new(each(0..300))
   flaw = each(Flaw.all)
@@ -60,7 +53,7 @@ test "one bad record anywhere in a random payroll is refused, and named" {
 test "a waiver of a rule that the policy doesn't have is refused, and named" {
   var rng = random.new(each(0..100))
   Payroll { terms, shifts, waivers, now } = random_payroll(edit rng)
-  unknown = Waiver { ..samples.meal_waiver, rule: "rule {terms.rules.size}" }
+  unknown = Waiver { ..meal_waiver, rule: "rule {terms.rules.size}" }
   var bad = waivers + [unknown]
   rng.shuffle(edit bad)
   expect refusals(terms, shifts, bad, now) == [:unknown_rule(unknown)]
