@@ -131,7 +131,7 @@ They're about `review` in src/audit.stet. That the public `review` passes its ar
 ## What's only tested
 - Against a model that tries every pairing, on 8,000 random payrolls, half of them with `join_within`, `unpaid_meals` or both, and each with both values of `keeps`: which name a shortfall gets, including that it's "missing" only if no leftover break explains it; who wins when two deadlines are the same; which premiums the cap cuts with `"earliest"`, or among equal ones; the order of the charges; and that breaks due which tie are in the policy's order.
 - Against that model, on 1,200 payrolls around the start of a day and clock changes: the whole command, from its files to the JSON's charges and the printed totals.
-- On 1,000 or more random payrolls each, with both values of `keeps`: that later work, or a return from a clock-out, never changes a charge that isn't provisional, even around a day's end; that the records' order never changes any; that neither cutting a shift into touching rows, even during a break, nor recording all or part of an unpaid meal as a clock-out changes a premium; and that each break that's charged was warned of in time, whatever unpaid time came after. That leaves out a report at the very moment between two pieces of a break, if the second isn't recorded yet.
+- On 1,000 or more random payrolls each, with both values of `keeps`: that later work, or a return from a clock-out, never changes a charge that isn't provisional, even around a day's end; that the records' order never changes any; that neither cutting a shift into touching rows, even during a break, nor recording all or part of an unpaid meal as a clock-out changes a premium; and that each break that's charged was warned of in time, whatever unpaid time came after. That leaves out a report at the very moment between two pieces of a break, if the second isn't recorded yet and two rules of one kind ask for different lengths.
 - On random payrolls with one bad record: that the refusal names that record and its flaw. With a repeated id too: that nothing is said about that id's breaks.
 - On 12,000 random pairs of names: that a pair is refused just if it's one name typed two ways.
 - On every range between two half hours, in four zones: that it's refused or read as its start. On both ends of every year from 0 to 9999: that only 1900 to 2999 are read, and that they're shown as written.

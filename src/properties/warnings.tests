@@ -1,9 +1,11 @@
 // Someone who is still working is warned of every deadline that they could miss, and of no other.
 // This is rule 7 in NOTES.md.
 import random
-import ../audit
+import ../audit { Findings }
 import ../model { ModelStretch, model_stretches }
 import ../payrolls { Payroll, as_of, either_payroll, if_past, longest, random_joined_payroll }
+import ../policy { Rule }
+import ../premiums { Charge }
 import ../records { Break, Shift }
 
 // This clocks the worker out at each later minute, and sees what's charged.
@@ -42,6 +44,11 @@ fn with_next_piece(shift: Shift, stretches: [ModelStretch], then: Moment) -> Shi
   Shift { ..shift, breaks: shift.breaks + pieces }
 }
 
+// With such rules, a break that runs on can satisfy the longer and leave the shorter due.
+fn has_two_lengths_of_one_kind(rules: [Rule]) -> Bool {
+  rules.any(rule => rules.any(other => other.kind == rule.kind and other.lasts != rule.lasts))
+}
+
 // No drawn rule asks for over two minutes, so a break that's going on does prove long enough.
 test "each break that's charged was warned of in time, whatever unpaid time came after" {
   var rng = random.new(each(0..1000))
@@ -50,15 +57,26 @@ test "each break that's charged was warned of in time, whatever unpaid time came
   stretches = model_stretches(terms, shifts, now)
   for ago in 0..4 * longest {
     then = now - ago * 1m
-    known = as_of(shifts, then).map(shift => with_next_piece(shift, stretches, then))
-    for working in audit.review(terms, known, waivers, then).still_working {
-      for charge in charges {
-        need = charge.shortfall.need
-        if charge.shift != working.shift or need.deadline < then { continue }
-        expect working.breaks_due.any(
-          next => next.need.rule == need.rule and then <= next.need.deadline <= need.deadline
-        )
-      }
+    known = as_of(shifts, then)
+    continued = known.map(shift => with_next_piece(shift, stretches, then))
+    expect_warnings(audit.review(terms, continued, waivers, then), then, charges)
+
+    // Unless a kind has two lengths, the warning also holds before the next piece is recorded.
+    if continued != known and not has_two_lengths_of_one_kind(terms.rules) {
+      expect_warnings(audit.review(terms, known, waivers, then), then, charges)
+    }
+  }
+}
+
+// The report at `then` gives each of the later charges' breaks, unless its deadline had passed.
+fn expect_warnings(report: Findings, then: Moment, later_charges: [Charge]) {
+  for working in report.still_working {
+    for charge in later_charges {
+      need = charge.shortfall.need
+      if charge.shift != working.shift or need.deadline < then { continue }
+      expect working.breaks_due.any(
+        next => next.need.rule == need.rule and then <= next.need.deadline <= need.deadline
+      )
     }
   }
 }
