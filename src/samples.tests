@@ -57,7 +57,7 @@ pub fn span(id: Str, start: Int, end: Int?, worker: Str = "Ana") -> Shift {
 }
 
 pub fn stretch_of(minutes: Int?, breaks: List<Break> = []) -> Stretch {
-  Stretch.of(one_of_each, [shift_of(minutes, breaks)], minute(2000))
+  Stretch.of([0], one_of_each, [shift_of(minutes, breaks)], minute(2000))
 }
 
 pub fn break_of(kind: Kind, start: Int, minutes: Int?) -> Break {
