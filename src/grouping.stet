@@ -4,7 +4,7 @@ must only panic explicitly
 
 import ./mistakes { can_all_be_worked }
 import ./policy { Policy }
-import ./records { Shift, may_precede }
+import ./records { Shift, time_order }
 
 // For each stretch, the positions of its shifts. Only the proof needs `now`.
 pub fn group(policy: Policy, shifts: [Shift], now: Moment) -> List<List<Size>> {
@@ -14,7 +14,9 @@ pub fn group(policy: Policy, shifts: [Shift], now: Moment) -> List<List<Size>> {
   if policy.join_within is none { return List.filled_by(shifts.size, at => [at]) }
 
   var groups = List<List<Size>>(), latest = Map<Text, Size>()
-  order = in_order(shifts)
+
+  // Ties go by id, so that the order of the rows makes no difference to a stretch.
+  order = time_order(shifts, :by_id)
   for done, at in order {
     invariant every rows in groups { is_run(rows, policy, shifts) }
     invariant are_apart(groups, policy, shifts)
@@ -63,20 +65,6 @@ pub fn group(policy: Policy, shifts: [Shift], now: Moment) -> List<List<Size>> {
 }
 
 fn last_of(rows: [Size]) -> Size { rows.last() else panic("a stretch has a shift") }
-
-// This is `records.time_order`, but ties go by id, so that the order of the rows doesn't matter.
-fn in_order(shifts: [Shift]) -> List<Size> {
-  claim result.size == shifts.size and result.all_distinct(at => at)
-  claim every at in result { at < shifts.size }
-  claim every at in 0..shifts.size { result.has(at) }
-  claim every i in 0..result.size {
-    every j in 0..i { may_precede(shifts[result[j]], shifts[result[i]]) }
-  }
-
-  var order: List<Size> = List.filled_by(shifts.size, at => at)
-  order.sort_by(at => (shifts[at].start, shifts[at].has_length(), shifts[at].id[..]))
-  order
-}
 
 // Each shift is in just one group, with all of those that it joins and no others.
 pub spec fn is_grouping(groups: [List<Size>], policy: Policy, shifts: [Shift]) -> Bool {

@@ -126,7 +126,9 @@ fn flawed_shifts(shifts: [Shift], now: Moment) -> List<Mistake> {
 
   var found = List<Mistake>(), ids = Set<Text>(), busy_until = Map<Text, Moment?>()
   repeated = repeated_ids(shifts)
-  order = records.time_order(shifts)
+
+  // Of two shifts that begin together and overlap, the one that was given later is blamed.
+  order = records.time_order(shifts, :as_given)
   for done, at in order {
     invariant found.is_empty() == every i in 0..done {
       is_possible(as_judged(shifts[order[i]], repeated), now)

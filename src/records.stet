@@ -69,26 +69,33 @@ fn is_stored_before_dot(c: Char) -> Bool {
   unicode.nfd(typed) != typed
 }
 
-internal fn Shift.has_length(self) -> Bool {
+fn Shift.has_length(self) -> Bool {
   if @end is some(end) { end > @start } else { true }
 }
 
+// The order of shifts that start together, and that both have a length or both have none.
+pub type Ties = as_given | by_id
+
 // The shifts' positions, in order of clock-in. A shift of no length goes before another that starts
 // with it, so that the two don't seem to overlap.
-pub fn time_order(shifts: [Shift]) -> List<Int> {
+pub fn time_order(shifts: [Shift], ties: Ties) -> List<Size> {
   claim result.size == shifts.size and result.all_distinct(at => at)
-  claim every at in result { 0 <= at < shifts.size }
+  claim every at in result { at < shifts.size }
   claim every at in 0..shifts.size { result.has(at) }
   claim every i in 0..result.size {
     every j in 0..i { may_precede(shifts[result[j]], shifts[result[i]]) }
   }
 
-  var order = List.filled_by(shifts.size, at => Int(at))
-  order.sort_by(at => (shifts[at].start, shifts[at].has_length()))
+  var order: List<Size> = List.filled_by(shifts.size, at => at)
+  match ties {
+    :as_given => order.sort_by(at => (shifts[at].start, shifts[at].has_length()))
+    :by_id => order.sort_by(at => (shifts[at].start, shifts[at].has_length(), shifts[at].id[..]))
+  }
+
   order
 }
 
-pub spec fn may_precede(first: Shift, second: Shift) -> Bool {
+spec fn may_precede(first: Shift, second: Shift) -> Bool {
   first.start < second.start
     or (first.start == second.start and (not first.has_length() or second.has_length()))
 }
