@@ -116,7 +116,7 @@ Whenever `review` returns findings:
 - A worker's premiums for a day never exceed any limit of the cap.
 - Each premium is the policy's minutes at the highest rate in its stretch, to the nearest cent. It's less only if that day's cap was reached.
 - With `"highest"`, no other choice of premiums within the cap would pay a worker more for the day. A premium is never cut while a lower one of that day is paid, unless they're of different kinds and its own kind's number has run out. Which of two equal premiums is paid is only tested.
-- Everyone who is still working is listed once, in the order of their open shifts, and nobody else is.
+- Everyone who is still working is listed once, in the order of the shifts that they're still on, and nobody else is.
 - They're given every break whose deadline hasn't passed, and that they'd miss if they took no more breaks, whenever they left. They can't miss one by leaving at or before its "if working past" time. This counts a break that's still going on as long enough, and supposes unbroken work from now. That the warning holds if they take more unpaid time is only tested.
 - They're given no other: each deadline hasn't passed, and is for a break that they'd miss by leaving just after its "if working past" time, or now if it has none.
 - Each break is given once, in order of deadline and then of which is owed soonest. `next_break` is the first.

@@ -3,11 +3,11 @@ part proofs/audit
 
 import ./deadlines { NextBreak, is_full_warning }
 import ./mistakes { Mistake, can_be_true }
-import ./open_days { is_open, is_unfinished, workday_of }
 import ./policy { Cap, Money, Policy }
 import ./premiums {
-  Charge, Workday, is_paid_fairly, is_within_cap, keeps_highest, pay_for, pays_most,
+  Charge, Workday, is_paid_fairly, is_within_cap, keeps_highest, pay_for, pays_most, workday_of,
 }
+import ./provisional { Marks, is_provisional }
 import ./records { Shift, Waiver, is_during }
 import ./requirements { Requirement, owed }
 import ./shortfalls { can_satisfy_all, is_best, is_true_of }
@@ -15,7 +15,7 @@ import ./stretches { Stretch, are_stretches_of }
 
 pub data Findings {
   charges: List<Charge>,         // In order of worker, day, clock-in and deadline.
-  still_working: List<Working>,  // In the order that their open shifts were given.
+  still_working: List<Working>,  // In the order that the shifts they're still on were given.
 }
 
 pub data Working {
@@ -80,12 +80,12 @@ pub fn review(policy: Policy, shifts: [Shift], waivers: [Waiver], now: Moment) -
     every charge in result.charges {
       any stretch in stretches.find(policy, shifts, now) {
         is_justified(policy, stretch, due(policy, waivers, stretch, now), charge)
-          and is_marked_rightly(
+          and charge.is_provisional == is_provisional(
             policy,
-            stretch,
+            stretches.find(policy, shifts, now),
             now,
-            is_in_contest(policy, stretches.find(policy, shifts, now), now, stretch),
-            charge,
+            stretch,
+            charge.shortfall.need.kind,
           )
       }
     }
@@ -107,16 +107,15 @@ pub fn review(policy: Policy, shifts: [Shift], waivers: [Waiver], now: Moment) -
   if not found.is_empty() { fail BadRecords { mistakes: found } }
 
   judged = stretches.find(policy, shifts, now)
-
-  // Unless the cap keeps the highest, more work on a day can't change its earlier charges.
-  open = if policy.daily_cap.keeps is :highest { open_days.find(policy, judged, now) } else { none }
+  marks = provisional.find(policy, judged, now)
   by_worker = waivers.group_by(waiver => waiver.worker)
   var uncapped = List<Charge>(), still_working = List<Working>()
   for at, stretch in judged {
     invariant every charge in uncapped {
       any done in judged {
         is_justified(policy, done, due(policy, waivers, done, now), charge)
-          and is_marked_rightly(policy, done, now, is_in_contest(policy, judged, now, done), charge)
+          and charge.is_provisional
+            == is_provisional(policy, judged, now, done, charge.shortfall.need.kind)
       }
     }
 
@@ -133,8 +132,7 @@ pub fn review(policy: Policy, shifts: [Shift], waivers: [Waiver], now: Moment) -
       requirements.only_own_waivers_matter(policy, signed, waivers, stretch, stretch.length(now))
     }
 
-    is_contested = open is some(days) and days.has(workday_of(policy, stretch))
-    added = uncapped_charges(policy, signed, stretch, now, is_contested)
+    added = uncapped_charges(policy, signed, stretch, now, marks[at])
     prove every i in 0..at {
       is_settled(judged[i], due(policy, waivers, judged[i], now), uncapped + added)
     } by {
@@ -214,17 +212,16 @@ pub fn Findings.total(self) -> Money {
   @charges.sum(charge => charge.premium)
 }
 
-// A day is contested if a higher premium could yet take its cap.
 fn uncapped_charges(
   policy: Policy,
   waivers: [Waiver],
   stretch: Stretch,
   now: Moment,
-  is_contested: Bool,
+  marks: Marks,
 ) -> List<Charge> {
   claim every charge in result {
     is_justified(policy, stretch, due(policy, waivers, stretch, now), charge)
-      and is_marked_rightly(policy, stretch, now, is_contested, charge)
+      and charge.is_provisional == marks.for_kind(charge.shortfall.need.kind)
   }
 
   claim is_settled(stretch, due(policy, waivers, stretch, now), result)
@@ -244,8 +241,7 @@ fn uncapped_charges(
       shortfall,
       full_premium,
       premium: full_premium,
-      is_provisional: stretch.may_go_on(policy, now)
-        or (is_contested and policy.daily_cap.applies_to(shortfall.need.kind)),
+      is_provisional: marks.for_kind(shortfall.need.kind),
     }
   })
 
@@ -272,7 +268,7 @@ spec fn is_nobody_on_two_breaks(shifts: [Shift], moment: Moment) -> Bool {
   }
 }
 
-// All that a finished stretch earned. Of one that's going on, only those whose deadlines have
+// All that a stretch earned, once it has ended. Until then, only those whose deadlines have
 // passed.
 spec fn due(policy: Policy, waivers: [Waiver], stretch: Stretch, now: Moment) -> [Requirement] {
   length = stretch.timeline.worked_by(stretch.end else now)
@@ -305,26 +301,6 @@ spec fn is_justified(
     and not can_satisfy_all(needs, stretch.breaks)
 }
 
-// It's provisional just if its stretch may go on, or a limit that it's under is still contested.
-spec fn is_marked_rightly(
-  policy: Policy,
-  stretch: Stretch,
-  now: Moment,
-  is_contested: Bool,
-  charge: Charge,
-) -> Bool {
-  cap = policy.daily_cap
-  limit = if charge.shortfall.need.kind is :meal { cap.meal_premiums } else { cap.rest_premiums }
-  charge.is_provisional
-    == (is_unfinished(policy, stretch, now)
-      or (is_contested and (cap.amount is not none or limit is not none)))
-}
-
-spec fn is_in_contest(policy: Policy, judged: [Stretch], now: Moment, stretch: Stretch) -> Bool {
-  day = Workday { worker: stretch.worker, date: policy.day_of(stretch.start) }
-  policy.daily_cap.keeps is :highest and is_open(policy, judged, now, day)
-}
-
 // There's one charge for each requirement that the best pairing leaves out, and none for the rest.
 spec fn is_settled(stretch: Stretch, needs: [Requirement], charges: [Charge]) -> Bool {
   any pairs: List<Size?> {
@@ -345,9 +321,9 @@ spec fn are_all_told(
   now: Moment,
   listed: [Working],
 ) -> Bool {
-  open = judged.filter(stretch => stretch.end is none)
-  listed.size == open.size
-    and every i, stretch in open { is_told(policy, waivers, stretch, now, listed[i]) }
+  unended = judged.filter(stretch => stretch.end is none)
+  listed.size == unended.size
+    and every i, stretch in unended { is_told(policy, waivers, stretch, now, listed[i]) }
 }
 
 spec fn is_told(

@@ -2,11 +2,16 @@
 part proofs/premiums
 
 import time
-import ./policy { Amount, Cap, Keeps, Kind, Money, PaidMinutes }
+import ./policy { Amount, Cap, Keeps, Kind, Money, PaidMinutes, Policy }
 import ./records { HourlyRate }
 import ./shortfalls { Shortfall }
+import ./stretches { Stretch }
 
 pub data Workday { worker: Text, date: time.Date }
+
+pub fn workday_of(policy: Policy, stretch: Stretch) -> Workday {
+  Workday { worker: stretch.worker, date: policy.day_of(stretch.start) }
+}
 
 // A shortfall and what it costs.
 pub data Charge {

@@ -100,11 +100,6 @@ fn unpaid_meals(policy: Policy, shift: Shift, now: Moment) -> List<Pause> {
 // The time worked by the last clock-out, or by `now` for someone who's still working.
 pub fn Stretch.length(self, now: Moment) -> Duration { @timeline.worked_by(@end else now) }
 
-// The worker is still working, or may yet come back.
-pub fn Stretch.may_go_on(self, policy: Policy, now: Moment) -> Bool {
-  if @end is some(clock_out) { policy.joins(clock_out, now) } else { true }
-}
-
 // Each stretch is made of one group of the shifts.
 pub spec fn are_stretches_of(
   stretches: [Stretch],

@@ -39,7 +39,7 @@ fn main() {
 
   // With days that begin at noon, the mornings are Sunday's, before Ben signed his waiver.
   day_begins = time.TimeOfDay.of(12, 0, 0) else panic("it's a time")
-  shifts.push(Shift { id: "open", worker: "Cy", start: morning + 24h, end: none, hourly_rate: 20 })
+  shifts.push(Shift { id: "unended", worker: "Cy", start: morning + 24h, end: none, hourly_rate: 20 })
   later = break_premiums.review(Policy { ..policy, day_begins }, shifts, [waiver], morning + 24h)
   for charge in later.charges {
     Console.print("{charge.workday.worker} {charge.workday.date}: {charge.premium}")

@@ -13,7 +13,7 @@ test "someone still working is told of just the breaks that leaving later could 
   var rng = random.new(each(0..1000))
   Payroll { terms, shifts, waivers, now } = either_payroll(edit rng)
   for shift in shifts {
-    // Nobody can clock out with a break left open.
+    // Nobody can clock out during a break.
     if shift.end is not none or shift.breaks.any(taken => taken.end is none) { continue }
 
     earlier = shifts.filter(other => other.worker == shift.worker and other.id != shift.id)
