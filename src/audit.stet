@@ -1,16 +1,10 @@
 // The library's entry point. It uses no files and no clock.
-part proofs/audit
-
+import ./charging { due, is_charged_rightly, is_settled }
 import ./deadlines { NextBreak, is_full_warning }
 import ./mistakes { Mistake, can_be_true }
-import ./policy { Cap, Money, Policy }
-import ./premiums {
-  Charge, Workday, is_paid_fairly, is_within_cap, keeps_highest, pay_for, pays_most, workday_of,
-}
-import ./provisional { Marks, is_provisional }
-import ./records { Shift, Waiver, is_during }
-import ./requirements { Requirement, owed }
-import ./shortfalls { can_satisfy_all, is_best, is_true_of }
+import ./policy { Money, Policy }
+import ./premiums { Charge, Workday, is_paid_fairly, is_within_cap, keeps_highest, pays_most }
+import ./records { Shift, Waiver, WaiversByWorker, is_during }
 import ./stretches { Stretch, are_stretches_of }
 
 pub data Findings {
@@ -43,7 +37,7 @@ pub fn review(policy: Policy, shifts: [Shift], waivers: [Waiver], now: Moment) -
   // A mistyped date is never priced as days of work.
   claim if succeeds {
     every shift in shifts {
-      if shift.end is some(end) { end.micros() - shift.start.micros() <= 86_400_000_000 }
+      if shift.end is some(end) { end.micros() - shift.start.micros() <= (24h).micros() }
     }
   }
 
@@ -78,16 +72,7 @@ pub fn review(policy: Policy, shifts: [Shift], waivers: [Waiver], now: Moment) -
   // Nothing is charged to a stretch if some valid pairing satisfies all of its requirements.
   claim if succeeds {
     every charge in result.charges {
-      any stretch in stretches.find(policy, shifts, now) {
-        is_justified(policy, stretch, due(policy, waivers, stretch, now), charge)
-          and charge.is_provisional == is_provisional(
-            policy,
-            stretches.find(policy, shifts, now),
-            now,
-            stretch,
-            charge.shortfall.need.kind,
-          )
-      }
+      is_charged_rightly(policy, waivers, stretches.find(policy, shifts, now), now, charge)
     }
   }
 
@@ -107,149 +92,45 @@ pub fn review(policy: Policy, shifts: [Shift], waivers: [Waiver], now: Moment) -
   if not found.is_empty() { fail BadRecords { mistakes: found } }
 
   judged = stretches.find(policy, shifts, now)
-  marks = provisional.find(policy, judged, now)
-  by_worker = waivers.group_by(waiver => waiver.worker)
-  var uncapped = List<Charge>(), still_working = List<Working>()
-  for at, stretch in judged {
-    invariant every charge in uncapped {
-      any done in judged {
-        is_justified(policy, done, due(policy, waivers, done, now), charge)
-          and charge.is_provisional
-            == is_provisional(policy, judged, now, done, charge.shortfall.need.kind)
-      }
-    }
-
-    invariant every charge in uncapped {
-      any i in 0..at { charge.shift == judged[i].id }
-    }
-
-    invariant every i in 0..at {
-      is_settled(judged[i], due(policy, waivers, judged[i], now), uncapped)
-    }
-
-    signed: [Waiver] = by_worker.get(stretch.worker) else []
-    prove due(policy, signed, stretch, now) == due(policy, waivers, stretch, now) by {
-      requirements.only_own_waivers_matter(policy, signed, waivers, stretch, stretch.length(now))
-    }
-
-    added = uncapped_charges(policy, signed, stretch, now, marks[at])
-    prove every i in 0..at {
-      is_settled(judged[i], due(policy, waivers, judged[i], now), uncapped + added)
-    } by {
-      others_leave_it_settled(judged[i], due(policy, waivers, judged[i], now), uncapped, added)
-    }
-
-    // Nor do the earlier stretches' charges count as this one's, since their ids differ.
-    proof others_leave_it_settled(stretch, due(policy, waivers, stretch, now), added, uncapped)
-    uncapped.append(added)
-    if stretch.end is none {
-      breaks_due = deadlines.breaks_due(policy, signed, stretch, now)
-      proof deadlines.only_own_waivers_matter(policy, signed, waivers, stretch, now, breaks_due)
-      still_working.push(Working {
-        worker: stretch.worker,
-        shift: stretch.id,
-        shifts: stretch.shifts,
-        since: stretch.start,
-        next_break: breaks_due.first(),
-        breaks_due,
-      })
-    }
+  by_worker = WaiversByWorker(waivers)
+  uncapped = charging.at_full_premiums(policy, by_worker, judged, now)
+  Findings {
+    charges: charging.cap_in_order(policy.daily_cap, uncapped),
+    still_working: still_working(policy, by_worker, judged, now),
   }
-
-  spec before = uncapped
-  charges = cap_in_order(policy.daily_cap, uncapped)
-  prove every stretch in judged {
-    is_settled(stretch, due(policy, waivers, stretch, now), charges)
-  } by {
-    // The cap changes amounts and order, but not how often a requirement is charged.
-    same_counts_leave_it_settled(stretch, due(policy, waivers, stretch, now), before, charges)
-  }
-
-  Findings { charges, still_working }
 }
 
-// Sorts the charges as they're listed, which is also the order that the cap takes as earliest.
-fn cap_in_order(cap: Cap, take charges: List<Charge>) -> List<Charge> {
-  claim every day: Workday { is_within_cap(cap, result, day) }
-  claim every charge in result { is_paid_fairly(cap, result, charge) }
-  claim if cap.keeps is :highest {
-    keeps_highest(cap, result) and every day: Workday { pays_most(cap, result, day) }
+fn still_working(
+  policy: Policy,
+  waivers: WaiversByWorker,
+  judged: [Stretch],
+  now: Moment,
+) -> List<Working> {
+  claim are_all_told(policy, waivers.all, judged, now, result)
+
+  var listed = List<Working>()
+  for stretch in judged {
+    if stretch.end is not none { continue }
+    signed = waivers.signed_by(stretch.worker)
+    breaks_due = deadlines.breaks_due(policy, signed, stretch, now)
+    proof deadlines.only_own_waivers_matter(policy, signed, waivers.all, stretch, now, breaks_due)
+    listed.push(Working {
+      worker: stretch.worker,
+      shift: stretch.id,
+      shifts: stretch.shifts,
+      since: stretch.start,
+      next_break: breaks_due.first(),
+      breaks_due,
+    })
   }
 
-  claim every capped in result {
-    any charge in old charges { capped == Charge { ..charge, premium: capped.premium } }
-  }
-
-  claim every id: Text {
-    every need: Requirement {
-      times_charged(id, need, result) == times_charged(id, need, old charges)
-    }
-  }
-
-  charges.sort_by(
-    charge => (
-      charge.workday.worker[..],
-      charge.workday.date,
-      charge.clock_in,
-      charge.shortfall.need.deadline,
-    )
-  )
-  capped = premiums.apply_cap(cap, charges)
-  prove every id: Text {
-    every need: Requirement {
-      times_charged(id, need, capped) == times_charged(id, need, old charges)
-    }
-  } by {
-    prove times_charged(id, need, charges) == times_charged(id, need, old charges)
-  }
-
-  capped
+  listed
 }
 
 pub fn Findings.total(self) -> Money {
   claim result.units == @charges.sum(charge => charge.premium.units)
 
   @charges.sum(charge => charge.premium)
-}
-
-fn uncapped_charges(
-  policy: Policy,
-  waivers: [Waiver],
-  stretch: Stretch,
-  now: Moment,
-  marks: Marks,
-) -> List<Charge> {
-  claim every charge in result {
-    is_justified(policy, stretch, due(policy, waivers, stretch, now), charge)
-      and charge.is_provisional == marks.for_kind(charge.shortfall.need.kind)
-  }
-
-  claim is_settled(stretch, due(policy, waivers, stretch, now), result)
-
-  needs = requirements.earned(policy, waivers, stretch, stretch.length(now))
-    .filter(need => stretch.end is not none or need.deadline < now)
-  prove needs.all_distinct(need => need.rule)
-  found = shortfalls.find(needs, stretch.breaks)
-  charges = found.map(shortfall => {
-    full_premium =
-      pay_for(policy.premium_minutes.for_kind(shortfall.need.kind), stretch.hourly_rate)
-    Charge {
-      workday: workday_of(policy, stretch),
-      shift: stretch.id,
-      shifts: stretch.shifts,
-      clock_in: stretch.start,
-      shortfall,
-      full_premium,
-      premium: full_premium,
-      is_provisional: marks.for_kind(shortfall.need.kind),
-    }
-  })
-
-  prove every need in needs {
-    times_charged(stretch.id, need, charges) == found.count(shortfall => shortfall.need == need)
-  }
-
-  charges
 }
 
 spec fn is_nobody_on_two_breaks(shifts: [Shift], moment: Moment) -> Bool {
@@ -266,52 +147,6 @@ spec fn is_nobody_on_two_breaks(shifts: [Shift], moment: Moment) -> Bool {
       }
     }
   }
-}
-
-// All that a stretch earned, once it has ended. Until then, only those whose deadlines have
-// passed.
-spec fn due(policy: Policy, waivers: [Waiver], stretch: Stretch, now: Moment) -> [Requirement] {
-  length = stretch.timeline.worked_by(stretch.end else now)
-  owed(policy, waivers, stretch, length)
-    .filter(need => stretch.end is not none or need.deadline < now)
-}
-
-// The charge is for one of this stretch's requirements, at its rate, and they can't all be
-// satisfied.
-spec fn is_justified(
-  policy: Policy,
-  stretch: Stretch,
-  needs: [Requirement],
-  charge: Charge,
-) -> Bool {
-  minutes = if charge.shortfall.need.kind is :meal {
-    policy.premium_minutes.meal
-  } else {
-    policy.premium_minutes.rest
-  }
-
-  charge.shift == stretch.id
-    and charge.shifts == stretch.shifts
-    and charge.clock_in == stretch.start
-    and charge.workday.worker == stretch.worker
-    and charge.workday.date == policy.day_of(stretch.start)
-    and charge.full_premium == pay_for(minutes, stretch.hourly_rate)
-    and needs.has(charge.shortfall.need)
-    and is_true_of(charge.shortfall.fault, charge.shortfall.need, stretch.breaks)
-    and not can_satisfy_all(needs, stretch.breaks)
-}
-
-// There's one charge for each requirement that the best pairing leaves out, and none for the rest.
-spec fn is_settled(stretch: Stretch, needs: [Requirement], charges: [Charge]) -> Bool {
-  any pairs: List<Size?> {
-    is_best(needs, stretch.breaks, pairs) and every r, need in needs {
-      times_charged(stretch.id, need, charges) == Int(pairs[r] is none)
-    }
-  }
-}
-
-spec fn times_charged(id: Text, need: Requirement, charges: [Charge]) -> Int {
-  charges.count(charge => charge.shift == id and charge.shortfall.need == need)
 }
 
 spec fn are_all_told(

@@ -38,6 +38,29 @@ pub data Waiver {
   signed: time.Date,
 } where shifts_over < shifts_up_to, "shifts_up_to must be above shifts_over"
 
+// The waivers, arranged so that one worker's are quick to find.
+pub type WaiversByWorker { pub readonly all: [Waiver], groups: Map<Text, List<Waiver>> }
+  claim every _, group in @groups {
+    every waiver in group { @all.has(waiver) }
+  }
+
+  claim every waiver in @all {
+    @groups.get(waiver.worker) is some(group) and group.has(waiver)
+  }
+
+pub fn WaiversByWorker.new(all: [Waiver]) -> WaiversByWorker {
+  WaiversByWorker { all, groups: all.group_by(waiver => waiver.worker) }
+}
+
+pub fn WaiversByWorker.signed_by(self, worker: Str) -> [Waiver] {
+  claim every waiver in result { @all.has(waiver) }
+  claim every waiver in @all {
+    if waiver.worker == worker { result.has(waiver) }
+  }
+
+  @groups.get(worker) else []
+}
+
 const dot_above = '\u{307}'
 
 // Names have the same key if they differ only in capitals, spaces, invisible characters, the way
