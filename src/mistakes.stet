@@ -51,14 +51,20 @@ spec fn is_spelled_as_in(shifts: [Shift], worker: Str) -> Bool {
   }
 }
 
-// It lies in the past, isn't too long, and its breaks lie inside it, one at a time.
 pub spec fn is_possible(shift: Shift, now: Moment) -> Bool {
-  shift.start <= (shift.end else now) <= now
-    and is_within_a_day(shift)
-    and (every taken in shift.breaks { is_inside(taken, shift, now) })
-    and every i, a in shift.breaks {
-      every j, b in shift.breaks { i == j or not overlap(a.start, a.end, b.start, b.end) }
-    }
+  has_possible_times(shift, now) and has_possible_breaks(shift, now)
+}
+
+// It lies in the past, and isn't too long.
+spec fn has_possible_times(shift: Shift, now: Moment) -> Bool {
+  shift.start <= (shift.end else now) <= now and is_within_a_day(shift)
+}
+
+// Its breaks lie inside it, one at a time.
+spec fn has_possible_breaks(shift: Shift, now: Moment) -> Bool {
+  (every taken in shift.breaks { is_inside(taken, shift, now) }) and every i, a in shift.breaks {
+    every j, b in shift.breaks { i == j or not overlap(a.start, a.end, b.start, b.end) }
+  }
 }
 
 // One that hasn't ended may be any length, so that a forgotten clock-out hides nobody's deadlines.
@@ -124,20 +130,16 @@ fn respellings(shifts: [Shift], waivers: [Waiver]) -> List<Mistake> {
 fn flawed_shifts(shifts: [Shift], now: Moment) -> List<Mistake> {
   claim result.is_empty() == can_all_be_worked(shifts, now)
 
-  var found = List<Mistake>(), ids = Set<Text>(), busy_until = Map<Text, Moment?>()
-  repeated = repeated_ids(shifts)
+  var found = List<Mistake>(), busy_until = Map<Text, Moment?>()
 
   // Of two shifts that begin together and overlap, the one that was given later is blamed.
   order = records.time_order(shifts, :as_given)
+  id_uses = find_id_uses(shifts, order)
   for done, at in order {
     invariant found.is_empty() == every i in 0..done {
-      is_possible(as_judged(shifts[order[i]], repeated), now)
+      has_possible_times(shifts[order[i]], now)
+        and (id_uses[i] is not :only or has_possible_breaks(shifts[order[i]], now))
         and every j in 0..i { not clash(shifts[order[i]], shifts[order[j]]) }
-    }
-
-    invariant every i in 0..done { ids.has(shifts[order[i]].id) }
-    invariant every id in ids {
-      any i in 0..done { shifts[order[i]].id == id }
     }
 
     invariant every i in 0..done { busy_until.has(shifts[order[i]].worker) }
@@ -157,15 +159,15 @@ fn flawed_shifts(shifts: [Shift], now: Moment) -> List<Mistake> {
     }
 
     shift = shifts[at]
-    var flaws = if repeated.has(shift.id) {
-      // There's no telling which of the id's shifts a break belongs to.
-      own_flaws(Shift { ..shift, breaks: [] }, now)
-    } else {
+
+    // If shifts share an id, there's no telling which of them a break belongs to.
+    var flaws = if id_uses[done] is :only {
       own_flaws(shift, now)
+    } else {
+      flaws_in_times(shift, now)
     }
 
-    if ids.has(shift.id) { flaws.push(:repeated_id) }
-    ids.add(shift.id)
+    if id_uses[done] is :repeat { flaws.push(:repeated_id) }
 
     edit until = busy_until.get_or_insert(shift.worker, shift.start)
     if runs_past(until, shift.start) { flaws.push(:overlapping) }
@@ -178,44 +180,79 @@ fn flawed_shifts(shifts: [Shift], now: Moment) -> List<Mistake> {
   found
 }
 
-spec fn as_judged(shift: Shift, repeated: Set<Text>) -> Shift {
-  if repeated.has(shift.id) { Shift { ..shift, breaks: [] } } else { shift }
-}
+// A shift is the only one with its id, or the first of several, or one of the rest.
+type IdUse = only | first | repeat
 
-fn repeated_ids(shifts: [Shift]) -> Set<Text> {
-  claim if shifts.all_distinct(shift => shift.id) { result.is_empty() }
+// One for each of the shifts, in the order given by `order`.
+fn find_id_uses(shifts: [Shift], order: [Size]) -> List<IdUse> {
+  proved require every at in order { at < shifts.size }
+  claim result.size == order.size and are_id_uses(result, shifts, order)
 
-  var ids = Set<Text>(), repeated = Set<Text>()
-  for at, shift in shifts {
-    invariant every id in ids {
-      any i in 0..at { shifts[i].id == id }
+  var id_uses = List<IdUse>(), firsts = Map<Text, Size>()
+  for done, at in order {
+    invariant id_uses.size == done and are_id_uses(id_uses, shifts, order)
+    invariant every i in 0..done { firsts.has(shifts[order[i]].id) }
+    invariant every id, first in firsts {
+      first < done and shifts[order[first]].id == id and id_uses[first] is not :repeat
     }
 
-    if ids.has(shift.id) { repeated.add(shift.id) }
-    ids.add(shift.id)
+    first = firsts.get_or_insert(shifts[at].id, done)
+    if first == done {
+      id_uses.push(:only)
+    } else {
+      id_uses[first] = :first
+      id_uses.push(:repeat)
+    }
   }
 
-  repeated
+  id_uses
+}
+
+// A repeat has an earlier shift's id, and a first is only called that if there's a repeat.
+spec fn are_id_uses(id_uses: [IdUse], shifts: [Shift], order: [Size]) -> Bool {
+  (every i, id_use in id_uses {
+    (id_use is :repeat) == any j in 0..i { shifts[order[j]].id == shifts[order[i]].id }
+  }) and (id_uses.has(:repeat) or not id_uses.has(:first))
 }
 
 // What's wrong with a shift, whatever the others say.
 fn own_flaws(shift: Shift, now: Moment) -> List<Flaw> {
   claim result.is_empty() == is_possible(shift, now)
 
+  flaws = flaws_in_times(shift, now)
+
+  // Breaks are checked against the shift's times, so with either of these, good ones could be
+  // blamed. A shift that's only too long still holds all of its good breaks.
+  if flaws.has(:backward) or flaws.has(:in_future) { return flaws }
+  flaws + flaws_in_breaks(shift, now)
+}
+
+fn flaws_in_times(shift: Shift, now: Moment) -> List<Flaw> {
+  claim result.is_empty() == has_possible_times(shift, now)
+  claim (result.has(:backward) or result.has(:in_future))
+    == not (shift.start <= (shift.end else now) <= now)
+
+  // There's no telling which of its two times is wrong, so nothing more is said of either.
   if shift.end is some(end) and end < shift.start { return [:backward] }
 
   var flaws = List<Flaw>()
   if shift.end is some(end) and end - shift.start > 24h { flaws.push(:too_long) }
-  if (shift.end else shift.start) > now { return flaws + [:in_future] }
+  if (shift.end else shift.start) > now { flaws.push(:in_future) }
+  flaws
+}
 
+fn flaws_in_breaks(shift: Shift, now: Moment) -> List<Flaw> {
+  proved require shift.start <= (shift.end else now) <= now
+  claim result.is_empty() == has_possible_breaks(shift, now)
+
+  var flaws = List<Flaw>()
   breaks = shift.breaks.sorted_by(taken => (taken.start, runs_past(taken.end, taken.start)))
   for at, taken in breaks {
-    invariant flaws.is_empty()
-      == (is_within_a_day(shift) and every i in 0..at {
-        is_inside(breaks[i], shift, now) and every j in 0..i {
-          not overlap(breaks[i].start, breaks[i].end, breaks[j].start, breaks[j].end)
-        }
-      })
+    invariant flaws.is_empty() == every i in 0..at {
+      is_inside(breaks[i], shift, now) and every j in 0..i {
+        not overlap(breaks[i].start, breaks[i].end, breaks[j].start, breaks[j].end)
+      }
+    }
 
     last_punch = taken.end else taken.start
     if last_punch < taken.start { flaws.push_unique(:backward_break) }
