@@ -6,7 +6,7 @@ import csv
 import json { Json }
 import time
 import tzdata
-import zone { Zone }
+import zone { ParsedTime, Zone }
 import ./policy { Cap, GapMinutes, Kind, Minutes, Policy, PremiumMinutes, Rule, has_distinct_names }
 import ./records { Break, HourlyRate, Shift, Waiver }
 
@@ -123,38 +123,48 @@ pub fn parse_waivers(text: Str) -> List<Waiver> fails Invalid {
   waivers
 }
 
-// Reads a time on the local clock, or one that has its own offset from UTC. A guess about a clock
-// change would move a shift's length by an hour, so a time that needs one is refused.
+// Reads a time on the local clock, or one that has its own offset from UTC.
 pub fn parse_time(text: Str, local: Zone) -> Moment fails Invalid {
-  // ISO 8601 would take a date alone to mean midnight.
-  if text.has(':') and zone.parse_iso8601(text) is some(parsed) {
-    // This goes by the text, since parsing moves 24:00 on December 31 into the next year.
-    if text.first_bytes("YYYY".size).to_int() is not some(1900..=2999) {
-      fail Invalid { message: "\"{text}\" isn't in the years 1900 to 2999" }
-    }
+  parsed = parse_date_and_time(text)
+    else fail Invalid { message: "\"{text}\" isn't a time, such as 2027-01-04 09:30" }
+  if not has_allowed_year(text) {
+    fail Invalid { message: "\"{text}\" isn't in the years 1900 to 2999" }
+  }
 
-    match parsed.moment_in(local) {
-      :unique(moment) => {
-        if parsed.offset is some(offset)
-            and could_be_range(text)
-            and offset != local.offset_at(moment).seconds {
-          fail Invalid {
-            message: "\"{text}\" looks like a range of times. "
-              + "Give one time, with seconds if it has an offset",
-          }
-        }
-
-        return moment
-      }
-      :ambiguous(first, second) => {
-        offsets = "{local.format("%:z", first)} or {local.format("%:z", second)}"
-        fail Invalid { message: "the clocks showed {text} twice, so add {offsets} to it" }
-      }
-      :skipped(_, _) => fail Invalid { message: "the clocks skipped {text}" }
+  moment = only_moment(parsed, text, local)
+  if parsed.offset is some(offset)
+      and could_be_range(text)
+      and offset != local.offset_at(moment).seconds {
+    fail Invalid {
+      message: "\"{text}\" looks like a range of times. "
+        + "Give one time, with seconds if it has an offset",
     }
   }
 
-  fail Invalid { message: "\"{text}\" isn't a time, such as 2027-01-04 09:30" }
+  moment
+}
+
+// ISO 8601 would take a date alone to mean midnight.
+fn parse_date_and_time(text: Str) -> ParsedTime? {
+  if text.has(':') { zone.parse_iso8601(text) } else { none }
+}
+
+// This goes by the text, since parsing moves 24:00 on December 31 into the next year.
+fn has_allowed_year(text: Str) -> Bool {
+  text.first_bytes("YYYY".size).to_int() is some(1900..=2999)
+}
+
+// A guess about a clock change would move a shift's length by an hour, so a time that needs one is
+// refused.
+fn only_moment(parsed: ParsedTime, text: Str, local: Zone) -> Moment fails Invalid {
+  match parsed.moment_in(local) {
+    :unique(moment) => moment
+    :ambiguous(first, second) => {
+      offsets = "{local.format("%:z", first)} or {local.format("%:z", second)}"
+      fail Invalid { message: "the clocks showed {text} twice, so add {offsets} to it" }
+    }
+    :skipped(_, _) => fail Invalid { message: "the clocks skipped {text}" }
+  }
 }
 
 // The time has no seconds, and its offset has a minus sign, as in "2027-01-04 08:00-13:30".
