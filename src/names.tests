@@ -1,4 +1,5 @@
 import random { Rng }
+import ./records { Shift, Waiver }
 import ./samples { meal_waiver, minute, one_of_each, refusals, shift_of }
 
 test "names that are easily taken for each other have one key" {
