@@ -51,7 +51,7 @@ pub fn breaks_due(
     )
   }
 
-  told = in_order(due, now)
+  told = sorted_by_urgency(due, now)
   prove every length: Duration {
     if has_all_missed_at(length, policy, waivers, stretch, now, due) {
       hides_nothing_at(length, policy, waivers, stretch, now, told)
@@ -86,12 +86,12 @@ fn add_new(edit due: Map<Requirement, NextBreak>, needs: [Requirement], owed_aft
 }
 
 // Breaks that tie were added together, in the policy's order, and the sort keeps that.
-fn in_order(due: Map<Requirement, NextBreak>, now: Moment) -> List<NextBreak> {
+fn sorted_by_urgency(due: Map<Requirement, NextBreak>, now: Moment) -> List<NextBreak> {
   proved require every need, next in due { next.need == need }
   claim every _, next in due { result.has(next) }
   claim every next in result { due.get(next.need) == next }
   claim result.all_distinct(next => next.need)
-  claim every i in 1..result.size { may_precede(result[i - 1], result[i]) }
+  claim every i in 1..result.size { is_at_least_as_urgent(result[i - 1], result[i]) }
 
   due.values()
     .sorted_by(next => (next.need.deadline, next.owed_after is not none, next.owed_after else now))
@@ -171,7 +171,7 @@ pub spec fn is_full_warning(
   })
     and (every next in told { is_needed(policy, waivers, stretch, now, next) })
     and told.all_distinct(next => next.need)
-    and every i in 1..told.size { may_precede(told[i - 1], told[i]) }
+    and every i in 1..told.size { is_at_least_as_urgent(told[i - 1], told[i]) }
 }
 
 // `told` has each break whose deadline is still to come, and that a stretch of this length would
@@ -197,7 +197,7 @@ spec fn applies_at(length: Duration, next: NextBreak, stretch: Stretch) -> Bool 
 }
 
 // The order is by deadline, and then by which is owed soonest.
-spec fn may_precede(first: NextBreak, second: NextBreak) -> Bool {
+spec fn is_at_least_as_urgent(first: NextBreak, second: NextBreak) -> Bool {
   if first.need.deadline != second.need.deadline {
     return first.need.deadline < second.need.deadline
   }

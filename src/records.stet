@@ -74,7 +74,7 @@ pub fn time_order(shifts: [Shift], ties: Ties) -> List<Size> {
   claim every at in result { at < shifts.size }
   claim every at in 0..shifts.size { result.has(at) }
   claim every i in 0..result.size {
-    every j in 0..i { may_precede(shifts[result[j]], shifts[result[i]]) }
+    every j in 0..i { starts_no_later(shifts[result[j]], shifts[result[i]]) }
   }
 
   var order: List<Size> = List.filled_by(shifts.size, at => at)
@@ -86,7 +86,7 @@ pub fn time_order(shifts: [Shift], ties: Ties) -> List<Size> {
   order
 }
 
-spec fn may_precede(first: Shift, second: Shift) -> Bool {
+spec fn starts_no_later(first: Shift, second: Shift) -> Bool {
   first.start < second.start
     or (first.start == second.start and (not first.has_length() or second.has_length()))
 }
