@@ -15,22 +15,7 @@ pub fn earned(
   stretch: Stretch,
   length: Duration,
 ) -> List<Requirement> {
-  // Nothing is required but what a rule calls for.
-  claim every need in result {
-    any rule in policy.rules {
-      is_owed(rule, policy, waivers, stretch, length)
-        and need == Requirement.of(rule, stretch.timeline)
-    }
-  }
-
-  // No break is lost, except to a waiver that names this length.
-  claim every rule in policy.rules {
-    if is_owed(rule, policy, waivers, stretch, length) {
-      result.has(Requirement.of(rule, stretch.timeline))
-    }
-  }
-
-  claim result.size == policy.rules.count(rule => is_owed(rule, policy, waivers, stretch, length))
+  // Nothing is required but what a rule calls for, and no break is lost except to a waiver.
   claim result == owed(policy, waivers, stretch, length)
   claim if policy.rules.all_distinct(rule => rule.name) { result.all_distinct(need => need.rule) }
 
@@ -72,6 +57,7 @@ pub proof fn only_own_waivers_matter(
   )
 }
 
+// One requirement for each rule that's owed, and no other, in order of their deadlines.
 pub spec fn owed(
   policy: Policy,
   waivers: [Waiver],

@@ -21,7 +21,8 @@ pub spec fn satisfies(taken: Break, need: Requirement) -> Bool {
     and not taken.was_interrupted
 }
 
-// A fault holds one of the recorded breaks, which really was late, short or interrupted.
+// A fault holds one of the stretch's breaks, which really was late, short or interrupted. That may
+// be a recorded break, a gap between shifts, or several of those merged.
 pub spec fn is_true_of(fault: Fault, need: Requirement, breaks: [Break]) -> Bool {
   match fault {
     :late(taken) => breaks.has(taken) and taken.kind == need.kind and taken.start > need.deadline
@@ -67,7 +68,8 @@ pub spec fn can_satisfy_all(needs: [Requirement], breaks: [Break]) -> Bool {
 // The requirements that the best pairing leaves unsatisfied. `needs` should be in order of their
 // deadlines, since the earlier of two wins a break that both could use.
 pub fn find(needs: [Requirement], breaks: [Break]) -> List<Shortfall> {
-  // Every requirement is either reported, or satisfied by a break of its own.
+  // Every requirement is either reported, or satisfied by a break of its own. The pairing is a best
+  // one, so no valid pairing leaves fewer.
   claim any pairs: List<Size?> {
     is_best(needs, breaks, pairs)
       and result.size == needs.size - paired_count(pairs)
@@ -82,11 +84,6 @@ pub fn find(needs: [Requirement], breaks: [Break]) -> List<Shortfall> {
         result.count(shortfall => shortfall.need == need) == Int(pairs[r] is none)
       }
     }
-  }
-
-  // No valid pairing leaves fewer.
-  claim every rival: List<Size?> {
-    if is_valid(needs, breaks, rival) { result.size <= needs.size - paired_count(rival) }
   }
 
   claim result.is_empty() == can_satisfy_all(needs, breaks)

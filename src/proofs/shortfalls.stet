@@ -10,7 +10,7 @@ proof fn agree_up_to(one: [Size?], other: [Size?], count: Int) {
   if count > 0 { agree_up_to(one, other, count - 1) }
 }
 
-// It's a recorded break that satisfies none of the requirements that the pairing leaves out.
+// It's one of the stretch's breaks, and satisfies no requirement that the pairing leaves out.
 spec fn is_useless(taken: Break, needs: [Requirement], breaks: [Break], pairs: [Size?]) -> Bool {
   breaks.has(taken)
     and pairs.size == needs.size
