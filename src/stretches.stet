@@ -46,7 +46,7 @@ pub fn Stretch.of(rows: [Size], policy: Policy, shifts: [Shift], now: Moment) ->
   claim is_made_of(result, policy, rows.map(at => shifts[at]), now)
   claim result.id == shifts[rows[0]].id
 
-  parts = rows.map(at => shifts[at])
+  parts = shifts_at(rows, shifts)
   first = parts[0]
   var breaks = List<Break>(), pauses = List<Pause>(), hourly_rate = first.hourly_rate
   for at, shift in parts {
@@ -78,6 +78,12 @@ pub fn Stretch.of(rows: [Size], policy: Policy, shifts: [Shift], now: Moment) ->
     breaks: if policy.join_within is none { breaks } else { merge(breaks) },
     timeline: Timeline(first.start, pauses),
   }
+}
+
+fn shifts_at(rows: [Size], shifts: [Shift]) -> List<Shift> {
+  proved require every at in rows { at < shifts.size }
+
+  rows.map(at => shifts[at])
 }
 
 // A meal that's still going on is unpaid only as far as `now`.
