@@ -94,13 +94,14 @@ pub fn review(policy: Policy, shifts: [Shift], waivers: [Waiver], now: Moment) -
   judged = stretches.find(policy, shifts, now)
   by_worker = WaiversByWorker(waivers)
   uncapped = charging.at_full_premiums(policy, by_worker, judged, now)
-  Findings {
-    charges: charging.cap_in_order(policy.daily_cap, uncapped),
-    still_working: still_working(policy, by_worker, judged, now),
-  }
+  still_working = list_working(policy, by_worker, judged, now)
+
+  // This comes last, so that the stretches are freed before it copies the charges.
+  charges = charging.cap_in_order(policy.daily_cap, uncapped)
+  Findings { charges, still_working }
 }
 
-fn still_working(
+fn list_working(
   policy: Policy,
   waivers: WaiversByWorker,
   judged: [Stretch],
