@@ -12,7 +12,7 @@ A stretch is one shift or, with `join_within`, the shifts that continue one anot
 8. A charge that isn't provisional is never changed by later work, including a return from a clock-out. So with `"keeps": "highest"`, a charge that the cap limits stays provisional until the worker's day is over, even if it's been cut to nothing.
 9. With `join_within`, cutting a shift into touching rows at the same rate never changes a premium, even during an uninterrupted break. With `unpaid_meals` too, neither does recording all or part of an uninterrupted meal as a clock-out, so long as the shifts on both sides still join.
 10. With `"keeps": "highest"`, no other choice of premiums within the cap would pay a worker more for the day.
-11. Nothing is priced if any record can't be true: a time after now, an end before its start, a shift that ends over 24 hours after it starts, a repeated shift id, one worker's overlapping shifts or breaks, a break outside its shift or left unended in one that has ended, a worker's name typed two ways, or a waiver of an unknown rule.
+11. Nothing is priced while any record can't be true, as when a worker's name is typed two ways, or an ended shift is over 24 hours long. README.md lists them all.
 
 ## Other rules
 
@@ -26,18 +26,15 @@ A stretch is one shift or, with `join_within`, the shifts that continue one anot
 - If a day begins in the hour that the clocks repeat, a later stretch can belong to the earlier day.
 
 ### Shortfalls and premiums
-- Charges are listed by worker, day, clock-in and deadline.
 - A meal never stands in for a rest, nor a rest for a meal.
 - If only one of two requirements with the same deadline can be satisfied, it's the one that the policy lists first.
 - A shortfall is named after a leftover break of its kind: interrupted or else short if one began in its window, and otherwise late if one began after it. With neither, it's missing, even if a break was taken too early, or another equally good pairing would call it late. One leftover names only one shortfall. Of two that begin together, one that has a length is used first, and then an interrupted one. The name never changes the premium.
 - A stretch that has ended owes all that it earned, even a break whose deadline is after clock-out, and even if the worker may yet come back. One that hasn't ended is judged by its length so far.
-- Provisional premiums count in the totals.
 - Times aren't rounded, so a second late is late, though the tables print a time without any fraction of a second. "Late by" is clock time since the deadline. Half a cent is rounded up.
 
 ### People still working
-- Nobody is told to finish a break that's going on.
+- A break that's still going on is never short, so nobody is told to finish one.
 - A break that could be missed at several lengths is given with its earliest "if working past" time, or with none if it's owed already. Breaks that tie in both times are in the policy's order.
-- The table has a row for each break, or one that says "none".
 
 ### Waivers
 - Any break may be waived. Whether a waiver is lawful is for the clerk to judge. To revoke one, leave it out.
@@ -46,6 +43,7 @@ A stretch is one shift or, with `join_within`, the shifts that continue one anot
 ### Reading and refusing records
 - Workers, shifts and rules are matched by their exact spelling, apart from spaces around a CSV cell. When names are checked for being typed two ways, an i with a separate dot above is an İ, and "000" is "0".
 - A row that can't be read at all is refused before any records are compared. Where shifts share an id, that's reported, with any flaw in their own times, and nothing is said about that id's breaks.
+- Shifts' flaws are listed in order of clock-in, then names that are typed two ways, and then unknown rules. Of two overlapping shifts that begin together, the one that was given later is blamed.
 - A local time that a clock change skipped or repeated is refused, unless it has an offset. The tables print a repeated one with its offset.
 - The years 1900 to 2999 don't limit a waiver's `signed`, which is a date, or a deadline.
 - `null` isn't a value of `join_within`, `unpaid_meals` or `keeps`. To go without one, leave it out.
