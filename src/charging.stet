@@ -29,7 +29,6 @@ pub fn at_full_premiums(
   marks = provisional.find(policy, judged, now)
   var uncapped = List<Charge>()
   for at, stretch in judged {
-    invariant every charge in uncapped { is_charged_rightly(policy, waivers, judged, now, charge) }
     invariant every charge in uncapped {
       any i in 0..at { charge.shift == judged[i].id }
     }

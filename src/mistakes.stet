@@ -4,7 +4,7 @@ must only panic explicitly
 
 import ./policy { Rule }
 import ./records { Break, Shift, Waiver }
-import ./names
+import ./names { name_key }
 
 // A respelled record names the worker of the shift whose id is `first`, but spells it another way.
 pub type Mistake =
@@ -48,7 +48,7 @@ spec fn are_spelled_one_way(shifts: [Shift], waivers: [Waiver]) -> Bool {
 // No shift spells this name another way. So comparing it with == finds all of the worker's shifts.
 spec fn is_spelled_as_in(shifts: [Shift], worker: Str) -> Bool {
   every shift in shifts {
-    if names.name_key(shift.worker) == names.name_key(worker) { shift.worker == worker }
+    if name_key(shift.worker) == name_key(worker) { shift.worker == worker }
   }
 }
 
@@ -105,23 +105,23 @@ fn respellings(shifts: [Shift], waivers: [Waiver]) -> List<Mistake> {
   var found = List<Mistake>(), first_shifts = Map<Text, Size>()
   for at, shift in shifts {
     invariant every key, first in first_shifts {
-      first < at and names.name_key(shifts[first].worker) == key
+      first < at and name_key(shifts[first].worker) == key
     }
 
-    invariant every i in 0..at { first_shifts.has(names.name_key(shifts[i].worker)) }
+    invariant every i in 0..at { first_shifts.has(name_key(shifts[i].worker)) }
     invariant found.is_empty() == every i in 0..at {
-      first_shifts.get(names.name_key(shifts[i].worker)) is some(first)
+      first_shifts.get(name_key(shifts[i].worker)) is some(first)
         and shifts[first].worker == shifts[i].worker
     }
 
-    first = shifts[first_shifts.get_or_insert(names.name_key(shift.worker), at)]
+    first = shifts[first_shifts.get_or_insert(name_key(shift.worker), at)]
     if shift.worker != first.worker { found.push(:respelled_shift(shift.id, first.id)) }
   }
 
   for at, waiver in waivers {
     invariant found.is_empty() == are_spelled_one_way(shifts, waivers[..at])
 
-    first = shifts[first_shifts.get(names.name_key(waiver.worker)) else continue]
+    first = shifts[first_shifts.get(name_key(waiver.worker)) else continue]
     if waiver.worker != first.worker { found.push(:respelled_waiver(waiver, first.id)) }
   }
 
